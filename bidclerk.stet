@@ -1,0 +1,1 @@
+// The bid clerk of a live livestock auction, as a library for a sale program in C.
