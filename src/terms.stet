@@ -1,0 +1,74 @@
+// What the sale program and the clerk say to each other.
+
+// Half of what 64 bits hold, so that a price plus an increment always fits.
+export const max_price = 4_611_686_018_427_387_903
+
+// Cents for each head or each hundredweight, whichever the pens are sold by.
+pub type Price = Int where 1 <= it <= max_price
+
+// Cattle that are sold together. A pen's number identifies it for the whole sale.
+pub data Pen { number: Int, head: Int }
+
+// What comes into the ring at one time. If it has several pens, the winner chooses among them.
+pub data Lot { number: Int, pens: List<Pen> }
+
+// How a buyer made a bid of their own.
+pub type Channel = ringside | online
+
+// Where a bid came from.
+pub type Source = ringside | online
+
+// A bid that the clerk has accepted.
+pub data Bid { round: Int, buyer: Int, source: Source, price: Price }
+
+// Something that happened, which the sale program should tell people.
+pub type Notice =
+  // Bidding has opened, in the round with this number.
+  | opened(Int)
+  // This bid now leads.
+  | accepted(Bid)
+  // This bid no longer leads.
+  | outbid(Bid)
+
+// The price that the auctioneer should call, and the bid that it would beat.
+pub data Ask { round: Int, price: Int, leader: Bid? }
+
+// What the auctioneer should do now.
+pub type Prompt =
+  // Bring in a lot.
+  | next_lot
+  // Call for a bid.
+  | ask(Ask)
+
+// Why the clerk turned a report down. A report that's refused changes nothing.
+pub type Refusal =
+  // A price or an increment is below 1 or above max_price.
+  | bad_price
+  // The lot has no pens.
+  | no_pens
+  // The pen with this number has fewer than one head.
+  | empty_pen(Int)
+  // The pen with this number is listed twice.
+  | repeated_pen(Int)
+  // What's in the ring has to be finished first.
+  | ring_busy
+  // That round isn't the one in the ring.
+  | wrong_round
+  // The bid is late or low, and this price is being asked.
+  | below_ask(Int)
+  // The buyer already leads.
+  | already_leading
+  // A bid has been accepted, and this would go back on it.
+  | bid_stands
+
+// Checks a price or an increment that the sale program reported.
+pub fn checked_price(cents: Int) -> Price fails Refusal { Price.of(cents) else fail :bad_price }
+
+// Refuses a list of pen numbers that has one of them twice.
+pub fn check_no_repeats(pens: [Int]) fails Refusal {
+  claim succeeds == every pen in pens { pens.count_of(pen) == 1 }
+
+  if pens.first_where(pen => pens.count(other => other == pen) > 1) is some(pen) {
+    fail :repeated_pen(pen)
+  }
+}

@@ -1,0 +1,35 @@
+import /bidclerk { Clerk }
+import /src/terms { Bid, Lot, Pen, Price, Source }
+
+pub const ann = 101
+pub const bob = 102
+pub const cy = 103
+
+// A lot whose pens are numbered 11, 12 and so on if it's lot 1, and 21, 22 and so on if it's lot 2.
+pub fn lot_of(number: Int, heads: [Int]) -> Lot {
+  Lot {
+    number,
+    pens: List.filled_by(heads.size, i => Pen { number: number * 10 + i + 1, head: heads[i] }),
+  }
+}
+
+// A clerk in round 1, who's asking 200 for lot 1, in steps of 5.
+pub fn selling(heads: [Int]) -> Clerk {
+  var clerk = Clerk()
+  _ = clerk.open(lot_of(1, heads), 200, 5)
+  clerk
+}
+
+pub fn bid_of(buyer: Int, source: Source, price: Price, round: Int = 1) -> Bid {
+  Bid { round, buyer, source, price }
+}
+
+pub fn asking(clerk: Clerk) -> Int? {
+  :ask(ask) = clerk.prompt() else return none
+  ask.price
+}
+
+pub fn leader(clerk: Clerk) -> Bid? {
+  :ask(ask) = clerk.prompt() else return none
+  ask.leader
+}
