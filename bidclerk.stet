@@ -6,11 +6,14 @@
 // A panic would end the sale program, so no report may cause one.
 must only panic explicitly
 
+import ./src/ledger { Ledger }
 import ./src/round { Round }
-import ./src/terms { Bid, Channel, Lot, Notice, Pen, Prompt, Refusal, Source, checked_price }
+import ./src/terms {
+  Bid, Channel, Lot, Notice, Pen, Price, Prompt, Purchase, Refusal, Source, checked_price,
+}
 
 // The state of one sale, in one ring.
-pub type Clerk { ring: Round? = none, rounds_opened: Size = 0 }
+pub type Clerk { ring: Round? = none, rounds_opened: Size = 0, ledger: Ledger = Ledger() }
 
 export fn Clerk.new() -> Clerk { Clerk {} }
 
@@ -22,6 +25,9 @@ export fn Clerk.pens_in_ring(self) -> List<Pen> {
   if @ring is some(round) { round.lot.pens } else { [] }
 }
 
+// Returns every pen that has been sold, oldest first.
+export fn Clerk.purchases(self) -> List<Purchase> { @ledger.purchases }
+
 // Brings a lot into the empty ring, and opens a round of bidding at the price `ask`.
 export fn Clerk.open(edit self, lot: Lot, ask: Int, increment: Int) -> List<Notice> fails Refusal {
   if @ring is not none { fail :ring_busy }
@@ -30,10 +36,11 @@ export fn Clerk.open(edit self, lot: Lot, ask: Int, increment: Int) -> List<Noti
   if lot.pens.is_empty() { fail :no_pens }
   if lot.pens.first_where(pen => pen.head < 1) is some(pen) { fail :empty_pen(pen.number) }
   terms.check_no_repeats(lot.pens.map(pen => pen.number))
+  if lot.pens.first_where(pen => @ledger.has_sold(pen.number)) is some(pen) {
+    fail :already_sold(pen.number)
+  }
 
-  @rounds_opened += 1
-  @ring = Round(@rounds_opened, lot, opening, step)
-  [:opened(@rounds_opened)]
+  @start_round(lot, opening, step)
 }
 
 // Reports a buyer's bid. Pass the round and the price that the buyer saw or heard, and not the
@@ -61,6 +68,59 @@ export fn Clerk.set_ask(edit self, round: Int, ask: Int) -> List<Notice> fails R
   current.check_bidding(round)
   current.set_opening(checked_price(ask))
   []
+}
+
+// Reports that the hammer fell at a price. That's refused if another bid has just come in, so
+// nothing is sold on a bid that the auctioneer hasn't seen.
+export fn Clerk.hammer(edit self, round: Int, price: Int) -> List<Notice> fails Refusal {
+  edit current = @ring else fail :wrong_round
+  current.check_bidding(round)
+  current.close(price)
+  @begin_turn()
+}
+
+// Reports which pens a buyer takes, when the prompt says that it's their turn.
+export fn Clerk.choose(edit self, round: Int, buyer: Int, pens: [Int]) -> List<Notice>
+    fails Refusal {
+  edit current = @ring else fail :wrong_round
+  current.check_choice(round, buyer, pens)
+
+  var notices = List<Notice>()
+  for pen in pens { notices.push(current.sell(pen, edit @ledger)) }
+  notices + @end_turn()
+}
+
+// Sends the pens in the ring out unsold, before the hammer. They may be opened again later.
+export fn Clerk.pass(edit self, round: Int) -> List<Notice> fails Refusal {
+  current = @ring else fail :wrong_round
+  current.check_bidding(round)
+  notices = current.cancellation()
+  @ring = none
+  notices
+}
+
+fn Clerk.start_round(edit self, lot: Lot, opening: Price, increment: Price) -> List<Notice> {
+  proved require every pen in lot.pens { pen.head >= 1 }
+
+  @rounds_opened += 1
+  @ring = Round(@rounds_opened, lot, opening, increment)
+  [:opened(@rounds_opened)]
+}
+
+// Asks the winner to choose, unless there's only one pen to take.
+fn Clerk.begin_turn(edit self) -> List<Notice> {
+  edit current = @ring else panic("a turn has a round")
+  offer = current.offer else panic("it's somebody's turn")
+  [only] = current.lot.pens else return [:offered(offer)]
+  sold = current.sell(only.number, edit @ledger)
+  [sold] + @end_turn()
+}
+
+// Reopens bidding for the pens that are left, if there are any.
+fn Clerk.end_turn(edit self) -> List<Notice> {
+  finished = @ring.take() else panic("a turn has a round")
+  if finished.lot.pens.is_empty() { return [] }
+  @start_round(finished.lot, finished.opening, finished.increment)
 }
 
 table source_of(channel: Channel) -> Source {

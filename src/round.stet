@@ -1,6 +1,7 @@
 // One round of bidding for the pens that are in the ring.
 
-import ./terms { Bid, Lot, Notice, Price, Prompt, Refusal, Ask }
+import ./ledger { Ledger }
+import ./terms { Offer, Purchase, Bid, Lot, Notice, Price, Prompt, Refusal, Ask }
 
 pub type Round {
   pub readonly number: Int,
@@ -9,9 +10,14 @@ pub type Round {
   pub readonly opening: Price,
   pub readonly increment: Price,
   pub readonly leader: Bid? = none,
+  // Whose turn it is to choose. There's none until the hammer falls.
+  pub readonly offer: Offer? = none,
 }
+  claim every pen in @lot.pens { pen.head >= 1 }
 
 pub fn Round.new(number: Int, take lot: Lot, opening: Price, increment: Price) -> Round {
+  proved require every pen in lot.pens { pen.head >= 1 }
+
   Round { number, lot, opening, increment }
 }
 
@@ -24,11 +30,15 @@ pub fn Round.is_led_by(self, buyer: Int) -> Bool {
   @leader is some(leader) and leader.buyer == buyer
 }
 
-pub fn Round.prompt(self) -> Prompt { :ask(Ask { round: @number, price: @ask(), leader: @leader }) }
+pub fn Round.prompt(self) -> Prompt {
+  if @offer is some(offer) { return :choice(offer) }
+  :ask(Ask { round: @number, price: @ask(), leader: @leader })
+}
 
 // Refuses a report about bidding in a round, unless that's going on now.
 pub fn Round.check_bidding(self, number: Int) fails Refusal {
   if number != @number { fail :wrong_round }
+  if @offer is not none { fail :bidding_closed }
 }
 
 // Says why a buyer can't bid a price now, if they can't.
@@ -53,4 +63,47 @@ pub fn Round.set_increment(edit self, increment: Price) { @increment = increment
 pub fn Round.set_opening(edit self, opening: Price) fails Refusal {
   if @leader is not none { fail :bid_stands }
   @opening = opening
+}
+
+// Tells the leader that their bid is off, if the round is given up before they've bought anything.
+pub fn Round.cancellation(self) -> List<Notice> {
+  if @leader is some(leader) { [:canceled(leader)] } else { [] }
+}
+
+// Ends the bidding, and gives the winner their turn.
+pub fn Round.close(edit self, price: Int) fails Refusal {
+  winner = @leader else fail :no_bids
+  if price != winner.price { fail :price_differs(winner.price) }
+  @offer = Offer {
+    round: @number,
+    turn: :winner,
+    buyer: winner.buyer,
+    source: winner.source,
+    price: winner.price,
+  }
+}
+
+// Refuses a choice of pens that the buyer can't make now.
+pub fn Round.check_choice(self, number: Int, buyer: Int, pens: [Int]) fails Refusal {
+  if number != @number { fail :wrong_round }
+  offer = @offer else fail :not_your_turn
+  if buyer != offer.buyer { fail :not_your_turn }
+  if pens.is_empty() and offer.turn is :winner { fail :must_take_one }
+  terms.check_no_repeats(pens)
+  if pens.first_where(pen => @head_in(pen) is none) is some(pen) { fail :not_in_ring(pen) }
+}
+
+// Returns a pen's head count, if it's still for sale in this round.
+pub fn Round.head_in(self, number: Int) -> Int? {
+  @lot.pens.first_where(pen => pen.number == number)?.head
+}
+
+// Moves a pen from the ring to the ledger, as bought by the buyer whose turn it is.
+pub fn Round.sell(edit self, pen: Int, edit ledger: Ledger) -> Notice {
+  Offer { buyer, source, price, .. } = @offer else panic("it's somebody's turn")
+  head = @head_in(pen) else panic("the pen is in the ring")
+  purchase = Purchase { round: @number, lot: @lot.number, pen, head, buyer, source, price }
+  @lot.pens.retain(other => other.number != pen)
+  ledger.record(purchase)
+  :sold(purchase)
 }

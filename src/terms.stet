@@ -6,6 +6,8 @@ export const max_price = 4_611_686_018_427_387_903
 // Cents for each head or each hundredweight, whichever the pens are sold by.
 pub type Price = Int where 1 <= it <= max_price
 
+pub type Head = Int where it >= 1
+
 // Cattle that are sold together. A pen's number identifies it for the whole sale.
 pub data Pen { number: Int, head: Int }
 
@@ -21,6 +23,23 @@ pub type Source = ringside | online
 // A bid that the clerk has accepted.
 pub data Bid { round: Int, buyer: Int, source: Source, price: Price }
 
+// Whose turn it is to choose, after the hammer.
+pub type Turn = winner | runner_up
+
+// A buyer's turn to choose pens, at the price that the hammer fell on.
+pub data Offer { round: Int, turn: Turn, buyer: Int, source: Source, price: Price }
+
+// One pen that was sold.
+pub data Purchase {
+  round: Int,
+  lot: Int,
+  pen: Int,
+  head: Head,
+  buyer: Int,
+  source: Source,
+  price: Price,
+}
+
 // Something that happened, which the sale program should tell people.
 pub type Notice =
   // Bidding has opened, in the round with this number.
@@ -29,6 +48,12 @@ pub type Notice =
   | accepted(Bid)
   // This bid no longer leads.
   | outbid(Bid)
+  // This bid was leading, and has been called off.
+  | canceled(Bid)
+  // It's this buyer's turn to choose.
+  | offered(Offer)
+  // This pen has been sold.
+  | sold(Purchase)
 
 // The price that the auctioneer should call, and the bid that it would beat.
 pub data Ask { round: Int, price: Int, leader: Bid? }
@@ -39,6 +64,8 @@ pub type Prompt =
   | next_lot
   // Call for a bid.
   | ask(Ask)
+  // Find out which of the pens in the ring this buyer takes.
+  | choice(Offer)
 
 // Why the clerk turned a report down. A report that's refused changes nothing.
 pub type Refusal =
@@ -50,16 +77,30 @@ pub type Refusal =
   | empty_pen(Int)
   // The pen with this number is listed twice.
   | repeated_pen(Int)
+  // The pen with this number has been sold.
+  | already_sold(Int)
   // What's in the ring has to be finished first.
   | ring_busy
   // That round isn't the one in the ring.
   | wrong_round
+  // The hammer has fallen on that round.
+  | bidding_closed
   // The bid is late or low, and this price is being asked.
   | below_ask(Int)
   // The buyer already leads.
   | already_leading
   // A bid has been accepted, and this would go back on it.
   | bid_stands
+  // The hammer can't fall, since nobody has bid.
+  | no_bids
+  // The hammer named one price, and the leading bid is at this one.
+  | price_differs(Int)
+  // It isn't this buyer's turn to choose.
+  | not_your_turn
+  // The winner has to take at least one pen.
+  | must_take_one
+  // The pen with this number isn't for sale in the ring.
+  | not_in_ring(Int)
 
 // Checks a price or an increment that the sale program reported.
 pub fn checked_price(cents: Int) -> Price fails Refusal { Price.of(cents) else fail :bad_price }

@@ -33,3 +33,10 @@ pub fn leader(clerk: Clerk) -> Bid? {
   :ask(ask) = clerk.prompt() else return none
   ask.leader
 }
+
+pub fn pen_numbers(clerk: Clerk) -> List<Int> { clerk.pens_in_ring().map(pen => pen.number) }
+
+// Returns each purchase as its pen, its buyer and its price.
+pub fn sales(clerk: Clerk) -> List<(Int, Int, Int)> {
+  clerk.purchases().map(purchase => (purchase.pen, purchase.buyer, Int(purchase.price)))
+}
