@@ -75,11 +75,14 @@ export fn Clerk.set_ask(edit self, round: Int, ask: Int) -> List<Notice> fails R
 export fn Clerk.hammer(edit self, round: Int, price: Int) -> List<Notice> fails Refusal {
   edit current = @ring else fail :wrong_round
   current.check_bidding(round)
-  current.close(price)
-  @begin_turn()
+  offer = current.close(price)
+  if current.lot.pens.size != 1 { return [:offered(offer)] }
+  sold = current.sell(current.lot.pens[0].number, edit @ledger)
+  [sold] + @end_turn()
 }
 
-// Reports which pens a buyer takes, when the prompt says that it's their turn.
+// Reports which pens a buyer takes, when the prompt says that it's their turn. The runner-up
+// declines by taking none.
 export fn Clerk.choose(edit self, round: Int, buyer: Int, pens: [Int]) -> List<Notice>
     fails Refusal {
   edit current = @ring else fail :wrong_round
@@ -107,17 +110,11 @@ fn Clerk.start_round(edit self, lot: Lot, opening: Price, increment: Price) -> L
   [:opened(@rounds_opened)]
 }
 
-// Asks the winner to choose, unless there's only one pen to take.
-fn Clerk.begin_turn(edit self) -> List<Notice> {
-  edit current = @ring else panic("a turn has a round")
-  offer = current.offer else panic("it's somebody's turn")
-  [only] = current.lot.pens else return [:offered(offer)]
-  sold = current.sell(only.number, edit @ledger)
-  [sold] + @end_turn()
-}
-
-// Reopens bidding for the pens that are left, if there are any.
+// Offers the pens that are left to the runner-up, or after that reopens bidding for them.
 fn Clerk.end_turn(edit self) -> List<Notice> {
+  edit current = @ring else panic("a turn has a round")
+  if current.offer_rest() is some(offer) { return [:offered(offer)] }
+
   finished = @ring.take() else panic("a turn has a round")
   if finished.lot.pens.is_empty() { return [] }
   @start_round(finished.lot, finished.opening, finished.increment)

@@ -10,10 +10,16 @@ pub type Round {
   pub readonly opening: Price,
   pub readonly increment: Price,
   pub readonly leader: Bid? = none,
+  // The bid that the leader beat.
+  pub readonly runner_up: Bid? = none,
   // Whose turn it is to choose. There's none until the hammer falls.
   pub readonly offer: Offer? = none,
 }
   claim every pen in @lot.pens { pen.head >= 1 }
+  // Nobody has outbid themselves.
+  claim if @runner_up is some(beaten) {
+    @leader is some(leader) and leader.buyer != beaten.buyer and leader.price > beaten.price
+  }
 
 pub fn Round.new(number: Int, take lot: Lot, opening: Price, increment: Price) -> Round {
   proved require every pen in lot.pens { pen.head >= 1 }
@@ -54,6 +60,7 @@ pub fn Round.accept(edit self, bid: Bid) -> List<Notice> {
 
   var notices: List<Notice> = [:accepted(bid)]
   if @leader is some(beaten) { notices.push(:outbid(beaten)) }
+  @runner_up = @leader
   @leader = bid
   notices
 }
@@ -71,16 +78,22 @@ pub fn Round.cancellation(self) -> List<Notice> {
 }
 
 // Ends the bidding, and gives the winner their turn.
-pub fn Round.close(edit self, price: Int) fails Refusal {
+pub fn Round.close(edit self, price: Int) -> Offer fails Refusal {
   winner = @leader else fail :no_bids
   if price != winner.price { fail :price_differs(winner.price) }
-  @offer = Offer {
-    round: @number,
-    turn: :winner,
-    buyer: winner.buyer,
-    source: winner.source,
-    price: winner.price,
-  }
+  offer = Offer { round: @number, turn: :winner, buyer: winner.buyer, source: winner.source, price }
+  @offer = offer
+  offer
+}
+
+// Passes the turn from the winner to the runner-up, at the same price. Returns none if there's
+// nobody to pass it to, or nothing left to offer.
+pub fn Round.offer_rest(edit self) -> Offer? {
+  offer = @offer else panic("it's somebody's turn")
+  if offer.turn is :runner_up or @lot.pens.is_empty() { return none }
+  next = try @runner_up
+  @offer = Offer { ..offer, turn: :runner_up, buyer: next.buyer, source: next.source }
+  @offer
 }
 
 // Refuses a choice of pens that the buyer can't make now.
