@@ -102,6 +102,28 @@ pub type Refusal =
   // The pen with this number isn't for sale in the ring.
   | not_in_ring(Int)
 
+// Returns a refusal in words, for a screen.
+export fn Refusal.explain(self) -> Text {
+  match self {
+    :bad_price => "a price or an increment is out of range"
+    :no_pens => "the lot has no pens"
+    :empty_pen(pen) => "pen {pen} has no cattle"
+    :repeated_pen(pen) => "pen {pen} is listed twice"
+    :already_sold(pen) => "pen {pen} has been sold"
+    :ring_busy => "the ring is busy"
+    :wrong_round => "that round isn't in the ring"
+    :bidding_closed => "the hammer has fallen"
+    :below_ask(ask) => "the ask is {ask}"
+    :already_leading => "that buyer already leads"
+    :bid_stands => "a bid already stands"
+    :no_bids => "nobody has bid"
+    :price_differs(price) => "the leading bid is {price}"
+    :not_your_turn => "it isn't that buyer's turn to choose"
+    :must_take_one => "the winner has to take a pen"
+    :not_in_ring(pen) => "pen {pen} isn't in the ring"
+  }
+}
+
 // Checks a price or an increment that the sale program reported.
 pub fn checked_price(cents: Int) -> Price fails Refusal { Price.of(cents) else fail :bad_price }
 

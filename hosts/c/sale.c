@@ -1,0 +1,185 @@
+// A small sale program. It reads one event from each line of standard input, reports it to the
+// clerk, and prints the notices and the next prompt. README.md lists the commands.
+#define _POSIX_C_SOURCE 200809L
+#include <errno.h>
+#include <inttypes.h>
+#include <stdio.h>
+#include <stdlib.h>
+#include <string.h>
+
+#include "bidclerk.h"
+
+static const char *const source_names[] = {
+  [bidclerk_Source_ringside] = "ringside",
+  [bidclerk_Source_online] = "online",
+};
+
+static const char *const turn_names[] = {
+  [bidclerk_Turn_winner] = "winner",
+  [bidclerk_Turn_runner_up] = "runner-up",
+};
+
+static void print_bid(const char *what, bidclerk_Bid bid) {
+  printf("%s buyer %" PRId64 " (%s) at %" PRId64, what, bid.buyer, source_names[bid.source], bid.price);
+}
+
+static void print_offer(const char *what, bidclerk_Offer offer) {
+  printf("%s %s %" PRId64 " (%s) at %" PRId64, what, turn_names[offer.turn], offer.buyer,
+         source_names[offer.source], offer.price);
+}
+
+static void print_purchase(const char *what, bidclerk_Purchase purchase) {
+  printf("%s pen %" PRId64 ", %" PRId64 " head, to buyer %" PRId64 " (%s) at %" PRId64, what,
+         purchase.pen, purchase.head, purchase.buyer, source_names[purchase.source], purchase.price);
+}
+
+static void print_notice(bidclerk_Notice notice) {
+  switch (notice.kind) {
+    case bidclerk_Notice_opened: printf("  opened round %" PRId64, notice.opened); break;
+    case bidclerk_Notice_accepted: print_bid("  accepted", notice.accepted); break;
+    case bidclerk_Notice_outbid: print_bid("  outbid", notice.outbid); break;
+    case bidclerk_Notice_canceled: print_bid("  canceled", notice.canceled); break;
+    case bidclerk_Notice_offered: print_offer("  offered to", notice.offered); break;
+    case bidclerk_Notice_sold: print_purchase("  sold", notice.sold); break;
+  }
+  putchar('\n');
+}
+
+static void print_prompt(const bidclerk_Clerk *clerk) {
+  bidclerk_Prompt prompt = bidclerk_Clerk_prompt(clerk);
+  switch (prompt.kind) {
+    case bidclerk_Prompt_next_lot: puts("  > next lot"); return;
+    case bidclerk_Prompt_ask: printf("  > round %" PRId64 ": ask %" PRId64, prompt.ask.round, prompt.ask.price); break;
+    case bidclerk_Prompt_choice:
+      printf("  > round %" PRId64, prompt.choice.round);
+      print_offer(": choice of", prompt.choice);
+      break;
+  }
+
+  bidclerk_PenList pens = bidclerk_Clerk_pens_in_ring(clerk);
+  printf(", pens");
+  for (size_t i = 0; i < pens.size; i++) printf(" %" PRId64, pens.data[i].number);
+  putchar('\n');
+  bidclerk_drop_PenList(&pens);
+}
+
+// Prints the clerk's answer to a report, and frees it.
+static void show(const bidclerk_Clerk *clerk, bidclerk_NoticeListOrRefusal answer) {
+  if (answer.kind == bidclerk_NoticeListOrRefusal_ok) {
+    for (size_t i = 0; i < answer.ok.size; i++) print_notice(answer.ok.data[i]);
+    bidclerk_drop_NoticeList(&answer.ok);
+  } else {
+    bidclerk_Text why = bidclerk_Refusal_explain(&answer.failed);
+    printf("  refused: %.*s\n", (int)why.size, why.data);
+    bidclerk_drop_Text(&why);
+  }
+  print_prompt(clerk);
+}
+
+static void print_purchases(const bidclerk_Clerk *clerk) {
+  bidclerk_PurchaseList purchases = bidclerk_Clerk_purchases(clerk);
+  for (size_t i = 0; i < purchases.size; i++) {
+    print_purchase("  sold", purchases.data[i]);
+    putchar('\n');
+  }
+  bidclerk_drop_PurchaseList(&purchases);
+}
+
+static void *allocate(size_t count, size_t size) {
+  void *memory = calloc(count + 1, size);  // One extra, since calloc may give NULL for none.
+  if (!memory) {
+    perror("sale");
+    exit(1);
+  }
+  return memory;
+}
+
+// Runs `open LOT ASK INCREMENT PEN:HEAD...`.
+static void open_lot(bidclerk_Clerk *clerk, const int64_t *n, size_t count) {
+  size_t size = (count - 3) / 2;
+  bidclerk_Pen *pens = allocate(size, sizeof *pens);
+  for (size_t i = 0; i < size; i++) pens[i] = (bidclerk_Pen){.number = n[3 + 2 * i], .head = n[4 + 2 * i]};
+
+  // A capacity of 0 says that the list is ours. The clerk copies what it keeps.
+  bidclerk_Lot lot = {.number = n[0], .pens = {.data = pens, .size = size, .capacity = 0}};
+  show(clerk, bidclerk_Clerk_open(clerk, &lot, n[1], n[2]));
+  free(pens);
+}
+
+// Runs a command on its numbers. Returns false if there's no such command for that many.
+static bool run_command(bidclerk_Clerk *clerk, const char *name, const int64_t *n, size_t count) {
+  if (!strcmp(name, "open") && count >= 3 && count % 2 == 1) {
+    open_lot(clerk, n, count);
+  } else if (!strcmp(name, "ringside") && count == 3) {
+    show(clerk, bidclerk_Clerk_bid(clerk, n[0], n[1], bidclerk_Channel_ringside, n[2]));
+  } else if (!strcmp(name, "online") && count == 3) {
+    show(clerk, bidclerk_Clerk_bid(clerk, n[0], n[1], bidclerk_Channel_online, n[2]));
+  } else if (!strcmp(name, "increment") && count == 2) {
+    show(clerk, bidclerk_Clerk_set_increment(clerk, n[0], n[1]));
+  } else if (!strcmp(name, "ask") && count == 2) {
+    show(clerk, bidclerk_Clerk_set_ask(clerk, n[0], n[1]));
+  } else if (!strcmp(name, "hammer") && count == 2) {
+    show(clerk, bidclerk_Clerk_hammer(clerk, n[0], n[1]));
+  } else if (!strcmp(name, "choose") && count >= 2) {
+    show(clerk, bidclerk_Clerk_choose(clerk, n[0], n[1], (bidclerk_IntSlice){n + 2, count - 2}));
+  } else if (!strcmp(name, "pass") && count == 1) {
+    show(clerk, bidclerk_Clerk_pass(clerk, n[0]));
+  } else if (!strcmp(name, "purchases") && count == 0) {
+    print_purchases(clerk);
+  } else {
+    return false;
+  }
+  return true;
+}
+
+// Runs a line, which is a command and its numbers, a comment or blank. Returns false if it isn't.
+static bool run_line(bidclerk_Clerk *clerk, char *line) {
+  static const char separators[] = " :\t\r\n";
+  int64_t *numbers = allocate(strlen(line), sizeof *numbers);
+  size_t count = 0;
+  bool is_valid = true;
+
+  const char *name = strtok(line, separators);
+  if (name && name[0] != '#') {
+    for (char *word, *end; is_valid && (word = strtok(NULL, separators));) {
+      errno = 0;
+      numbers[count++] = strtoll(word, &end, 10);
+      is_valid = errno == 0 && *end == '\0';
+    }
+    is_valid = is_valid && run_command(clerk, name, numbers, count);
+  }
+
+  free(numbers);
+  return is_valid;
+}
+
+int main(int argc, char **argv) {
+  bool should_echo = argc == 2 && !strcmp(argv[1], "--echo");
+  if (argc > 1 && !should_echo) {
+    fputs("usage: sale [--echo] < events\n", stderr);
+    return 2;
+  }
+
+  bidclerk_Clerk clerk;
+  bidclerk_Clerk_new(&clerk);
+
+  int status = 0;
+  char *line = NULL;
+  size_t capacity = 0;
+  for (long number = 1; getline(&line, &capacity, stdin) != -1; number++) {
+    if (should_echo) fputs(line, stdout);
+    if (!run_line(&clerk, line)) {
+      fprintf(stderr, "sale: can't read line %ld\n", number);
+      status = 1;
+    }
+    fflush(stdout);
+  }
+  if (ferror(stdin) || ferror(stdout)) {
+    fputs("sale: can't read the events or print the answers\n", stderr);
+    status = 1;
+  }
+
+  free(line);
+  bidclerk_drop_Clerk(&clerk);
+  return status;
+}

@@ -1,0 +1,20 @@
+#!/bin/sh
+# Builds the library and its C caller, and tests them together. It runs in the package's folder.
+set -eu
+
+stet build --lib c bidclerk.stet -o dist/c
+cc -O2 -Wall -Wextra -Werror -iquote dist/c hosts/c/sale.c dist/c/bidclerk_rt.c dist/c/libbidclerk.a \
+  -pthread -o dist/sale
+
+# In a session, the indented lines are the answers that are expected to the others.
+for session in hosts/c/sessions/*.txt; do
+  grep -v '^  ' "$session" | dist/sale --echo > dist/session.txt
+  diff -u "$session" dist/session.txt
+done
+
+# A line that can't be read is reported, and never reaches the clerk.
+for line in 'shout 1' 'pass' 'pass 1x' 'open 1 200 5 11' 'online 1 7 99999999999999999999'; do
+  status=0
+  answer=$(echo "$line" | dist/sale 2>&1) || status=$?
+  test "$status: $answer" = "1: sale: can't read line 1"
+done
