@@ -17,8 +17,8 @@ pub data Lot { number: Int, pens: List<Pen> }
 // How a buyer made a bid of their own.
 pub type Channel = ringside | online
 
-// Where a bid came from.
-pub type Source = ringside | online
+// Where a bid came from. An absentee's is one that the clerk made for them.
+pub type Source = ringside | online | absentee
 
 // A bid that the clerk has accepted.
 pub data Bid { round: Int, buyer: Int, source: Source, price: Price }

@@ -12,6 +12,7 @@
 static const char *const source_names[] = {
   [bidclerk_Source_ringside] = "ringside",
   [bidclerk_Source_online] = "online",
+  [bidclerk_Source_absentee] = "absentee",
 };
 
 static const char *const turn_names[] = {
