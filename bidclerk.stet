@@ -6,14 +6,20 @@
 // A panic would end the sale program, so no report may cause one.
 must only panic explicitly
 
+import ./src/absentee { Book, Instructions }
 import ./src/ledger { Ledger }
 import ./src/round { Round }
 import ./src/terms {
-  Bid, Channel, Lot, Notice, Pen, Price, Prompt, Purchase, Refusal, Source, checked_price,
+  Bid, Channel, Lot, Notice, Order, Pen, Price, Prompt, Purchase, Refusal, Source, checked_price,
 }
 
 // The state of one sale, in one ring.
-pub type Clerk { ring: Round? = none, rounds_opened: Size = 0, ledger: Ledger = Ledger() }
+pub type Clerk {
+  ring: Round? = none,
+  rounds_opened: Size = 0,
+  ledger: Ledger = Ledger(),
+  book: Book = Map(),
+}
 
 export fn Clerk.new() -> Clerk { Clerk {} }
 
@@ -27,6 +33,17 @@ export fn Clerk.pens_in_ring(self) -> List<Pen> {
 
 // Returns every pen that has been sold, oldest first.
 export fn Clerk.purchases(self) -> List<Purchase> { @ledger.purchases }
+
+// Returns how many more head the clerk may buy for a buyer, or none if they have no order.
+export fn Clerk.allowance(self, buyer: Int) -> Int? { @book.get(buyer)?.allowance(buyer, @ledger) }
+
+// Takes an absent buyer's order, which applies at once, even to the pens in the ring.
+export fn Clerk.leave_order(edit self, order: Order) -> List<Notice> fails Refusal {
+  instructions = Instructions(order)
+  if @book.has(order.buyer) { fail :has_order }
+  @book[order.buyer] = instructions
+  @bid_for_absentees()
+}
 
 // Brings a lot into the empty ring, and opens a round of bidding at the price `ask`.
 export fn Clerk.open(edit self, lot: Lot, ask: Int, increment: Int) -> List<Notice> fails Refusal {
@@ -51,7 +68,8 @@ export fn Clerk.bid(edit self, round: Int, buyer: Int, channel: Channel, price: 
   current.check_bidding(round)
   bid = Bid { round, buyer, source: source_of(channel), price: checked_price(price) }
   if current.refusal(buyer, bid.price) is some(reason) { fail reason }
-  current.accept(bid)
+  notices = current.accept(bid)
+  notices + @bid_for_absentees()
 }
 
 // Changes how far above the leading bid the next one has to be.
@@ -59,7 +77,7 @@ export fn Clerk.set_increment(edit self, round: Int, increment: Int) -> List<Not
   edit current = @ring else fail :wrong_round
   current.check_bidding(round)
   current.set_increment(checked_price(increment))
-  []
+  @bid_for_absentees()
 }
 
 // Changes the opening price, while nobody has bid.
@@ -67,7 +85,7 @@ export fn Clerk.set_ask(edit self, round: Int, ask: Int) -> List<Notice> fails R
   edit current = @ring else fail :wrong_round
   current.check_bidding(round)
   current.set_opening(checked_price(ask))
-  []
+  @bid_for_absentees()
 }
 
 // Reports that the hammer fell at a price. That's refused if another bid has just come in, so
@@ -76,9 +94,14 @@ export fn Clerk.hammer(edit self, round: Int, price: Int) -> List<Notice> fails 
   edit current = @ring else fail :wrong_round
   current.check_bidding(round)
   offer = current.close(price)
-  if current.lot.pens.size != 1 { return [:offered(offer)] }
-  sold = current.sell(current.lot.pens[0].number, edit @ledger)
-  [sold] + @end_turn()
+  sold = if offer.source is :absentee {
+    absentee.choose(@book, edit current, edit @ledger)
+  } else {
+    [only] = current.lot.pens else return [:offered(offer)]
+    [current.sell(only.number, edit @ledger)]
+  }
+
+  sold + @end_turn()
 }
 
 // Reports which pens a buyer takes, when the prompt says that it's their turn. The runner-up
@@ -107,17 +130,26 @@ fn Clerk.start_round(edit self, lot: Lot, opening: Price, increment: Price) -> L
 
   @rounds_opened += 1
   @ring = Round(@rounds_opened, lot, opening, increment)
-  [:opened(@rounds_opened)]
+  [:opened(@rounds_opened)] + @bid_for_absentees()
+}
+
+fn Clerk.bid_for_absentees(edit self) -> List<Notice> {
+  edit current = @ring else return []
+  if current.offer is none { absentee.bid(@book, edit current, @ledger) } else { [] }
 }
 
 // Offers the pens that are left to the runner-up, or after that reopens bidding for them.
 fn Clerk.end_turn(edit self) -> List<Notice> {
   edit current = @ring else panic("a turn has a round")
-  if current.offer_rest() is some(offer) { return [:offered(offer)] }
+  var notices = List<Notice>()
+  if current.offer_rest() is some(offer) {
+    if offer.source is not :absentee { return [:offered(offer)] }
+    notices = absentee.choose(@book, edit current, edit @ledger)
+  }
 
   finished = @ring.take() else panic("a turn has a round")
-  if finished.lot.pens.is_empty() { return [] }
-  @start_round(finished.lot, finished.opening, finished.increment)
+  if finished.lot.pens.is_empty() { return notices }
+  notices + @start_round(finished.lot, finished.opening, finished.increment)
 }
 
 table source_of(channel: Channel) -> Source {

@@ -8,4 +8,9 @@ pub fn Ledger.new() -> Ledger { Ledger {} }
 
 pub fn Ledger.has_sold(self, pen: Int) -> Bool { @purchases.any(purchase => purchase.pen == pen) }
 
+// The total is wide enough for any number of pens of any size.
+pub fn Ledger.head_bought_by(self, buyer: Int) -> i128 {
+  @purchases.sum(purchase => if purchase.buyer == buyer { i128(purchase.head) } else { 0 })
+}
+
 pub fn Ledger.record(edit self, purchase: Purchase) { @purchases.push(purchase) }

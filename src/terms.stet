@@ -14,6 +14,13 @@ pub data Pen { number: Int, head: Int }
 // What comes into the ring at one time. If it has several pens, the winner chooses among them.
 pub data Lot { number: Int, pens: List<Pen> }
 
+// The most that an absent buyer will pay for one pen.
+pub data Limit { pen: Int, max_price: Int }
+
+// What an absent buyer wants. `max_head` is their total for the whole sale, including what they've
+// bought already. When they have the choice, the pens are taken in the order of `limits`.
+pub data Order { buyer: Int, max_head: Int, limits: List<Limit> }
+
 // How a buyer made a bid of their own.
 pub type Channel = ringside | online
 
@@ -71,7 +78,11 @@ pub type Prompt =
 pub type Refusal =
   // A price or an increment is below 1 or above max_price.
   | bad_price
-  // The lot has no pens.
+  // The order's head count is below 1.
+  | bad_head_count
+  // The buyer has left an order already.
+  | has_order
+  // The lot or the order has no pens.
   | no_pens
   // The pen with this number has fewer than one head.
   | empty_pen(Int)
@@ -106,7 +117,9 @@ pub type Refusal =
 export fn Refusal.explain(self) -> Text {
   match self {
     :bad_price => "a price or an increment is out of range"
-    :no_pens => "the lot has no pens"
+    :bad_head_count => "an order has to be for at least one head"
+    :has_order => "that buyer has an order"
+    :no_pens => "no pens are listed"
     :empty_pen(pen) => "pen {pen} has no cattle"
     :repeated_pen(pen) => "pen {pen} is listed twice"
     :already_sold(pen) => "pen {pen} has been sold"

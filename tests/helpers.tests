@@ -1,5 +1,5 @@
 import /bidclerk { Clerk }
-import /src/terms { Bid, Lot, Pen, Price, Source }
+import /src/terms { Bid, Limit, Lot, Order, Pen, Price, Source }
 
 pub const ann = 101
 pub const bob = 102
@@ -18,6 +18,11 @@ pub fn selling(heads: [Int]) -> Clerk {
   var clerk = Clerk()
   _ = clerk.open(lot_of(1, heads), 200, 5)
   clerk
+}
+
+// Each limit is a pen and a price.
+pub fn order_of(buyer: Int, max_head: Int, limits: [(Int, Int)]) -> Order {
+  Order { buyer, max_head, limits: limits.map(((pen, max_price)) => Limit { pen, max_price }) }
 }
 
 pub fn bid_of(buyer: Int, source: Source, price: Price, round: Int = 1) -> Bid {

@@ -86,6 +86,12 @@ static void print_purchases(const bidclerk_Clerk *clerk) {
   bidclerk_drop_PurchaseList(&purchases);
 }
 
+static void print_allowance(const bidclerk_Clerk *clerk, int64_t buyer) {
+  bidclerk_IntOrNone allowance = bidclerk_Clerk_allowance(clerk, buyer);
+  if (allowance.is_some) printf("  %" PRId64 " head left\n", allowance.value);
+  else puts("  no order");
+}
+
 static void *allocate(size_t count, size_t size) {
   void *memory = calloc(count + 1, size);  // One extra, since calloc may give NULL for none.
   if (!memory) {
@@ -107,10 +113,23 @@ static void open_lot(bidclerk_Clerk *clerk, const int64_t *n, size_t count) {
   free(pens);
 }
 
+// Runs `order BUYER MAX_HEAD PEN:MAX_PRICE...`.
+static void leave_order(bidclerk_Clerk *clerk, const int64_t *n, size_t count) {
+  size_t size = (count - 2) / 2;
+  bidclerk_Limit *limits = allocate(size, sizeof *limits);
+  for (size_t i = 0; i < size; i++) limits[i] = (bidclerk_Limit){.pen = n[2 + 2 * i], .max_price = n[3 + 2 * i]};
+
+  bidclerk_Order order = {.buyer = n[0], .max_head = n[1], .limits = {.data = limits, .size = size, .capacity = 0}};
+  show(clerk, bidclerk_Clerk_leave_order(clerk, &order));
+  free(limits);
+}
+
 // Runs a command on its numbers. Returns false if there's no such command for that many.
 static bool run_command(bidclerk_Clerk *clerk, const char *name, const int64_t *n, size_t count) {
   if (!strcmp(name, "open") && count >= 3 && count % 2 == 1) {
     open_lot(clerk, n, count);
+  } else if (!strcmp(name, "order") && count >= 2 && count % 2 == 0) {
+    leave_order(clerk, n, count);
   } else if (!strcmp(name, "ringside") && count == 3) {
     show(clerk, bidclerk_Clerk_bid(clerk, n[0], n[1], bidclerk_Channel_ringside, n[2]));
   } else if (!strcmp(name, "online") && count == 3) {
@@ -125,6 +144,8 @@ static bool run_command(bidclerk_Clerk *clerk, const char *name, const int64_t *
     show(clerk, bidclerk_Clerk_choose(clerk, n[0], n[1], (bidclerk_IntSlice){n + 2, count - 2}));
   } else if (!strcmp(name, "pass") && count == 1) {
     show(clerk, bidclerk_Clerk_pass(clerk, n[0]));
+  } else if (!strcmp(name, "allowance") && count == 1) {
+    print_allowance(clerk, n[0]);
   } else if (!strcmp(name, "purchases") && count == 0) {
     print_purchases(clerk);
   } else {

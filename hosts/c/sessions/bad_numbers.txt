@@ -1,6 +1,6 @@
 # No number stops the sale program. Each of these is refused.
 open 1 200 5
-  refused: the lot has no pens
+  refused: no pens are listed
   > next lot
 open 1 200 5 11:0
   refused: pen 11 has no cattle

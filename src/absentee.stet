@@ -1,0 +1,68 @@
+// Absent buyers' orders, and what the clerk may bid and buy under them.
+
+import ./ledger { Ledger }
+import ./proxy { Bidder }
+import ./round { Round }
+import ./terms { Head, Notice, Order, Pen, Price, Refusal, checked_price }
+
+// An order whose numbers have been checked. Its pens are in the buyer's order of preference.
+pub data Instructions { max_head: Head, max_prices: Map<Int, Price> }
+
+// Each absentee's instructions, by buyer, oldest first.
+pub type Book = Map<Int, Instructions>
+
+pub fn Instructions.new(order: Order) -> Instructions fails Refusal {
+  max_head = Head.of(order.max_head) else fail :bad_head_count
+  if order.limits.is_empty() { fail :no_pens }
+
+  var max_prices = Map<Int, Price>()
+  for limit in order.limits {
+    if max_prices.has(limit.pen) { fail :repeated_pen(limit.pen) }
+    max_prices[limit.pen] = checked_price(limit.max_price)
+  }
+
+  Instructions { max_head, max_prices }
+}
+
+// Returns how many more head the clerk may buy. It's worked out from the ledger and never stored,
+// so that reversing a sale can't leave it wrong.
+pub fn Instructions.allowance(self, buyer: Int, ledger: Ledger) -> Int {
+  // A buyer may have gone past their head count by their own bids.
+  Int(max(i128(@max_head) - ledger.head_bought_by(buyer), 0))
+}
+
+// Returns the most that the buyer would pay for any one of these pens that they have room for.
+pub fn Instructions.ceiling(self, buyer: Int, pens: [Pen], ledger: Ledger) -> Price? {
+  wanted = pens.filter(pen => @max_prices.has(pen.number))
+  if wanted.is_empty() { return none }  // This spares most orders a pass over the ledger.
+
+  room = @allowance(buyer, ledger)
+  wanted.filter(pen => pen.head <= room).map(pen => @max_prices[pen.number]).max()
+}
+
+// Makes the bids that the orders call for now.
+pub fn bid(book: Book, edit round: Round, ledger: Ledger) -> List<Notice> {
+  var bidders = List<Bidder>()
+  for buyer, instructions in book {
+    ceiling = instructions.ceiling(buyer, round.lot.pens, ledger) else continue
+    bidders.push(Bidder { buyer, ceiling })
+  }
+
+  proxy.bid_for(bidders, edit round)
+}
+
+// Takes an absentee's turn to choose, and buys each pen that's within their price and still fits.
+pub fn choose(book: Book, edit round: Round, edit ledger: Ledger) -> List<Notice> {
+  offer = round.offer else panic("it's somebody's turn")
+  instructions = book.get(offer.buyer) else return []
+
+  var notices = List<Notice>()
+  for pen, max_price in instructions.max_prices {
+    head = round.head_in(pen) else continue
+    if offer.price <= max_price and head <= instructions.allowance(offer.buyer, ledger) {
+      notices.push(round.sell(pen, edit ledger))
+    }
+  }
+
+  notices
+}
