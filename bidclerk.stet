@@ -37,12 +37,28 @@ export fn Clerk.purchases(self) -> List<Purchase> { @ledger.purchases }
 // Returns how many more head the clerk may buy for a buyer, or none if they have no order.
 export fn Clerk.allowance(self, buyer: Int) -> Int? { @book.get(buyer)?.allowance(buyer, @ledger) }
 
-// Takes an absent buyer's order, which applies at once, even to the pens in the ring.
+// Takes an absent buyer's order, which applies at once, even to the pens in the ring. It replaces
+// any that they had, and is then the newest in a tie. If the clerk's bid for them is leading, the
+// new order has to cover that bid.
 export fn Clerk.leave_order(edit self, order: Order) -> List<Notice> fails Refusal {
+  buyer = order.buyer
   instructions = Instructions(order)
-  if @book.has(order.buyer) { fail :has_order }
-  @book[order.buyer] = instructions
+  if @ring is some(current) and current.absentee_bid_by(buyer) is some(standing) {
+    ceiling = instructions.ceiling(buyer, current.lot.pens, @ledger) else fail :bid_stands
+    if ceiling < standing.price { fail :bid_stands }
+  }
+
+  @book.retain((other, _) => other != buyer)
+  @book[buyer] = instructions
   @bid_for_absentees()
+}
+
+// Stops bidding and buying for a buyer. It's refused while the clerk's bid for them is leading.
+export fn Clerk.withdraw_order(edit self, buyer: Int) -> List<Notice> fails Refusal {
+  if not @book.has(buyer) { fail :no_order }
+  if @ring?.absentee_bid_by(buyer) is not none { fail :bid_stands }
+  @book.retain((other, _) => other != buyer)
+  []
 }
 
 // Brings a lot into the empty ring, and opens a round of bidding at the price `ask`.

@@ -36,6 +36,16 @@ pub fn Round.is_led_by(self, buyer: Int) -> Bool {
   @leader is some(leader) and leader.buyer == buyer
 }
 
+// Returns the clerk's bid for a buyer, if that's what the hammer would fall on.
+pub fn Round.absentee_bid_by(self, buyer: Int) -> Bid? {
+  leader = try @leader
+  if @offer is none and leader.buyer == buyer and leader.source is :absentee {
+    leader
+  } else {
+    none
+  }
+}
+
 pub fn Round.prompt(self) -> Prompt {
   if @offer is some(offer) { return :choice(offer) }
   :ask(Ask { round: @number, price: @ask(), leader: @leader })

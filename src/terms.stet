@@ -80,8 +80,8 @@ pub type Refusal =
   | bad_price
   // The order's head count is below 1.
   | bad_head_count
-  // The buyer has left an order already.
-  | has_order
+  // The buyer has no order.
+  | no_order
   // The lot or the order has no pens.
   | no_pens
   // The pen with this number has fewer than one head.
@@ -118,7 +118,7 @@ export fn Refusal.explain(self) -> Text {
   match self {
     :bad_price => "a price or an increment is out of range"
     :bad_head_count => "an order has to be for at least one head"
-    :has_order => "that buyer has an order"
+    :no_order => "that buyer has no order"
     :no_pens => "no pens are listed"
     :empty_pen(pen) => "pen {pen} has no cattle"
     :repeated_pen(pen) => "pen {pen} is listed twice"

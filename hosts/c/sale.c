@@ -130,6 +130,8 @@ static bool run_command(bidclerk_Clerk *clerk, const char *name, const int64_t *
     open_lot(clerk, n, count);
   } else if (!strcmp(name, "order") && count >= 2 && count % 2 == 0) {
     leave_order(clerk, n, count);
+  } else if (!strcmp(name, "withdraw") && count == 1) {
+    show(clerk, bidclerk_Clerk_withdraw_order(clerk, n[0]));
   } else if (!strcmp(name, "ringside") && count == 3) {
     show(clerk, bidclerk_Clerk_bid(clerk, n[0], n[1], bidclerk_Channel_ringside, n[2]));
   } else if (!strcmp(name, "online") && count == 3) {

@@ -33,3 +33,8 @@ allowance 202
   60 head left
 allowance 101
   no order
+withdraw 202
+  > next lot
+withdraw 202
+  refused: that buyer has no order
+  > next lot

@@ -1,0 +1,50 @@
+import /bidclerk { Clerk }
+import ./helpers { ann, bid_of, bob, leader, lot_of, order_of, sales, selling }
+
+// The clerk's bid of 200 for Ann is leading, for pens of 20 and 30 head.
+fn ann_leading() -> Clerk {
+  var clerk = selling([20, 30])
+  _ = clerk.leave_order(order_of(ann, 50, [(11, 300), (12, 300)]))
+  clerk
+}
+
+test "a leading absentee who raises their limit doesn't raise their bid" {
+  var clerk = ann_leading()
+  expect clerk.leave_order(order_of(ann, 50, [(11, 900)])).is_empty()
+  _ = clerk.bid(1, bob, :ringside, 400)
+  expect leader(clerk) == bid_of(ann, :absentee, 405)
+}
+
+test "an order can't be changed so as to go back on a leading bid" {
+  var clerk = ann_leading()
+  expect clerk.withdraw_order(ann) fails :bid_stands
+  expect clerk.leave_order(order_of(ann, 50, [(11, 199)])) fails :bid_stands
+  expect clerk.leave_order(order_of(ann, 19, [(11, 300)])) fails :bid_stands
+  expect clerk.leave_order(order_of(ann, 50, [(21, 300)])) fails :bid_stands
+  expect clerk.leave_order(order_of(ann, 20, [(11, 200)])).is_empty()
+}
+
+test "a new order doesn't forget what has been bought" {
+  var clerk = ann_leading()
+  _ = clerk.hammer(1, 200)
+  _ = clerk.withdraw_order(ann)
+  expect clerk.withdraw_order(ann) fails :no_order
+  _ = clerk.leave_order(order_of(ann, 60, [(21, 300)]))
+  expect clerk.allowance(ann) == 10
+}
+
+test "a runner-up who has withdrawn their order buys nothing" {
+  var clerk = ann_leading()
+  _ = clerk.bid(1, bob, :ringside, 300)
+  _ = clerk.hammer(1, 300)
+  _ = clerk.withdraw_order(ann)
+  expect clerk.choose(1, bob, [11]) is [:sold(_), :opened(2)]
+  expect sales(clerk) == [(11, bob, 300)]
+}
+
+test "an order that's replaced loses its place in a tie" {
+  var clerk = Clerk()
+  for buyer in [ann, bob, ann] { _ = clerk.leave_order(order_of(buyer, 50, [(11, 250)])) }
+  _ = clerk.open(lot_of(1, [20]), 200, 5)
+  expect leader(clerk) == bid_of(bob, :absentee, 250)
+}
