@@ -141,6 +141,39 @@ export fn Clerk.pass(edit self, round: Int) -> List<Notice> fails Refusal {
   notices
 }
 
+// Settles a dispute by undoing a round, and selling its pens again in a new one that opens at the
+// price `ask`. Both the winner's and the runner-up's purchases are reversed, and no others.
+//
+// The round may be the one in the ring, before or after the hammer. If it's an earlier one, the
+// ring has to be empty, or taking bids for the rest of the same lot, which then joins the new
+// round.
+export fn Clerk.reopen(edit self, round: Int, ask: Int, increment: Int) -> List<Notice>
+    fails Refusal {
+  opening = checked_price(ask)
+  step = checked_price(increment)
+  disputed = @ledger.sold_in(round)
+  var lot = @lot_to_reopen(round, disputed)
+
+  var notices = @ring?.cancellation() else []
+  for purchase in disputed {
+    lot.pens.push(Pen { number: purchase.pen, head: purchase.head })
+    notices.push(:reversed(purchase))
+  }
+
+  @ring = none
+  @ledger.reverse(round)
+  notices + @start_round(lot, opening, step)
+}
+
+// Returns the lot that a disputed round's pens go back to, with the pens that it has in the ring.
+fn Clerk.lot_to_reopen(self, round: Int, disputed: [Purchase]) -> Lot fails Refusal {
+  if @ring is some(current) and current.number == round { return current.lot }
+  purchase = disputed.first() else fail :no_such_sale
+  current = @ring else return Lot { number: purchase.lot, pens: [] }
+  if current.lot.number != purchase.lot or current.offer is not none { fail :ring_busy }
+  current.lot
+}
+
 fn Clerk.start_round(edit self, lot: Lot, opening: Price, increment: Price) -> List<Notice> {
   proved require every pen in lot.pens { pen.head >= 1 }
 

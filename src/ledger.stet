@@ -14,3 +14,11 @@ pub fn Ledger.head_bought_by(self, buyer: Int) -> i128 {
 }
 
 pub fn Ledger.record(edit self, purchase: Purchase) { @purchases.push(purchase) }
+
+pub fn Ledger.sold_in(self, round: Int) -> List<Purchase> {
+  @purchases.filter(purchase => purchase.round == round)
+}
+
+pub fn Ledger.reverse(edit self, round: Int) {
+  @purchases.retain(purchase => purchase.round != round)
+}

@@ -82,8 +82,9 @@ pub fn Round.set_opening(edit self, opening: Price) fails Refusal {
   @opening = opening
 }
 
-// Tells the leader that their bid is off, if the round is given up before they've bought anything.
+// Tells whoever is waiting on this round that it's been called off.
 pub fn Round.cancellation(self) -> List<Notice> {
+  if @offer is some(offer) { return [:withdrawn(offer)] }
   if @leader is some(leader) { [:canceled(leader)] } else { [] }
 }
 

@@ -59,8 +59,12 @@ pub type Notice =
   | canceled(Bid)
   // It's this buyer's turn to choose.
   | offered(Offer)
+  // This buyer's turn to choose has been called off.
+  | withdrawn(Offer)
   // This pen has been sold.
   | sold(Purchase)
+  // This purchase has been undone, because of a dispute.
+  | reversed(Purchase)
 
 // The price that the auctioneer should call, and the bid that it would beat.
 pub data Ask { round: Int, price: Int, leader: Bid? }
@@ -112,6 +116,8 @@ pub type Refusal =
   | must_take_one
   // The pen with this number isn't for sale in the ring.
   | not_in_ring(Int)
+  // That round isn't in the ring, and has no sale to undo.
+  | no_such_sale
 
 // Returns a refusal in words, for a screen.
 export fn Refusal.explain(self) -> Text {
@@ -134,6 +140,7 @@ export fn Refusal.explain(self) -> Text {
     :not_your_turn => "it isn't that buyer's turn to choose"
     :must_take_one => "the winner has to take a pen"
     :not_in_ring(pen) => "pen {pen} isn't in the ring"
+    :no_such_sale => "that round has no sale to reopen"
   }
 }
 

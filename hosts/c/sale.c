@@ -41,7 +41,9 @@ static void print_notice(bidclerk_Notice notice) {
     case bidclerk_Notice_outbid: print_bid("  outbid", notice.outbid); break;
     case bidclerk_Notice_canceled: print_bid("  canceled", notice.canceled); break;
     case bidclerk_Notice_offered: print_offer("  offered to", notice.offered); break;
+    case bidclerk_Notice_withdrawn: print_offer("  withdrawn from", notice.withdrawn); break;
     case bidclerk_Notice_sold: print_purchase("  sold", notice.sold); break;
+    case bidclerk_Notice_reversed: print_purchase("  reversed", notice.reversed); break;
   }
   putchar('\n');
 }
@@ -146,6 +148,8 @@ static bool run_command(bidclerk_Clerk *clerk, const char *name, const int64_t *
     show(clerk, bidclerk_Clerk_choose(clerk, n[0], n[1], (bidclerk_IntSlice){n + 2, count - 2}));
   } else if (!strcmp(name, "pass") && count == 1) {
     show(clerk, bidclerk_Clerk_pass(clerk, n[0]));
+  } else if (!strcmp(name, "reopen") && count == 3) {
+    show(clerk, bidclerk_Clerk_reopen(clerk, n[0], n[1], n[2]));
   } else if (!strcmp(name, "allowance") && count == 1) {
     print_allowance(clerk, n[0]);
   } else if (!strcmp(name, "purchases") && count == 0) {
