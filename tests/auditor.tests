@@ -1,0 +1,143 @@
+// An auditor who follows a sale from its reports and notices alone, and holds each notice to the
+// rules in NOTES.md. It shares no logic with the library.
+
+import /bidclerk { Clerk }
+import /src/terms { Ask, Bid, Notice, Offer, Order, Pen, Purchase, Turn }
+
+pub data Auditor {
+  orders: List<Order> = [],
+  purchases: List<Purchase> = [],
+  pens: List<Pen> = [],
+  round: Int = 0,
+  opening: Int = 0,
+  increment: Int = 0,
+  bids: List<Bid> = [],
+  // The turns that are still to come, after the hammer.
+  turns: List<Offer> = [],
+}
+
+pub fn Auditor.ask(self) -> Int {
+  if @bids.last() is some(bid) { bid.price + @increment } else { @opening }
+}
+
+pub fn Auditor.leads(self, buyer: Int) -> Bool { @bids.last()?.buyer == buyer }
+
+pub fn Auditor.is_bidding(self, round: Int) -> Bool {
+  round == @round and not @pens.is_empty() and @turns.is_empty()
+}
+
+fn Auditor.room(self, order: Order) -> Int {
+  order.max_head - @purchases.filter(sale => sale.buyer == order.buyer).sum(sale => Int(sale.head))
+}
+
+// Returns the pens that a buyer's order would take at a price.
+pub fn Auditor.wanted(self, buyer: Int, price: Int) -> List<Int> {
+  order = @orders.first_where(order => order.buyer == buyer) else return []
+  var room = @room(order), wanted = List<Int>()
+  for limit in order.limits {
+    for pen in @pens {
+      if pen.number == limit.pen and price <= limit.max_price and pen.head <= room {
+        wanted.push(pen.number)
+        room -= pen.head
+      }
+    }
+  }
+
+  wanted
+}
+
+pub fn Auditor.hear_hammer(edit self) {
+  price = @bids[@bids.size - 1].price
+  for at, bid in @bids.last_items(2).reversed() {
+    turn: Turn = if at == 0 { :winner } else { :runner_up }
+    @turns.push(Offer { round: @round, turn, buyer: bid.buyer, source: bid.source, price })
+  }
+}
+
+// Expects the next notices to sell these pens to the buyer whose turn it is.
+pub fn Auditor.hear_choice(edit self, pens: [Int], edit notices: List<Notice>) {
+  offer = @turns.remove(0)
+  expect offer.turn is :runner_up or not pens.is_empty()
+  for number in pens {
+    :sold(sale) = notices.remove(0) else panic("expected the sale of pen {number}")
+    expect sale.pen == number and @pens.has(Pen { number, head: sale.head })
+    expect (sale.round, sale.buyer, sale.source, sale.price)
+      == (@round, offer.buyer, offer.source, offer.price)
+    expect not @purchases.any(earlier => earlier.pen == number)
+    @purchases.push(sale)
+    @pens.retain(pen => pen.number != number)
+  }
+
+  if @pens.is_empty() { @turns.clear() }
+}
+
+// Expects the turns that need no answer, and then either an offer or a new round for what's left.
+pub fn Auditor.hear_turns(edit self, edit notices: List<Notice>) {
+  while not @turns.is_empty() {
+    offer = @turns[0]
+    if offer.source is :absentee {
+      @hear_choice(@wanted(offer.buyer, offer.price), edit notices)
+    } else if offer.turn is :winner and @pens.size == 1 {
+      @hear_choice([@pens[0].number], edit notices)
+    } else {
+      expect notices.remove(0) == :offered(offer)
+      return
+    }
+  }
+
+  if not @pens.is_empty() { @hear_opening(edit notices) }
+}
+
+pub fn Auditor.hear_opening(edit self, edit notices: List<Notice>) {
+  @round += 1
+  @bids.clear()
+  @turns.clear()
+  expect notices.remove(0) == :opened(@round)
+}
+
+pub fn Auditor.hear_cancellation(self, edit notices: List<Notice>) {
+  if @turns.first() is some(offer) {
+    expect notices.remove(0) == :withdrawn(offer)
+  } else if not @pens.is_empty() and @bids.last() is some(bid) {
+    expect notices.remove(0) == :canceled(bid)
+  }
+}
+
+pub fn Auditor.hear_bid(edit self, edit notices: List<Notice>) -> Bid {
+  :accepted(bid) = notices.remove(0) else panic("expected a bid")
+  expect @is_bidding(bid.round) and bid.price >= @ask() and not @leads(bid.buyer)
+  if @bids.last() is some(beaten) { expect notices.remove(0) == :outbid(beaten) }
+  @bids.push(bid)
+  bid
+}
+
+// Expects all the remaining notices to be of bids that the orders call for, with none left out.
+pub fn Auditor.hear_absentees(edit self, take notices: List<Notice>) {
+  var rest = notices
+  while not rest.is_empty() {
+    ask = @ask()
+    bid = @hear_bid(edit rest)
+    expect bid.source is :absentee and not @wanted(bid.buyer, bid.price).is_empty()
+    expect (bid.price - ask) % @increment == 0
+    expect bid.price == ask or @orders.any(rival => {
+      rival.buyer != bid.buyer and not @wanted(rival.buyer, bid.price - @increment).is_empty()
+    })
+  }
+
+  if not @is_bidding(@round) { return }
+  for order in @orders {
+    expect @leads(order.buyer) or @wanted(order.buyer, @ask()).is_empty()
+  }
+}
+
+pub fn Auditor.compare(self, clerk: Clerk) {
+  expect clerk.purchases() == @purchases and clerk.pens_in_ring() == @pens
+  for order in @orders { expect clerk.allowance(order.buyer) == max(@room(order), 0) }
+  if @turns.first() is some(offer) {
+    expect clerk.prompt() == :choice(offer)
+  } else if @pens.is_empty() {
+    expect clerk.prompt() == :next_lot
+  } else {
+    expect clerk.prompt() == :ask(Ask { round: @round, price: @ask(), leader: @bids.last() })
+  }
+}
