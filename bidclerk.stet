@@ -20,6 +20,17 @@ pub type Clerk {
   ledger: Ledger = Ledger(),
   book: Book = Map(),
 }
+  claim if @ring is some(round) { round.is_unsold(@ledger) }
+  // A report that's refused changes nothing.
+  claim every pub method {
+    if fails { identical(self, old self) }
+  }
+  // A buyer's own bid is never made or altered by any other report.
+  claim every pub method except [bid] {
+    if @ring?.leader is some(leader) and leader.source is not :absentee {
+      leader == old @ring?.leader
+    }
+  }
 
 export fn Clerk.new() -> Clerk { Clerk {} }
 
@@ -80,6 +91,23 @@ export fn Clerk.open(edit self, lot: Lot, ask: Int, increment: Int) -> List<Noti
 // current ones, so that a late bid is refused instead of being raised or moved to other cattle.
 export fn Clerk.bid(edit self, round: Int, buyer: Int, channel: Channel, price: Int) -> List<Notice>
     fails Refusal {
+  // A bid is accepted just when it's for this round, meets the ask and isn't from the leader.
+  claim succeeds
+    == (old @prompt() is :ask(ask)
+      and ask.round == round
+      and ask.price <= price <= terms.max_price
+      and ask.leader?.buyer != buyer)
+
+  // It's taken at the price that was offered, and any other bid that follows is an absentee's.
+  claim if succeeds {
+    result.first() is some(:accepted(taken))
+      and taken.round == round
+      and taken.buyer == buyer
+      and taken.price == price
+      and @ring?.leader is some(leader)
+      and (leader == taken or leader.source is :absentee)
+  }
+
   edit current = @ring else fail :wrong_round
   current.check_bidding(round)
   bid = Bid { round, buyer, source: source_of(channel), price: checked_price(price) }
@@ -175,7 +203,7 @@ fn Clerk.lot_to_reopen(self, round: Int, disputed: [Purchase]) -> Lot fails Refu
 }
 
 fn Clerk.start_round(edit self, lot: Lot, opening: Price, increment: Price) -> List<Notice> {
-  proved require every pen in lot.pens { pen.head >= 1 }
+  proved require every pen in lot.pens { pen.head >= 1 and not @ledger.has_sold(pen.number) }
 
   @rounds_opened += 1
   @ring = Round(@rounds_opened, lot, opening, increment)

@@ -42,6 +42,8 @@ pub fn Instructions.ceiling(self, buyer: Int, pens: [Pen], ledger: Ledger) -> Pr
 
 // Makes the bids that the orders call for now.
 pub fn bid(book: Book, edit round: Round, ledger: Ledger) -> List<Notice> {
+  proved require round.offer is none
+
   var bidders = List<Bidder>()
   for buyer, instructions in book {
     ceiling = instructions.ceiling(buyer, round.lot.pens, ledger) else continue
@@ -53,6 +55,9 @@ pub fn bid(book: Book, edit round: Round, ledger: Ledger) -> List<Notice> {
 
 // Takes an absentee's turn to choose, and buys each pen that's within their price and still fits.
 pub fn choose(book: Book, edit round: Round, edit ledger: Ledger) -> List<Notice> {
+  proved require round.is_unsold(ledger)
+  claim round.is_unsold(ledger)
+
   offer = round.offer else panic("it's somebody's turn")
   instructions = book.get(offer.buyer) else return []
 

@@ -3,6 +3,8 @@
 import ./terms { Purchase }
 
 pub type Ledger { pub readonly purchases: List<Purchase> = [] }
+  // No pen is sold twice.
+  claim every purchase in @purchases { @purchases.count(other => other.pen == purchase.pen) == 1 }
 
 pub fn Ledger.new() -> Ledger { Ledger {} }
 
@@ -13,7 +15,11 @@ pub fn Ledger.head_bought_by(self, buyer: Int) -> i128 {
   @purchases.sum(purchase => if purchase.buyer == buyer { i128(purchase.head) } else { 0 })
 }
 
-pub fn Ledger.record(edit self, purchase: Purchase) { @purchases.push(purchase) }
+pub fn Ledger.record(edit self, purchase: Purchase) {
+  proved require not @has_sold(purchase.pen)
+
+  @purchases.push(purchase)
+}
 
 pub fn Ledger.sold_in(self, round: Int) -> List<Purchase> {
   @purchases.filter(purchase => purchase.round == round)

@@ -11,6 +11,8 @@ pub data Bidder { buyer: Int, ceiling: Price }
 // Two absentees could take any number of increments to outbid each other, so this works out where
 // they would stop, and makes only the last bid of each.
 pub fn bid_for(bidders: [Bidder], edit round: Round) -> List<Notice> {
+  proved require round.offer is none
+
   // No bid is above its bidder's ceiling.
   claim every notice in result {
     if notice is :accepted(bid) { is_authorized(bid, bidders) }
@@ -66,6 +68,7 @@ pub spec fn is_authorized(bid: Bid, bidders: [Bidder]) -> Bool {
 }
 
 fn place(bidder: Bidder, price: Int, edit round: Round) -> List<Notice> {
+  proved require round.offer is none
   proved require round.ask() <= price <= bidder.ceiling and not round.is_led_by(bidder.buyer)
 
   round.accept(Bid { round: round.number, buyer: bidder.buyer, source: :absentee, price })

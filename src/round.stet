@@ -20,6 +20,15 @@ pub type Round {
   claim if @runner_up is some(beaten) {
     @leader is some(leader) and leader.buyer != beaten.buyer and leader.price > beaten.price
   }
+  // Only the winner and the runner-up get a turn, and both at the price that the winner bid.
+  claim if @offer is some(offer) {
+    @leader is some(leader)
+      and offer.round == @number
+      and offer.price == leader.price
+      and (if offer.turn is :winner { @leader } else { @runner_up }) is some(bid)
+      and offer.buyer == bid.buyer
+      and offer.source == bid.source
+  }
 
 pub fn Round.new(number: Int, take lot: Lot, opening: Price, increment: Price) -> Round {
   proved require every pen in lot.pens { pen.head >= 1 }
@@ -66,7 +75,8 @@ pub fn Round.refusal(self, buyer: Int, price: Price) -> Refusal? {
 
 // Gives a bid the lead. Every bid comes through here, whoever made it.
 pub fn Round.accept(edit self, bid: Bid) -> List<Notice> {
-  proved require bid.round == @number and bid.price >= @ask() and not @is_led_by(bid.buyer)
+  proved require @offer is none and bid.round == @number
+  proved require bid.price >= @ask() and not @is_led_by(bid.buyer)
 
   var notices: List<Notice> = [:accepted(bid)]
   if @leader is some(beaten) { notices.push(:outbid(beaten)) }
@@ -122,8 +132,15 @@ pub fn Round.head_in(self, number: Int) -> Int? {
   @lot.pens.first_where(pen => pen.number == number)?.head
 }
 
+pub spec fn Round.is_unsold(self, ledger: Ledger) -> Bool {
+  every pen in @lot.pens { not ledger.has_sold(pen.number) }
+}
+
 // Moves a pen from the ring to the ledger, as bought by the buyer whose turn it is.
 pub fn Round.sell(edit self, pen: Int, edit ledger: Ledger) -> Notice {
+  proved require @is_unsold(ledger)
+  claim @is_unsold(ledger)
+
   Offer { buyer, source, price, .. } = @offer else panic("it's somebody's turn")
   head = @head_in(pen) else panic("the pen is in the ring")
   purchase = Purchase { round: @number, lot: @lot.number, pen, head, buyer, source, price }
