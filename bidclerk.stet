@@ -21,6 +21,8 @@ pub type Clerk {
   book: Book = Map(),
 }
   claim if @ring is some(round) { round.is_unsold(@ledger) }
+  // The clerk takes an absentee's turn at once, so nobody can choose in their name.
+  claim @ring?.offer?.source != :absentee
   // A report that's refused changes nothing.
   claim every pub method {
     if fails { identical(self, old self) }
@@ -29,6 +31,22 @@ pub type Clerk {
   claim every pub method except [bid] {
     if @ring?.leader is some(leader) and leader.source is not :absentee {
       leader == old @ring?.leader
+    }
+  }
+  // The clerk's leading bid for an absentee is within their price for a pen that they have room
+  // for.
+  claim if @ring is some(round)
+      and round.offer is none
+      and round.leader is some(leader)
+      and leader.source is :absentee {
+        absentee.may_bid(@book, leader, round.lot.pens, @ledger)
+      }
+  // Whatever the clerk buys for an absentee is within their price and their total head count.
+  claim every pub method {
+    every purchase in @ledger.purchases {
+      if purchase.source is :absentee and not (old @ledger.purchases).has(purchase) {
+        absentee.is_within_order(@book, purchase, @ledger)
+      }
     }
   }
 
@@ -145,7 +163,7 @@ export fn Clerk.hammer(edit self, round: Int, price: Int) -> List<Notice> fails 
     [current.sell(only.number, edit @ledger)]
   }
 
-  sold + @end_turn()
+  sold + @end_turn(@ring.take() else panic("the round is in the ring"))
 }
 
 // Reports which pens a buyer takes, when the prompt says that it's their turn. The runner-up
@@ -156,8 +174,17 @@ export fn Clerk.choose(edit self, round: Int, buyer: Int, pens: [Int]) -> List<N
   current.check_choice(round, buyer, pens)
 
   var notices = List<Notice>()
-  for pen in pens { notices.push(current.sell(pen, edit @ledger)) }
-  notices + @end_turn()
+  for pen in pens {
+    invariant current.offer == old @ring?.offer and current.leader == old @ring?.leader
+    invariant current.is_unsold(@ledger)
+    invariant every purchase in @ledger.purchases {
+      (old @ledger.purchases).has(purchase) or purchase.source is not :absentee
+    }
+
+    notices.push(current.sell(pen, edit @ledger))
+  }
+
+  notices + @end_turn(@ring.take() else panic("the round is in the ring"))
 }
 
 // Sends the pens in the ring out unsold, before the hammer. They may be opened again later.
@@ -204,6 +231,8 @@ fn Clerk.lot_to_reopen(self, round: Int, disputed: [Purchase]) -> Lot fails Refu
 
 fn Clerk.start_round(edit self, lot: Lot, opening: Price, increment: Price) -> List<Notice> {
   proved require every pen in lot.pens { pen.head >= 1 and not @ledger.has_sold(pen.number) }
+  claim identical(@book, old @book) and @ledger == old @ledger
+  claim @ring is some(round) and (round.leader is none or round.leader?.source == :absentee)
 
   @rounds_opened += 1
   @ring = Round(@rounds_opened, lot, opening, increment)
@@ -215,18 +244,36 @@ fn Clerk.bid_for_absentees(edit self) -> List<Notice> {
   if current.offer is none { absentee.bid(@book, edit current, @ledger) } else { [] }
 }
 
-// Offers the pens that are left to the runner-up, or after that reopens bidding for them.
-fn Clerk.end_turn(edit self) -> List<Notice> {
-  edit current = @ring else panic("a turn has a round")
-  var notices = List<Notice>()
-  if current.offer_rest() is some(offer) {
-    if offer.source is not :absentee { return [:offered(offer)] }
-    notices = absentee.choose(@book, edit current, edit @ledger)
+// Offers the pens that are left to the runner-up, or after that reopens bidding for them. The round
+// has been taken out of the ring, and goes back only if there's an answer to wait for.
+fn Clerk.end_turn(edit self, take round: Round) -> List<Notice> {
+  proved require @ring is none and round.is_unsold(@ledger)
+  claim identical(@book, old @book)
+  claim @ring?.leader is none
+    or @ring?.leader == old round.leader
+    or @ring?.leader?.source == :absentee
+
+  // Only the runner-up may buy here, and within their order.
+  claim every purchase in @ledger.purchases {
+    (old @ledger.purchases).has(purchase) or absentee.is_within_order(@book, purchase, @ledger)
   }
 
-  finished = @ring.take() else panic("a turn has a round")
-  if finished.lot.pens.is_empty() { return notices }
-  notices + @start_round(finished.lot, finished.opening, finished.increment)
+  claim if old round.leader is some(winner) {
+    @ledger.total_head(winner.buyer) == (old @ledger).total_head(winner.buyer)
+  }
+
+  var notices = List<Notice>()
+  if round.offer_rest() is some(offer) {
+    if offer.source is not :absentee {
+      @ring = round
+      return [:offered(offer)]
+    }
+
+    notices = absentee.choose(@book, edit round, edit @ledger)
+  }
+
+  if round.lot.pens.is_empty() { return notices }
+  notices + @start_round(round.lot, round.opening, round.increment)
 }
 
 table source_of(channel: Channel) -> Source {

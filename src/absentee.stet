@@ -3,7 +3,7 @@
 import ./ledger { Ledger }
 import ./proxy { Bidder }
 import ./round { Round }
-import ./terms { Head, Notice, Order, Pen, Price, Refusal, checked_price }
+import ./terms { Bid, Purchase, Head, Notice, Order, Pen, Price, Refusal, checked_price }
 
 // An order whose numbers have been checked. Its pens are in the buyer's order of preference.
 pub data Instructions { max_head: Head, max_prices: Map<Int, Price> }
@@ -11,7 +11,37 @@ pub data Instructions { max_head: Head, max_prices: Map<Int, Price> }
 // Each absentee's instructions, by buyer, oldest first.
 pub type Book = Map<Int, Instructions>
 
+// Says whether the buyer would pay a price for one of these pens, and has room for that pen.
+pub spec fn Instructions.covers(self, buyer: Int, price: Int, pens: [Pen], ledger: Ledger) -> Bool {
+  any pen in pens {
+    @max_prices.get(pen.number) is some(max_price)
+      and price <= max_price
+      and ledger.total_head(buyer) + pen.head <= @max_head
+  }
+}
+
+pub spec fn may_bid(book: Book, bid: Bid, pens: [Pen], ledger: Ledger) -> Bool {
+  book.get(bid.buyer) is some(instructions)
+    and instructions.covers(bid.buyer, bid.price, pens, ledger)
+}
+
+// Says whether a purchase was within its buyer's price, and left them within their head count.
+pub spec fn is_within_order(book: Book, purchase: Purchase, ledger: Ledger) -> Bool {
+  book.get(purchase.buyer) is some(instructions)
+    and instructions.max_prices.get(purchase.pen) is some(max_price)
+    and purchase.price <= max_price
+    and ledger.total_head(purchase.buyer) <= instructions.max_head
+}
+
 pub fn Instructions.new(order: Order) -> Instructions fails Refusal {
+  // They're just what the buyer wrote.
+  claim if succeeds { result.max_head == order.max_head }
+  claim if succeeds {
+    every pen, max_price in result.max_prices {
+      any limit in order.limits { limit.pen == pen and limit.max_price == max_price }
+    }
+  }
+
   max_head = Head.of(order.max_head) else fail :bad_head_count
   if order.limits.is_empty() { fail :no_pens }
 
@@ -27,12 +57,17 @@ pub fn Instructions.new(order: Order) -> Instructions fails Refusal {
 // Returns how many more head the clerk may buy. It's worked out from the ledger and never stored,
 // so that reversing a sale can't leave it wrong.
 pub fn Instructions.allowance(self, buyer: Int, ledger: Ledger) -> Int {
+  claim result == max(@max_head - ledger.total_head(buyer), 0)
+
   // A buyer may have gone past their head count by their own bids.
   Int(max(i128(@max_head) - ledger.head_bought_by(buyer), 0))
 }
 
 // Returns the most that the buyer would pay for any one of these pens that they have room for.
 pub fn Instructions.ceiling(self, buyer: Int, pens: [Pen], ledger: Ledger) -> Price? {
+  proved require every pen in pens { pen.head >= 1 }
+  claim if result is some(ceiling) { @covers(buyer, ceiling, pens, ledger) }
+
   wanted = pens.filter(pen => @max_prices.has(pen.number))
   if wanted.is_empty() { return none }  // This spares most orders a pass over the ledger.
 
@@ -43,6 +78,12 @@ pub fn Instructions.ceiling(self, buyer: Int, pens: [Pen], ledger: Ledger) -> Pr
 // Makes the bids that the orders call for now.
 pub fn bid(book: Book, edit round: Round, ledger: Ledger) -> List<Notice> {
   proved require round.offer is none
+  claim every notice in result {
+    if notice is :accepted(placed) { may_bid(book, placed, round.lot.pens, ledger) }
+  }
+
+  claim round.leader == old round.leader
+    or round.leader is some(placed) and may_bid(book, placed, round.lot.pens, ledger)
 
   var bidders = List<Bidder>()
   for buyer, instructions in book {
@@ -57,6 +98,19 @@ pub fn bid(book: Book, edit round: Round, ledger: Ledger) -> List<Notice> {
 pub fn choose(book: Book, edit round: Round, edit ledger: Ledger) -> List<Notice> {
   proved require round.is_unsold(ledger)
   claim round.is_unsold(ledger)
+  claim round.offer == old round.offer
+    and round.leader == old round.leader
+    and round.runner_up == old round.runner_up
+
+  // It buys only for the buyer whose turn it is, and within their order.
+  claim every purchase in ledger.purchases {
+    (old ledger.purchases).has(purchase)
+      or purchase.buyer == round.offer?.buyer and is_within_order(book, purchase, ledger)
+  }
+
+  claim every other: Int {
+    other == round.offer?.buyer or ledger.total_head(other) == (old ledger).total_head(other)
+  }
 
   offer = round.offer else panic("it's somebody's turn")
   instructions = book.get(offer.buyer) else return []

@@ -10,8 +10,14 @@ pub fn Ledger.new() -> Ledger { Ledger {} }
 
 pub fn Ledger.has_sold(self, pen: Int) -> Bool { @purchases.any(purchase => purchase.pen == pen) }
 
+pub spec fn Ledger.total_head(self, buyer: Int) -> Int {
+  @purchases.sum(purchase => if purchase.buyer == buyer { Int(purchase.head) } else { 0 })
+}
+
 // The total is wide enough for any number of pens of any size.
 pub fn Ledger.head_bought_by(self, buyer: Int) -> i128 {
+  claim result == @total_head(buyer)
+
   @purchases.sum(purchase => if purchase.buyer == buyer { i128(purchase.head) } else { 0 })
 }
 
