@@ -21,6 +21,12 @@ pub type Clerk {
   book: Book = Map(),
 }
   claim if @ring is some(round) { round.is_unsold(@ledger) }
+  // Round numbers aren't used again, and a round has no purchases until its hammer falls.
+  claim @ring is none or @ring?.number == @rounds_opened
+  claim every purchase in @ledger.purchases {
+    purchase.round <= @rounds_opened
+      and not (@ring is some(round) and round.offer is none and purchase.round == round.number)
+  }
   // The clerk takes an absentee's turn at once, so nobody can choose in their name.
   claim @ring?.offer?.source != :absentee
   // A report that's refused changes nothing.
@@ -153,8 +159,12 @@ export fn Clerk.set_ask(edit self, round: Int, ask: Int) -> List<Notice> fails R
 // Reports that the hammer fell at a price. That's refused if another bid has just come in, so
 // nothing is sold on a bid that the auctioneer hasn't seen.
 export fn Clerk.hammer(edit self, round: Int, price: Int) -> List<Notice> fails Refusal {
+  claim if succeeds { @ledger.apart_from(round) == old @ledger.purchases }
+  claim identical(@book, old @book)
+
   edit current = @ring else fail :wrong_round
   current.check_bidding(round)
+  prove @ledger.apart_from(round) == @ledger.purchases
   offer = current.close(price)
   sold = if offer.source is :absentee {
     absentee.choose(@book, edit current, edit @ledger)
@@ -170,13 +180,17 @@ export fn Clerk.hammer(edit self, round: Int, price: Int) -> List<Notice> fails 
 // declines by taking none.
 export fn Clerk.choose(edit self, round: Int, buyer: Int, pens: [Int]) -> List<Notice>
     fails Refusal {
+  claim @ledger.apart_from(round) == (old @ledger).apart_from(round)
+  claim identical(@book, old @book)
+
   edit current = @ring else fail :wrong_round
   current.check_choice(round, buyer, pens)
 
   var notices = List<Notice>()
   for pen in pens {
     invariant current.offer == old @ring?.offer and current.leader == old @ring?.leader
-    invariant current.is_unsold(@ledger)
+    invariant current.is_unsold(@ledger) and current.number == round
+    invariant @ledger.apart_from(round) == (old @ledger).apart_from(round)
     invariant every purchase in @ledger.purchases {
       (old @ledger.purchases).has(purchase) or purchase.source is not :absentee
     }
@@ -204,13 +218,35 @@ export fn Clerk.pass(edit self, round: Int) -> List<Notice> fails Refusal {
 // round.
 export fn Clerk.reopen(edit self, round: Int, ask: Int, increment: Int) -> List<Notice>
     fails Refusal {
+  // Just that round's purchases are undone, and no order changes.
+  claim if succeeds { @ledger.purchases == (old @ledger).apart_from(round) }
+  claim identical(@book, old @book)
+
+  // Its pens are for sale again.
+  claim if succeeds {
+    every purchase in old @ledger.purchases {
+      purchase.round != round
+        or @ring is some(again)
+          and again.lot.pens.has(Pen { number: purchase.pen, head: purchase.head })
+    }
+  }
+
+  // A sale can always be reopened once the ring is empty.
+  claim if old @ring is none and 1 <= ask <= terms.max_price and 1 <= increment <= terms.max_price {
+    succeeds == (old @ledger.purchases).any(purchase => purchase.round == round)
+  }
+
   opening = checked_price(ask)
   step = checked_price(increment)
   disputed = @ledger.sold_in(round)
   var lot = @lot_to_reopen(round, disputed)
 
   var notices = @ring?.cancellation() else []
-  for purchase in disputed {
+  for at, purchase in disputed {
+    invariant every done in disputed[..at] {
+      lot.pens.has(Pen { number: done.pen, head: done.head })
+    }
+
     lot.pens.push(Pen { number: purchase.pen, head: purchase.head })
     notices.push(:reversed(purchase))
   }
@@ -231,7 +267,7 @@ fn Clerk.lot_to_reopen(self, round: Int, disputed: [Purchase]) -> Lot fails Refu
 
 fn Clerk.start_round(edit self, lot: Lot, opening: Price, increment: Price) -> List<Notice> {
   proved require every pen in lot.pens { pen.head >= 1 and not @ledger.has_sold(pen.number) }
-  claim identical(@book, old @book) and @ledger == old @ledger
+  claim identical(@book, old @book) and @ledger == old @ledger and @ring?.lot == lot
   claim @ring is some(round) and (round.leader is none or round.leader?.source == :absentee)
 
   @rounds_opened += 1
@@ -247,7 +283,8 @@ fn Clerk.bid_for_absentees(edit self) -> List<Notice> {
 // Offers the pens that are left to the runner-up, or after that reopens bidding for them. The round
 // has been taken out of the ring, and goes back only if there's an answer to wait for.
 fn Clerk.end_turn(edit self, take round: Round) -> List<Notice> {
-  proved require @ring is none and round.is_unsold(@ledger)
+  proved require @ring is none and round.is_unsold(@ledger) and round.number == @rounds_opened
+  claim @ledger.apart_from(old round.number) == (old @ledger).apart_from(old round.number)
   claim identical(@book, old @book)
   claim @ring?.leader is none
     or @ring?.leader == old round.leader

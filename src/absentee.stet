@@ -102,6 +102,9 @@ pub fn choose(book: Book, edit round: Round, edit ledger: Ledger) -> List<Notice
     and round.leader == old round.leader
     and round.runner_up == old round.runner_up
 
+  claim round.number == old round.number
+  claim ledger.apart_from(round.number) == (old ledger).apart_from(round.number)
+
   // It buys only for the buyer whose turn it is, and within their order.
   claim every purchase in ledger.purchases {
     (old ledger.purchases).has(purchase)

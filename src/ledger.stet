@@ -31,6 +31,10 @@ pub fn Ledger.sold_in(self, round: Int) -> List<Purchase> {
   @purchases.filter(purchase => purchase.round == round)
 }
 
+pub spec fn Ledger.apart_from(self, round: Int) -> [Purchase] {
+  @purchases.filter(purchase => purchase.round != round)
+}
+
 pub fn Ledger.reverse(edit self, round: Int) {
   @purchases.retain(purchase => purchase.round != round)
 }

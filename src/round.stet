@@ -139,6 +139,7 @@ pub spec fn Round.is_unsold(self, ledger: Ledger) -> Bool {
 // Moves a pen from the ring to the ledger, as bought by the buyer whose turn it is.
 pub fn Round.sell(edit self, pen: Int, edit ledger: Ledger) -> Notice {
   proved require @is_unsold(ledger)
+  claim ledger.apart_from(@number) == (old ledger).apart_from(@number)
   claim @is_unsold(ledger)
 
   Offer { buyer, source, price, .. } = @offer else panic("it's somebody's turn")
