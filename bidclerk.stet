@@ -159,6 +159,13 @@ export fn Clerk.set_ask(edit self, round: Int, ask: Int) -> List<Notice> fails R
 // Reports that the hammer fell at a price. That's refused if another bid has just come in, so
 // nothing is sold on a bid that the auctioneer hasn't seen.
 export fn Clerk.hammer(edit self, round: Int, price: Int) -> List<Notice> fails Refusal {
+  // It falls on the leading bid, and whatever it sells goes at that price.
+  claim if succeeds {
+    old @ring?.leader is some(winner)
+      and winner.price == price
+      and @ledger.adds_only_at(price, old @ledger)
+  }
+
   claim if succeeds { @ledger.apart_from(round) == old @ledger.purchases }
   claim identical(@book, old @book)
 
@@ -180,6 +187,13 @@ export fn Clerk.hammer(edit self, round: Int, price: Int) -> List<Notice> fails 
 // declines by taking none.
 export fn Clerk.choose(edit self, round: Int, buyer: Int, pens: [Int]) -> List<Notice>
     fails Refusal {
+  // Only the buyer whose turn it is can choose, and every pen goes at the hammer's price.
+  claim if succeeds {
+    old @prompt() is :choice(offer)
+      and offer.buyer == buyer
+      and @ledger.adds_only_at(offer.price, old @ledger)
+  }
+
   claim @ledger.apart_from(round) == (old @ledger).apart_from(round)
   claim identical(@book, old @book)
 
@@ -189,6 +203,7 @@ export fn Clerk.choose(edit self, round: Int, buyer: Int, pens: [Int]) -> List<N
   var notices = List<Notice>()
   for pen in pens {
     invariant current.offer == old @ring?.offer and current.leader == old @ring?.leader
+    invariant current.offer is some(offer) and @ledger.adds_only_at(offer.price, old @ledger)
     invariant current.is_unsold(@ledger) and current.number == round
     invariant @ledger.apart_from(round) == (old @ledger).apart_from(round)
     invariant every purchase in @ledger.purchases {
@@ -289,6 +304,8 @@ fn Clerk.end_turn(edit self, take round: Round) -> List<Notice> {
   claim @ring?.leader is none
     or @ring?.leader == old round.leader
     or @ring?.leader?.source == :absentee
+
+  claim if old round.offer is some(turn) { @ledger.adds_only_at(turn.price, old @ledger) }
 
   // Only the runner-up may buy here, and within their order.
   claim every purchase in @ledger.purchases {

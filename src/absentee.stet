@@ -105,6 +105,8 @@ pub fn choose(book: Book, edit round: Round, edit ledger: Ledger) -> List<Notice
   claim round.number == old round.number
   claim ledger.apart_from(round.number) == (old ledger).apart_from(round.number)
 
+  claim if round.offer is some(turn) { ledger.adds_only_at(turn.price, old ledger) }
+
   // It buys only for the buyer whose turn it is, and within their order.
   claim every purchase in ledger.purchases {
     (old ledger.purchases).has(purchase)

@@ -35,6 +35,11 @@ pub spec fn Ledger.apart_from(self, round: Int) -> [Purchase] {
   @purchases.filter(purchase => purchase.round != round)
 }
 
+// Says whether all that's been sold since an earlier ledger went at one price.
+pub spec fn Ledger.adds_only_at(self, price: Int, earlier: Ledger) -> Bool {
+  every purchase in @purchases { earlier.purchases.has(purchase) or purchase.price == price }
+}
+
 pub fn Ledger.reverse(edit self, round: Int) {
   @purchases.retain(purchase => purchase.round != round)
 }

@@ -139,6 +139,11 @@ pub spec fn Round.is_unsold(self, ledger: Ledger) -> Bool {
 // Moves a pen from the ring to the ledger, as bought by the buyer whose turn it is.
 pub fn Round.sell(edit self, pen: Int, edit ledger: Ledger) -> Notice {
   proved require @is_unsold(ledger)
+  claim result is :sold(sold)
+    and ledger.purchases == old ledger.purchases + [sold]
+    and sold.pen == pen
+    and sold.buyer == @offer?.buyer
+    and sold.price == @offer?.price
   claim ledger.apart_from(@number) == (old ledger).apart_from(@number)
   claim @is_unsold(ledger)
 
