@@ -3,8 +3,10 @@
 set -eu
 
 stet build --lib c bidclerk.stet -o dist/c
-cc -O2 -Wall -Wextra -Werror -iquote dist/c hosts/c/sale.c dist/c/bidclerk_rt.c dist/c/libbidclerk.a \
-  -pthread -o dist/sale
+for program in sale full_day; do
+  cc -O2 -Wall -Wextra -Werror -iquote dist/c "hosts/c/$program.c" dist/c/bidclerk_rt.c \
+    dist/c/libbidclerk.a -pthread -o "dist/$program"
+done
 
 # In a session, the indented lines are the answers that are expected to the others.
 for session in hosts/c/sessions/*.txt; do
@@ -18,3 +20,7 @@ for line in 'shout 1' 'pass' 'pass 1x' 'open 1 200 5 11' 'online 1 7 99999999999
   answer=$(echo "$line" | dist/sale 2>&1) || status=$?
   test "$status: $answer" = "1: sale: can't read line 1"
 done
+
+# A large regional sale: 2,000 pens, and 200 absentees who each name 50 of them or all of them.
+dist/full_day 400 200 50
+dist/full_day 400 200 2000
