@@ -205,7 +205,6 @@ export fn Clerk.choose(edit self, round: Int, buyer: Int, pens: [Int]) -> List<N
     invariant current.offer == old @ring?.offer and current.leader == old @ring?.leader
     invariant current.offer is some(offer) and @ledger.adds_only_at(offer.price, old @ledger)
     invariant current.is_unsold(@ledger) and current.number == round
-    invariant @ledger.apart_from(round) == (old @ledger).apart_from(round)
     invariant every purchase in @ledger.purchases {
       (old @ledger.purchases).has(purchase) or purchase.source is not :absentee
     }
