@@ -1,3 +1,62 @@
 # bidclerk
 
-The bid clerk of a live livestock auction, as a library for a sale program in C.
+The bid clerk of a live livestock auction, as a library for a sale program in C. Your program keeps the screens and connections, and reports bids, increments and the hammer. The clerk merges ringside, online and absentee bids, says what to ask next and whom to tell, runs the choice of pens, and reopens disputed sales.
+
+## Try it
+Build the library and the small caller, hosts/c/sale.c:
+```sh
+stet build --lib c bidclerk.stet -o dist/c
+cc -O2 -iquote dist/c hosts/c/sale.c dist/c/bidclerk_rt.c dist/c/libbidclerk.a -pthread -o dist/sale
+printf '%s\n' 'order 201 50 11:24200' 'open 1 24000 100 11:40' 'online 1 102 24000' 'hammer 1 24000' | dist/sale
+```
+```text
+  > next lot
+  opened round 1
+  accepted buyer 201 (absentee) at 24000
+  > round 1: ask 24100, pens 11
+  refused: the ask is 24100
+  > round 1: ask 24100, pens 11
+  sold pen 11, 40 head, to buyer 201 (absentee) at 24000
+  > next lot
+```
+hosts/c/sessions/ has longer examples. `sh test/hosts.sh` runs them, and the other tests in C. To ship the library, build it with `release` in place of `build`.
+
+## Calling it
+dist/c/bidclerk.h documents each function. Their names begin with `bidclerk_Clerk_`.
+
+| Function | Command in `sale` | It reports or returns |
+|-|-|-|
+| `leave_order` | `order BUYER MAX_HEAD PEN:MAX_PRICE...` | an absentee's order, new or changed |
+| `withdraw_order` | `withdraw BUYER` | the end of an order |
+| `open` | `open LOT ASK INCREMENT PEN:HEAD...` | a lot in the ring. Several pens are sold by choice |
+| `bid` | `ringside ROUND BUYER PRICE`, `online ROUND BUYER PRICE` | a bid |
+| `set_increment` | `increment ROUND INCREMENT` | a new increment |
+| `set_ask` | `ask ROUND ASK` | a new opening price, before any bid |
+| `hammer` | `hammer ROUND PRICE` | the hammer, at the price that the auctioneer called |
+| `choose` | `choose ROUND BUYER PEN...` | the winner's or the runner-up's choice |
+| `pass` | `pass ROUND` | no sale |
+| `reopen` | `reopen ROUND ASK INCREMENT` | a dispute |
+| `prompt`, `pens_in_ring` | printed after each report | what the auctioneer should do now |
+| `allowance` | `allowance BUYER` | the head count that's left in an order |
+| `purchases` | `purchases` | every pen that's been sold |
+
+- Make a clerk with `bidclerk_Clerk_new`, and free it with `bidclerk_drop_Clerk`. It runs one ring, and takes one call at a time, so put reports from several threads through one queue or lock.
+- A report returns either notices to send, which you free with `bidclerk_drop_NoticeList`, or a refusal, which `bidclerk_Refusal_explain` puts in words.
+- Prices are in cents. A *round* is one run of bidding up to a hammer, and gets a new number each time that bidding opens. **Report a bid with the round and the price that the bidder saw,** since that's how the clerk knows that it's late.
+- The clerk saves nothing and reads no clock. To survive a crash, log your reports, and replay them into a new clerk.
+
+In a sale of 2,000 pens, with 200 absentees who name 50 pens each, a report takes about 10 µs. With 5,000 pens, and 500 absentees who each name them all, it takes about 1.3 ms.
+
+## What's proved
+- A ringside or online bid is accepted just when it's for the round being bid on, meets the ask, is at most `max_price` and isn't from the leader. It's taken at the price offered, and no other report raises it.
+- Nobody's leading bid is followed by another of their own, whether they or the clerk made it.
+- The clerk's bids for an absentee are within their price for a pen in the ring that they have room for. What it buys is within their price for that pen and their total head count. Filing an order under the right buyer is only tested.
+- Reopening a round removes that round's purchases and no others, puts their pens back in the ring, and changes no order. After a hammer, any choices and a reopening, every allowance is just what it was before.
+- No pen is in two purchases at once.
+- Only the winner and the runner-up get a turn to choose, and every pen sells at the winning bid's price.
+- A refused report changes nothing, and no number in a report can cause an overflow.
+
+## What's only tested
+Examples cover the rest, along with random sales that an independent auditor follows notice by notice: that the winner chooses before the runner-up and bidding then reopens, which pens an absentee takes, that no absentee who could bid is left out, and that the notices and prompts match what happened. Which absentee wins a tie has examples alone. The C programs are only tested.
+
+A few assumptions, such as that a chosen pen is still in the ring, are checked at run time. Breaking one would abort the process, as would running out of memory or passing a `bidclerk_Channel` that isn't one of its two constants.
