@@ -48,7 +48,7 @@ dist/c/bidclerk.h documents each function. Their names begin with `bidclerk_Cler
 In a sale of 2,000 pens, with 200 absentees who name 50 pens each, a report takes about 10 µs. With 5,000 pens, and 500 absentees who each name them all, it takes about 1.3 ms.
 
 ## What's proved
-- A ringside or online bid is accepted just when it's for the round being bid on, meets the ask, is at most `max_price` and isn't from the leader. It's taken at the price offered, and no other report raises it.
+- A ringside or online bid is accepted just when it's for the round being bid on, meets the ask, is at most `max_price` and isn't from the leader. It's taken at the price offered, and no other report raises it. Working out the ask is only tested.
 - Nobody's leading bid is followed by another of their own, whether they or the clerk made it.
 - The clerk's bids for an absentee are within their price for a pen in the ring that they have room for. What it buys is within their price for that pen and their total head count. Filing an order under the right buyer is only tested.
 - Reopening a round removes that round's purchases and no others, puts their pens back in the ring, and changes no order. After a hammer, any choices and a reopening, every allowance is just what it was before.

@@ -203,7 +203,6 @@ export fn Clerk.choose(edit self, round: Int, buyer: Int, pens: [Int]) -> List<N
   var notices = List<Notice>()
   for pen in pens {
     invariant current.offer == old @ring?.offer and current.leader == old @ring?.leader
-    invariant current.offer is some(offer) and @ledger.adds_only_at(offer.price, old @ledger)
     invariant current.is_unsold(@ledger) and current.number == round
     invariant every purchase in @ledger.purchases {
       (old @ledger.purchases).has(purchase) or purchase.source is not :absentee

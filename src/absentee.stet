@@ -3,7 +3,7 @@
 import ./ledger { Ledger }
 import ./proxy { Bidder }
 import ./round { Round }
-import ./terms { Bid, Purchase, Head, Notice, Order, Pen, Price, Refusal, checked_price }
+import ./terms { Bid, Head, Notice, Order, Pen, Price, Purchase, Refusal, checked_price }
 
 // An order whose numbers have been checked. Its pens are in the buyer's order of preference.
 pub data Instructions { max_head: Head, max_prices: Map<Int, Price> }

@@ -1,7 +1,7 @@
 // One round of bidding for the pens that are in the ring.
 
 import ./ledger { Ledger }
-import ./terms { Offer, Purchase, Bid, Lot, Notice, Price, Prompt, Refusal, Ask }
+import ./terms { Ask, Bid, Lot, Notice, Offer, Pen, Price, Prompt, Purchase, Refusal }
 
 pub type Round {
   pub readonly number: Int,
@@ -77,6 +77,7 @@ pub fn Round.refusal(self, buyer: Int, price: Price) -> Refusal? {
 pub fn Round.accept(edit self, bid: Bid) -> List<Notice> {
   proved require @offer is none and bid.round == @number
   proved require bid.price >= @ask() and not @is_led_by(bid.buyer)
+  claim @leader == bid and @runner_up == old @leader
 
   var notices: List<Notice> = [:accepted(bid)]
   if @leader is some(beaten) { notices.push(:outbid(beaten)) }
@@ -142,6 +143,8 @@ pub fn Round.sell(edit self, pen: Int, edit ledger: Ledger) -> Notice {
   claim result is :sold(sold)
     and ledger.purchases == old ledger.purchases + [sold]
     and sold.pen == pen
+    and (old @lot.pens).has(Pen { number: pen, head: sold.head })
+    and sold.source == @offer?.source
     and sold.buyer == @offer?.buyer
     and sold.price == @offer?.price
   claim ledger.apart_from(@number) == (old ledger).apart_from(@number)
