@@ -42,6 +42,15 @@ test "a tie goes to the earlier bidder, wherever the increments fall" {
   expect contest([200, 200]) == [(0, 200)]
 }
 
+test "among three or more, ties for both first and second place go to the earlier bidder" {
+  expect contest([250, 250, 250]) == [(1, 245), (0, 250)]
+  expect contest([250, 250, 300, 250]) == [(0, 250), (2, 255)]
+  expect contest([220, 250, 250, 250]) == [(2, 245), (1, 250)]
+  expect contest([250, 250, 250], leader: each(0, 2)) == [(1, 245), (0, 250)]
+  expect contest([250, 250, 250], leader: 1) == [(0, 250)]
+  expect contest([200, 200, 200], leader: 0) == [(1, 200)]
+}
+
 test "a leader who can afford only the ask loses to a rival who bids it" {
   expect contest([204, 200], leader: 0) == [(1, 200)]
 }

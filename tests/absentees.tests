@@ -77,6 +77,18 @@ test "an absentee who's runner-up takes the rest only if the winner's price is w
   }
 }
 
+test "of three equal orders, the oldest wins and the next oldest is runner-up" {
+  buyers = each([201, 202, 203], [203, 202, 201], [202, 203, 201])
+  var clerk = Clerk()
+  for buyer in buyers {
+    _ = clerk.leave_order(order_of(buyer, 40, [(11, 25_000), (12, 25_000)]))
+  }
+
+  _ = clerk.open(lot_of(1, [40, 40]), 24_000, 100)
+  _ = clerk.hammer(1, 25_000)
+  expect sales(clerk) == [(11, buyers[0], 25_000), (12, buyers[1], 25_000)]
+}
+
 test "an order that comes after the hammer waits for the next round" {
   var clerk = selling([20, 30])
   _ = clerk.bid(1, bob, :ringside, 200)

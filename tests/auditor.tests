@@ -111,23 +111,56 @@ pub fn Auditor.hear_bid(edit self, edit notices: List<Notice>) -> Bid {
   bid
 }
 
+fn Auditor.would_pay(self, buyer: Int, price: Int) -> Bool { not @wanted(buyer, price).is_empty() }
+
+// Returns the absentees who would pay the ask, by highest limit and then by oldest order.
+fn Auditor.contenders(self) -> List<Int> {
+  @orders
+    .filter(order => @would_pay(order.buyer, @ask()))
+    .sorted_by(order => {
+      prices = order.limits.map(limit => limit.max_price)
+      -(prices.filter(price => @would_pay(order.buyer, price)).max() else panic("they would pay"))
+    })
+    .map(order => order.buyer)
+}
+
+// Returns the absentees whom the clerk should bid for now, in the order of their bids.
+fn Auditor.due_to_bid(self) -> List<Int> {
+  if not @is_bidding(@round) { return [] }
+  front = @contenders().first_items(2)
+  waiting = front.filter(buyer => not @leads(buyer))
+  if front.size < 2 { return waiting }
+  if not @would_pay(front[0], @ask() + @increment) { return [waiting[0]] }
+  if @leads(front[1]) { [front[0]] } else { front.reversed() }
+}
+
 // Expects all the remaining notices to be of bids that the orders call for, with none left out.
 pub fn Auditor.hear_absentees(edit self, take notices: List<Notice>) {
   var rest = notices
-  while not rest.is_empty() {
+  for buyer in @due_to_bid() {
     ask = @ask()
     bid = @hear_bid(edit rest)
-    expect bid.source is :absentee and not @wanted(bid.buyer, bid.price).is_empty()
+    expect bid.buyer == buyer and bid.source is :absentee and @would_pay(buyer, bid.price)
     expect (bid.price - ask) % @increment == 0
-    expect bid.price == ask or @orders.any(rival => {
-      rival.buyer != bid.buyer and not @wanted(rival.buyer, bid.price - @increment).is_empty()
-    })
+    expect bid.price == ask or @has_rival(buyer, bid.price - @increment)
+
+    // The last bid goes one increment past the others if it can, and one before it is just behind.
+    if rest.is_empty() {
+      expect not (@has_rival(buyer, bid.price) and @would_pay(buyer, bid.price + @increment))
+    } else {
+      expect rest[0] is :accepted(next) and next.price == @ask()
+    }
   }
 
+  expect rest.is_empty()
   if not @is_bidding(@round) { return }
   for order in @orders {
-    expect @leads(order.buyer) or @wanted(order.buyer, @ask()).is_empty()
+    expect @leads(order.buyer) or not @would_pay(order.buyer, @ask())
   }
+}
+
+fn Auditor.has_rival(self, buyer: Int, price: Int) -> Bool {
+  @orders.any(rival => rival.buyer != buyer and @would_pay(rival.buyer, price))
 }
 
 pub fn Auditor.compare(self, clerk: Clerk) {
