@@ -40,12 +40,36 @@ pub fn bid_for(bidders: [Bidder], edit round: Round) -> List<Notice> {
     }
   }
 
+  // The winner goes a whole increment past the others, if they can afford to.
+  claim if round.leader is some(bid) and round.leader != old round.leader {
+    bidders.all(other => other.buyer == bid.buyer or other.ceiling < bid.price)
+      or bidders.all(bidder => bidder.ceiling < round.ask())
+  }
+
+  // The lead goes to the first in rank. But if they had it already, and can afford only the ask,
+  // the next in rank gets it at that price.
+  claim if round.leader is some(bid) and round.leader != old round.leader {
+    ranks_first(bid.buyer, bidders, apart_from: none)
+      or old round.leader is some(beaten)
+        and ranks_first(beaten.buyer, bidders, apart_from: none)
+        and ranks_first(bid.buyer, bidders, apart_from: beaten.buyer)
+        and bid.price == (old round).ask()
+        and bidders.all(bidder => bidder.ceiling < round.ask())
+  }
+
+  // The runner-up is the next in rank, unless a single bid at the ask has settled it.
+  claim if round.leader is some(bid) and round.leader != old round.leader {
+    if bid.price == (old round).ask() {
+      round.runner_up == old round.leader
+    } else {
+      round.runner_up is some(beaten) and ranks_first(beaten.buyer, bidders, apart_from: bid.buyer)
+    }
+  }
+
   ask = round.ask()
   step = round.increment
-  able = bidders.filter(bidder => bidder.ceiling >= ask)
-  best = able.max_by(bidder => bidder.ceiling) else return []
-  others = able.filter(bidder => bidder.buyer != best.buyer)
-  rival = others.max_by(bidder => bidder.ceiling) else {
+  best = strongest(bidders, ask, apart_from: none) else return []
+  rival = strongest(bidders, ask, apart_from: best.buyer) else {
     return if round.is_led_by(best.buyer) { [] } else { place(best, ask, edit round) }
   }
 
@@ -65,6 +89,33 @@ pub fn bid_for(bidders: [Bidder], edit round: Round) -> List<Notice> {
 pub spec fn is_authorized(bid: Bid, bidders: [Bidder]) -> Bool {
   bid.source is :absentee
     and any bidder in bidders { bidder.buyer == bid.buyer and bid.price <= bidder.ceiling }
+}
+
+// Says whether a buyer has the highest ceiling, and is the earliest of those who have it.
+pub spec fn ranks_first(buyer: Int, bidders: [Bidder], apart_from: Int?) -> Bool {
+  any at, bidder in bidders {
+    bidder.buyer == buyer and every other_at, other in bidders {
+      other.buyer == apart_from
+        or other.ceiling < bidder.ceiling
+        or other.ceiling == bidder.ceiling and at <= other_at
+    }
+  }
+}
+
+// Returns the first in rank of those who would pay the ask.
+fn strongest(bidders: [Bidder], ask: Int, apart_from: Int?) -> Bidder? {
+  claim if result is some(found) {
+    bidders.has(found) and found.buyer != apart_from and found.ceiling >= ask
+  }
+
+  claim every other in bidders {
+    other.buyer == apart_from or other.ceiling <= (result?.ceiling else ask - 1)
+  }
+
+  claim if result is some(found) { ranks_first(found.buyer, bidders, apart_from) }
+
+  able = bidders.filter(bidder => bidder.buyer != apart_from and bidder.ceiling >= ask)
+  able.max_by(bidder => bidder.ceiling)
 }
 
 fn place(bidder: Bidder, price: Int, edit round: Round) -> List<Notice> {
