@@ -47,6 +47,22 @@ pub type Clerk {
       and leader.source is :absentee {
         absentee.may_bid(@book, leader, round.lot.pens, @ledger)
       }
+  // No report leaves out an absentee who would pay the ask.
+  claim every pub method {
+    if (old self).is_caught_up() { @is_caught_up() }
+  }
+  // The clerk's bids go to the highest limit and then the oldest order, for both the lead and
+  // second place.
+  claim every pub method {
+    if @ring is some(round)
+        and round.leader?.source == :absentee
+        and round.leader != old @ring?.leader {
+      absentee.leads_by_rank(@book, round, @ledger)
+        and (round.runner_up?.source != :absentee
+          or round.runner_up == old @ring?.leader
+          or absentee.follows_by_rank(@book, round, @ledger))
+    }
+  }
   // Whatever the clerk buys for an absentee is within their price and their total head count.
   claim every pub method {
     every purchase in @ledger.purchases {
@@ -56,7 +72,16 @@ pub type Clerk {
     }
   }
 
-export fn Clerk.new() -> Clerk { Clerk {} }
+spec fn Clerk.is_caught_up(self) -> Bool {
+  round = @ring else return true
+  round.offer is not none or absentee.is_caught_up(@book, round, @ledger)
+}
+
+export fn Clerk.new() -> Clerk {
+  claim result.is_caught_up()
+
+  Clerk {}
+}
 
 // Says what the auctioneer should do now. Read it after each report.
 export fn Clerk.prompt(self) -> Prompt { @ring?.prompt() else :next_lot }

@@ -20,6 +20,62 @@ pub spec fn Instructions.covers(self, buyer: Int, price: Int, pens: [Pen], ledge
   }
 }
 
+// Returns the highest price that the order covers, or 0 if it covers none.
+pub spec fn Instructions.limit(self, buyer: Int, pens: [Pen], ledger: Ledger) -> Int {
+  claim result >= 0
+  claim result == 0 or @covers(buyer, result, pens, ledger)
+  claim not @covers(buyer, result + 1, pens, ledger)
+
+  pen = pens.last() else return 0
+  fits = ledger.total_head(buyer) + pen.head <= @max_head
+  price = if fits and @max_prices.get(pen.number) is some(max_price) { Int(max_price) } else { 0 }
+  max(price, @limit(buyer, pens[..pens.size - 1], ledger))
+}
+
+// Says whether a buyer's order has the highest limit, and is the oldest of those that have it.
+pub spec fn ranks_first(
+  buyer: Int,
+  book: Book,
+  pens: [Pen],
+  ledger: Ledger,
+  apart_from: Int?,
+) -> Bool {
+  any at, order in book.entry_list() {
+    limit = order.value.limit(buyer, pens, ledger)
+    order.key == buyer and every other_at, other in book.entry_list() {
+      other_limit = other.value.limit(other.key, pens, ledger)
+      other.key == apart_from or other_limit < limit or other_limit == limit and at <= other_at
+    }
+  }
+}
+
+// Says whether a round's leader is the first in rank. They may instead be the second, if they've
+// outbid the first at a price that no order can beat.
+pub spec fn leads_by_rank(book: Book, round: Round, ledger: Ledger) -> Bool {
+  pens = round.lot.pens
+  leader = round.leader else return false
+  ranks_first(leader.buyer, book, pens, ledger, apart_from: none)
+    or round.runner_up is some(beaten)
+      and ranks_first(beaten.buyer, book, pens, ledger, apart_from: none)
+      and ranks_first(leader.buyer, book, pens, ledger, apart_from: beaten.buyer)
+      and every buyer, instructions in book {
+        instructions.limit(buyer, pens, ledger) < round.ask()
+      }
+}
+
+// Says whether a round's runner-up is the first in rank after its leader.
+pub spec fn follows_by_rank(book: Book, round: Round, ledger: Ledger) -> Bool {
+  round.runner_up is some(beaten)
+    and ranks_first(beaten.buyer, book, round.lot.pens, ledger, apart_from: round.leader?.buyer)
+}
+
+// Says whether every absentee who would pay the ask is already in the lead.
+pub spec fn is_caught_up(book: Book, round: Round, ledger: Ledger) -> Bool {
+  every buyer, instructions in book {
+    round.is_led_by(buyer) or instructions.limit(buyer, round.lot.pens, ledger) < round.ask()
+  }
+}
+
 pub spec fn may_bid(book: Book, bid: Bid, pens: [Pen], ledger: Ledger) -> Bool {
   book.get(bid.buyer) is some(instructions)
     and instructions.covers(bid.buyer, bid.price, pens, ledger)
@@ -67,6 +123,7 @@ pub fn Instructions.allowance(self, buyer: Int, ledger: Ledger) -> Int {
 pub fn Instructions.ceiling(self, buyer: Int, pens: [Pen], ledger: Ledger) -> Price? {
   proved require every pen in pens { pen.head >= 1 }
   claim if result is some(ceiling) { @covers(buyer, ceiling, pens, ledger) }
+  claim (result else 0) == @limit(buyer, pens, ledger)
 
   wanted = pens.filter(pen => @max_prices.has(pen.number))
   if wanted.is_empty() { return none }  // This spares most orders a pass over the ledger.
@@ -85,13 +142,48 @@ pub fn bid(book: Book, edit round: Round, ledger: Ledger) -> List<Notice> {
   claim round.leader == old round.leader
     or round.leader is some(placed) and may_bid(book, placed, round.lot.pens, ledger)
 
-  var bidders = List<Bidder>()
-  for buyer, instructions in book {
-    ceiling = instructions.ceiling(buyer, round.lot.pens, ledger) else continue
-    bidders.push(Bidder { buyer, ceiling })
+  claim is_caught_up(book, round, ledger)
+  claim round.leader == old round.leader or leads_by_rank(book, round, ledger)
+  claim if round.leader is some(placed) and round.leader != old round.leader {
+    if placed.price == (old round).ask() {
+      round.runner_up == old round.leader
+    } else {
+      follows_by_rank(book, round, ledger)
+    }
   }
 
-  proxy.bid_for(bidders, edit round)
+  proxy.bid_for(bidders_for(book, round.lot.pens, ledger), edit round)
+}
+
+// Returns the absentees who want one of these pens and have room for it, oldest order first.
+fn bidders_for(book: Book, pens: [Pen], ledger: Ledger) -> List<Bidder> {
+  proved require every pen in pens { pen.head >= 1 }
+  claim every bidder in result {
+    book.get(bidder.buyer) is some(instructions)
+      and instructions.limit(bidder.buyer, pens, ledger) == bidder.ceiling
+  }
+
+  claim every buyer, instructions in book {
+    instructions.limit(buyer, pens, ledger) == 0 or any bidder in result { bidder.buyer == buyer }
+  }
+
+  // They keep the book's order, and so rank as their orders do.
+  claim result.map(bidder => bidder.buyer)
+    == book.entry_list()
+      .filter(order => order.value.limit(order.key, pens, ledger) > 0)
+      .map(order => order.key)
+
+  claim every buyer: Int {
+    every apart_from: Int? {
+      if proxy.ranks_first(buyer, result, apart_from) {
+        ranks_first(buyer, book, pens, ledger, apart_from)
+      }
+    }
+  }
+
+  book.filter_map((buyer, instructions) => {
+    Bidder { buyer, ceiling: try instructions.ceiling(buyer, pens, ledger) }
+  })
 }
 
 // Takes an absentee's turn to choose, and buys each pen that's within their price and still fits.
