@@ -33,6 +33,8 @@ pub type Clerk {
   claim every pub method {
     if fails { identical(self, old self) }
   }
+  // An order stays as its buyer left it, and keeps its place, through every other kind of report.
+  claim every pub method except [leave_order, withdraw_order] { identical(@book, old @book) }
   // A buyer's own bid is never made or altered by any other report.
   claim every pub method except [bid] {
     if @ring?.leader is some(leader) and leader.source is not :absentee {
@@ -95,12 +97,37 @@ export fn Clerk.pens_in_ring(self) -> List<Pen> {
 export fn Clerk.purchases(self) -> List<Purchase> { @ledger.purchases }
 
 // Returns how many more head the clerk may buy for a buyer, or none if they have no order.
-export fn Clerk.allowance(self, buyer: Int) -> Int? { @book.get(buyer)?.allowance(buyer, @ledger) }
+export fn Clerk.allowance(self, buyer: Int) -> Int? {
+  claim (result is not none) == @book.has(buyer)
+  claim if result is some(head) {
+    head == max(@book[buyer].max_head - @ledger.total_head(buyer), 0)
+  }
+
+  @book.get(buyer)?.allowance(buyer, @ledger)
+}
 
 // Takes an absent buyer's order, which applies at once, even to the pens in the ring. It replaces
 // any that they had, and is then the newest in a tie. If the clerk's bid for them is leading, the
 // new order has to cover that bid.
 export fn Clerk.leave_order(edit self, order: Order) -> List<Notice> fails Refusal {
+  // It's filed under its buyer, just as they wrote it, and as the newest.
+  claim if succeeds {
+    @book.get(order.buyer) is some(filed) and filed.are_as_written(order)
+  }
+
+  claim if succeeds { @book.entry_list().last()?.key == order.buyer }
+
+  // The other orders stay as they were, and in the same order.
+  claim identical(absentee.others(@book, order.buyer), absentee.others(old @book, order.buyer))
+  claim every other: Int {
+    other == order.buyer or identical(@book.get(other), (old @book).get(other))
+  }
+
+  // One that makes sense is taken, unless it would go back on the clerk's leading bid.
+  claim if old @ring?.absentee_bid_by(order.buyer) is none {
+    succeeds == absentee.is_well_formed(order)
+  }
+
   buyer = order.buyer
   instructions = Instructions(order)
   if @ring is some(current) and current.absentee_bid_by(buyer) is some(standing) {
@@ -115,6 +142,13 @@ export fn Clerk.leave_order(edit self, order: Order) -> List<Notice> fails Refus
 
 // Stops bidding and buying for a buyer. It's refused while the clerk's bid for them is leading.
 export fn Clerk.withdraw_order(edit self, buyer: Int) -> List<Notice> fails Refusal {
+  claim succeeds == ((old @book).has(buyer) and old @ring?.absentee_bid_by(buyer) is none)
+
+  // That order goes, and the others stay as they were.
+  claim if succeeds {
+    identical(@book.entry_list(), absentee.others(old @book, buyer))
+  }
+
   if not @book.has(buyer) { fail :no_order }
   if @ring?.absentee_bid_by(buyer) is not none { fail :bid_stands }
   @book.retain((other, _) => other != buyer)

@@ -89,14 +89,33 @@ pub spec fn is_within_order(book: Book, purchase: Purchase, ledger: Ledger) -> B
     and ledger.total_head(purchase.buyer) <= instructions.max_head
 }
 
+// Says whether these are just what the buyer wrote, with every pen, in the order that they gave.
+pub spec fn Instructions.are_as_written(self, order: Order) -> Bool {
+  entries = @max_prices.entry_list()
+  @max_head == order.max_head
+    and entries.size == order.limits.size
+    and every at, limit in order.limits {
+      entries[at].key == limit.pen and entries[at].value == limit.max_price
+    }
+}
+
+// Says whether an order is for at least one head and one pen, with one valid price for each pen.
+pub spec fn is_well_formed(order: Order) -> Bool {
+  order.max_head >= 1 and order.limits.size >= 1 and every at, limit in order.limits {
+    1 <= limit.max_price <= terms.max_price
+      and every earlier in order.limits[..at] { earlier.pen != limit.pen }
+  }
+}
+
+// Returns everybody else's orders, oldest first.
+pub spec fn others(book: Book, buyer: Int) -> [MapEntry<Int, Instructions>] {
+  book.entry_list().filter(order => order.key != buyer)
+}
+
 pub fn Instructions.new(order: Order) -> Instructions fails Refusal {
   // They're just what the buyer wrote.
-  claim if succeeds { result.max_head == order.max_head }
-  claim if succeeds {
-    every pen, max_price in result.max_prices {
-      any limit in order.limits { limit.pen == pen and limit.max_price == max_price }
-    }
-  }
+  claim if succeeds { result.are_as_written(order) }
+  claim succeeds == is_well_formed(order)
 
   max_head = Head.of(order.max_head) else fail :bad_head_count
   if order.limits.is_empty() { fail :no_pens }

@@ -48,3 +48,24 @@ test "an order that's replaced loses its place in a tie" {
   _ = clerk.open(lot_of(1, [20]), 200, 5)
   expect leader(clerk) == bid_of(bob, :absentee, 250)
 }
+
+test "many orders outlast every kind of report, and each other's changes" {
+  var clerk = Clerk()
+  for buyer in 1..=300 { _ = clerk.leave_order(order_of(buyer, buyer, [(21, 250)])) }
+  _ = clerk.withdraw_order(1)
+  _ = clerk.leave_order(order_of(2, 2, [(21, 250)]))
+
+  _ = clerk.open(lot_of(1, [20, 30]), 200, 5)
+  _ = clerk.set_ask(1, 190)
+  _ = clerk.set_increment(1, 10)
+  _ = clerk.bid(1, 999, :online, 190)
+  _ = clerk.hammer(1, 190)
+  _ = clerk.choose(1, 999, [11])
+  _ = clerk.reopen(1, 200, 5)
+  _ = clerk.pass(3)
+
+  expect clerk.allowance(1) is none
+  for buyer in 2..=300 { expect clerk.allowance(buyer) == buyer }
+  _ = clerk.open(lot_of(2, [1]), 200, 5)
+  expect leader(clerk) == bid_of(3, :absentee, 250, 4)
+}
