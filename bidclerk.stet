@@ -35,6 +35,11 @@ pub type Clerk {
   }
   // An order stays as its buyer left it, and keeps its place, through every other kind of report.
   claim every pub method except [leave_order, withdraw_order] { identical(@book, old @book) }
+  // Only a hammer or a choice adds to the purchases, and only a dispute takes from them.
+  claim every pub method except [hammer, choose, reopen] {
+    @ledger.purchases == old @ledger.purchases
+  }
+  claim every pub method except [reopen] { (old @ledger.purchases).is_prefix_of(@ledger.purchases) }
   // A buyer's own bid is never made or altered by any other report.
   claim every pub method except [bid] {
     if @ring?.leader is some(leader) and leader.source is not :absentee {
@@ -94,7 +99,11 @@ export fn Clerk.pens_in_ring(self) -> List<Pen> {
 }
 
 // Returns every pen that has been sold, oldest first.
-export fn Clerk.purchases(self) -> List<Purchase> { @ledger.purchases }
+export fn Clerk.purchases(self) -> List<Purchase> {
+  claim result == @ledger.purchases
+
+  @ledger.purchases
+}
 
 // Returns how many more head the clerk may buy for a buyer, or none if they have no order.
 export fn Clerk.allowance(self, buyer: Int) -> Int? {
