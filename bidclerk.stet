@@ -40,6 +40,22 @@ pub type Clerk {
     @ledger.purchases == old @ledger.purchases
   }
   claim every pub method except [reopen] { (old @ledger.purchases).is_prefix_of(@ledger.purchases) }
+  // The opening price and the increment are the last that the auctioneer named, even when bidding
+  // reopens for the rest of a lot.
+  claim every pub method except [open, set_ask, reopen] {
+    @ring is none or @ring?.opening == old @ring?.opening
+  }
+  claim every pub method except [open, set_increment, reopen] {
+    @ring is none or @ring?.increment == old @ring?.increment
+  }
+  // A round's number stands for one run of bidding on one set of pens, so a late bid can't land on
+  // other cattle.
+  claim every pub method {
+    @rounds_opened >= old @rounds_opened
+      and if @ring is some(round) and round.number <= old @rounds_opened {
+        old @ring is some(before) and round.continues(before)
+      }
+  }
   // A buyer's own bid is never made or altered by any other report.
   claim every pub method except [bid] {
     if @ring?.leader is some(leader) and leader.source is not :absentee {
@@ -84,6 +100,10 @@ spec fn Clerk.is_caught_up(self) -> Bool {
   round.offer is not none or absentee.is_caught_up(@book, round, @ledger)
 }
 
+spec fn Clerk.is_bidding(self, round: Int) -> Bool {
+  @ring?.number == round and @ring?.offer is none
+}
+
 export fn Clerk.new() -> Clerk {
   claim result.is_caught_up()
 
@@ -91,10 +111,29 @@ export fn Clerk.new() -> Clerk {
 }
 
 // Says what the auctioneer should do now. Read it after each report.
-export fn Clerk.prompt(self) -> Prompt { @ring?.prompt() else :next_lot }
+export fn Clerk.prompt(self) -> Prompt {
+  claim match result {
+    :next_lot => @ring is none
+    :choice(offer) => @ring?.offer == offer
+    :ask(ask) => @is_bidding(ask.round) and ask.leader == @ring?.leader
+  }
+
+  // The ask is the opening price until somebody bids, and then one increment above the leader.
+  claim if result is :ask(ask) and @ring is some(round) {
+    if ask.leader is some(leader) {
+      ask.price == leader.price + round.increment
+    } else {
+      ask.price == round.opening
+    }
+  }
+
+  @ring?.prompt() else :next_lot
+}
 
 // Returns the pens that are for sale in the ring now.
 export fn Clerk.pens_in_ring(self) -> List<Pen> {
+  claim if @ring is some(round) { result == round.lot.pens } else { result.is_empty() }
+
   if @ring is some(round) { round.lot.pens } else { [] }
 }
 
@@ -166,6 +205,13 @@ export fn Clerk.withdraw_order(edit self, buyer: Int) -> List<Notice> fails Refu
 
 // Brings a lot into the empty ring, and opens a round of bidding at the price `ask`.
 export fn Clerk.open(edit self, lot: Lot, ask: Int, increment: Int) -> List<Notice> fails Refusal {
+  claim if succeeds {
+    old @ring is none
+      and @ring is some(round)
+      and round.lot == lot
+      and round.opens_at(ask, increment)
+  }
+
   if @ring is not none { fail :ring_busy }
   opening = checked_price(ask)
   step = checked_price(increment)
@@ -190,12 +236,17 @@ export fn Clerk.bid(edit self, round: Int, buyer: Int, channel: Channel, price: 
       and ask.price <= price <= terms.max_price
       and ask.leader?.buyer != buyer)
 
+  // However late it is, it never takes the lead from a bid that's as high.
+  claim if succeeds and old @ring?.leader is some(beaten) { price > beaten.price }
+
   // It's taken at the price that was offered, and any other bid that follows is an absentee's.
   claim if succeeds {
     result.first() is some(:accepted(taken))
       and taken.round == round
       and taken.buyer == buyer
       and taken.price == price
+      and taken.source == (if channel is :online { :online } else { :ringside })
+      and @is_bidding(round)
       and @ring?.leader is some(leader)
       and (leader == taken or leader.source is :absentee)
   }
@@ -210,6 +261,9 @@ export fn Clerk.bid(edit self, round: Int, buyer: Int, channel: Channel, price: 
 
 // Changes how far above the leading bid the next one has to be.
 export fn Clerk.set_increment(edit self, round: Int, increment: Int) -> List<Notice> fails Refusal {
+  claim succeeds == ((old self).is_bidding(round) and terms.is_price(increment))
+  claim if succeeds { @is_bidding(round) and @ring?.increment == increment }
+
   edit current = @ring else fail :wrong_round
   current.check_bidding(round)
   current.set_increment(checked_price(increment))
@@ -218,6 +272,10 @@ export fn Clerk.set_increment(edit self, round: Int, increment: Int) -> List<Not
 
 // Changes the opening price, while nobody has bid.
 export fn Clerk.set_ask(edit self, round: Int, ask: Int) -> List<Notice> fails Refusal {
+  claim succeeds
+    == ((old self).is_bidding(round) and old @ring?.leader is none and terms.is_price(ask))
+  claim if succeeds { @is_bidding(round) and @ring?.opening == ask }
+
   edit current = @ring else fail :wrong_round
   current.check_bidding(round)
   current.set_opening(checked_price(ask))
@@ -303,6 +361,11 @@ export fn Clerk.reopen(edit self, round: Int, ask: Int, increment: Int) -> List<
   claim if succeeds { @ledger.purchases == (old @ledger).apart_from(round) }
   claim identical(@book, old @book)
 
+  // Bidding starts afresh, at the auctioneer's price.
+  claim if succeeds {
+    @ring is some(again) and again.number > old @rounds_opened and again.opens_at(ask, increment)
+  }
+
   // Its pens are for sale again.
   claim if succeeds {
     every purchase in old @ledger.purchases {
@@ -313,7 +376,7 @@ export fn Clerk.reopen(edit self, round: Int, ask: Int, increment: Int) -> List<
   }
 
   // A sale can always be reopened once the ring is empty.
-  claim if old @ring is none and 1 <= ask <= terms.max_price and 1 <= increment <= terms.max_price {
+  claim if old @ring is none and terms.is_price(ask) and terms.is_price(increment) {
     succeeds == (old @ledger.purchases).any(purchase => purchase.round == round)
   }
 
@@ -349,7 +412,7 @@ fn Clerk.lot_to_reopen(self, round: Int, disputed: [Purchase]) -> Lot fails Refu
 fn Clerk.start_round(edit self, lot: Lot, opening: Price, increment: Price) -> List<Notice> {
   proved require every pen in lot.pens { pen.head >= 1 and not @ledger.has_sold(pen.number) }
   claim identical(@book, old @book) and @ledger == old @ledger and @ring?.lot == lot
-  claim @ring is some(round) and (round.leader is none or round.leader?.source == :absentee)
+  claim @ring is some(round) and round.opens_at(opening, increment)
 
   @rounds_opened += 1
   @ring = Round(@rounds_opened, lot, opening, increment)

@@ -102,7 +102,7 @@ pub spec fn Instructions.are_as_written(self, order: Order) -> Bool {
 // Says whether an order is for at least one head and one pen, with one valid price for each pen.
 pub spec fn is_well_formed(order: Order) -> Bool {
   order.max_head >= 1 and order.limits.size >= 1 and every at, limit in order.limits {
-    1 <= limit.max_price <= terms.max_price
+    terms.is_price(limit.max_price)
       and every earlier in order.limits[..at] { earlier.pen != limit.pen }
   }
 }

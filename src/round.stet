@@ -41,6 +41,26 @@ pub fn Round.ask(self) -> Int {
   if @leader is some(leader) { leader.price + @increment } else { @opening }
 }
 
+// Says whether bidding is open on these terms, and nobody but the clerk has bid yet.
+pub spec fn Round.opens_at(self, opening: Int, increment: Int) -> Bool {
+  @opening == opening
+    and @increment == increment
+    and @offer is none
+    and (@leader is none or @leader?.source == :absentee)
+    and (@runner_up is none or @runner_up?.source == :absentee)
+}
+
+// Says whether this can be a later state of the same round. Until the hammer the pens are the same
+// and the lead only goes up, and after it the bids are settled.
+pub spec fn Round.continues(self, before: Round) -> Bool {
+  has_same_bids = @leader == before.leader and @runner_up == before.runner_up
+  if @number != before.number { return false }
+  if @offer is not none { return has_same_bids }
+  before.offer is none
+    and @lot == before.lot
+    and (has_same_bids or @leader is some(leader) and leader.price > (before.leader?.price else 0))
+}
+
 pub fn Round.is_led_by(self, buyer: Int) -> Bool {
   @leader is some(leader) and leader.buyer == buyer
 }

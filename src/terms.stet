@@ -144,6 +144,8 @@ export fn Refusal.explain(self) -> Text {
   }
 }
 
+pub spec fn is_price(cents: Int) -> Bool { 1 <= cents <= max_price }
+
 // Checks a price or an increment that the sale program reported.
 pub fn checked_price(cents: Int) -> Price fails Refusal { Price.of(cents) else fail :bad_price }
 
