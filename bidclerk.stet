@@ -10,7 +10,8 @@ import ./src/absentee { Book, Instructions }
 import ./src/ledger { Ledger }
 import ./src/round { Round }
 import ./src/terms {
-  Bid, Channel, Lot, Notice, Order, Pen, Price, Prompt, Purchase, Refusal, Source, checked_price,
+  Bid, Channel, Lot, Notice, Order, Pen, Price, Prompt, Purchase, Refusal, Source, Turn,
+  checked_price,
 }
 
 // The state of one sale, in one ring.
@@ -21,6 +22,7 @@ pub type Clerk {
   book: Book = Map(),
 }
   claim if @ring is some(round) { round.is_unsold(@ledger) }
+  claim if @ring is some(round) { not round.lot.pens.is_empty() }
   // Round numbers aren't used again, and a round has no purchases until its hammer falls.
   claim @ring is none or @ring?.number == @rounds_opened
   claim every purchase in @ledger.purchases {
@@ -102,6 +104,24 @@ spec fn Clerk.is_caught_up(self) -> Bool {
 
 spec fn Clerk.is_bidding(self, round: Int) -> Bool {
   @ring?.number == round and @ring?.offer is none
+}
+
+// Says whether the right thing has followed a turn in a round. The pens that are left go from the
+// winner to the runner-up, and from there to a new round. An absentee's turn needs no answer.
+spec fn Clerk.follows_turn(self, turn: Turn, before: Round) -> Bool {
+  round = @ring else return true
+  if turn is :winner and before.runner_up is some(next) and next.source is not :absentee {
+    round.number == before.number
+      and round.offer?.turn == :runner_up
+      and round.offer?.buyer == next.buyer
+  } else {
+    round.number > before.number and round.opens_at(before.opening, before.increment)
+  }
+}
+
+// Says whether the ring has what's left of these pens, and no others.
+spec fn Clerk.has_rest_of(self, pens: [Pen]) -> Bool {
+  @ledger.leaves(if @ring is some(round) { round.lot.pens } else { [] }, pens)
 }
 
 export fn Clerk.new() -> Clerk {
@@ -292,6 +312,22 @@ export fn Clerk.hammer(edit self, round: Int, price: Int) -> List<Notice> fails 
       and @ledger.adds_only_at(price, old @ledger)
   }
 
+  claim succeeds == ((old self).is_bidding(round) and old @ring?.leader?.price == price)
+
+  // The winner has the first turn, which waits for an answer if they have a choice to make.
+  claim if succeeds and old @ring is some(before) and before.leader is some(winner) {
+    if winner.source is not :absentee and before.lot.pens.size > 1 {
+      @ring?.offer?.turn == :winner
+        and @ring?.offer?.buyer == winner.buyer
+        and @ring?.number == round
+        and @ledger == old @ledger
+    } else {
+      @follows_turn(:winner, before)
+    }
+  }
+
+  claim if succeeds and old @ring is some(before) { @has_rest_of(before.lot.pens) }
+
   claim if succeeds { @ledger.apart_from(round) == old @ledger.purchases }
   claim identical(@book, old @book)
 
@@ -320,6 +356,21 @@ export fn Clerk.choose(edit self, round: Int, buyer: Int, pens: [Int]) -> List<N
       and @ledger.adds_only_at(offer.price, old @ledger)
   }
 
+  // A choice is accepted just when it's of different pens in the ring, and a winner's has one.
+  claim succeeds
+    == (old @ring is some(before)
+      and before.offer is some(offer)
+      and offer.round == round
+      and offer.buyer == buyer
+      and (offer.turn is :runner_up or pens.size >= 1)
+      and every pen in pens {
+        pens.count_of(pen) == 1 and before.lot.pens.any(other => other.number == pen)
+      })
+
+  claim if succeeds and old @ring is some(before) and before.offer is some(offer) {
+    @follows_turn(offer.turn, before) and @has_rest_of(before.lot.pens)
+  }
+
   claim @ledger.apart_from(round) == (old @ledger).apart_from(round)
   claim identical(@book, old @book)
 
@@ -330,6 +381,12 @@ export fn Clerk.choose(edit self, round: Int, buyer: Int, pens: [Int]) -> List<N
   for pen in pens {
     invariant current.offer == old @ring?.offer and current.leader == old @ring?.leader
     invariant current.is_unsold(@ledger) and current.number == round
+    invariant old @ring is some(before)
+      and @ledger.leaves(current.lot.pens, before.lot.pens)
+      and current.runner_up == before.runner_up
+      and current.opening == before.opening
+      and current.increment == before.increment
+    invariant (old @ledger.purchases).is_prefix_of(@ledger.purchases)
     invariant every purchase in @ledger.purchases {
       (old @ledger.purchases).has(purchase) or purchase.source is not :absentee
     }
@@ -410,6 +467,7 @@ fn Clerk.lot_to_reopen(self, round: Int, disputed: [Purchase]) -> Lot fails Refu
 }
 
 fn Clerk.start_round(edit self, lot: Lot, opening: Price, increment: Price) -> List<Notice> {
+  proved require not lot.pens.is_empty()
   proved require every pen in lot.pens { pen.head >= 1 and not @ledger.has_sold(pen.number) }
   claim identical(@book, old @book) and @ledger == old @ledger and @ring?.lot == lot
   claim @ring is some(round) and round.opens_at(opening, increment)
@@ -435,6 +493,10 @@ fn Clerk.end_turn(edit self, take round: Round) -> List<Notice> {
     or @ring?.leader?.source == :absentee
 
   claim if old round.offer is some(turn) { @ledger.adds_only_at(turn.price, old @ledger) }
+
+  claim if old round.offer is some(offer) { @follows_turn(offer.turn, old round) }
+  claim @has_rest_of(old round.lot.pens) and @is_caught_up()
+  claim (old @ledger.purchases).is_prefix_of(@ledger.purchases)
 
   // Only the runner-up may buy here, and within their order.
   claim every purchase in @ledger.purchases {

@@ -1,6 +1,6 @@
 // The record of who bought each pen.
 
-import ./terms { Purchase }
+import ./terms { Pen, Purchase }
 
 pub type Ledger { pub readonly purchases: List<Purchase> = [] }
   // No pen is sold twice.
@@ -38,6 +38,12 @@ pub spec fn Ledger.apart_from(self, round: Int) -> [Purchase] {
 // Says whether all that's been sold since an earlier ledger went at one price.
 pub spec fn Ledger.adds_only_at(self, price: Int, earlier: Ledger) -> Bool {
   every purchase in @purchases { earlier.purchases.has(purchase) or purchase.price == price }
+}
+
+// Says whether each of some pens is either sold or among the rest, which has no other pens.
+pub spec fn Ledger.leaves(self, rest: [Pen], pens: [Pen]) -> Bool {
+  (every pen in rest { pens.has(pen) })
+    and every pen in pens { @has_sold(pen.number) or rest.has(pen) }
 }
 
 pub fn Ledger.reverse(edit self, round: Int) {

@@ -168,7 +168,7 @@ pub fn Round.sell(edit self, pen: Int, edit ledger: Ledger) -> Notice {
     and sold.buyer == @offer?.buyer
     and sold.price == @offer?.price
   claim ledger.apart_from(@number) == (old ledger).apart_from(@number)
-  claim @is_unsold(ledger)
+  claim @is_unsold(ledger) and ledger.leaves(@lot.pens, old @lot.pens)
 
   Offer { buyer, source, price, .. } = @offer else panic("it's somebody's turn")
   head = @head_in(pen) else panic("the pen is in the ring")
