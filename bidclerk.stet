@@ -107,9 +107,16 @@ spec fn Clerk.is_bidding(self, round: Int) -> Bool {
 }
 
 // Says whether the right thing has followed a turn in a round. The pens that are left go from the
-// winner to the runner-up, and from there to a new round. An absentee's turn needs no answer.
+// winner to the runner-up, and from there to a new round. An absent runner-up isn't waited for, and
+// has already taken what their order calls for.
 spec fn Clerk.follows_turn(self, turn: Turn, before: Round) -> Bool {
   round = @ring else return true
+  if before.absentee_after(turn) is some(next)
+      and before.leader is some(winner)
+      and not absentee.wants_none(@book, next.buyer, winner.price, round.lot.pens, @ledger) {
+    return false
+  }
+
   if turn is :winner and before.runner_up is some(next) and next.source is not :absentee {
     round.number == before.number
       and round.offer?.turn == :runner_up
@@ -322,11 +329,20 @@ export fn Clerk.hammer(edit self, round: Int, price: Int) -> List<Notice> fails 
         and @ring?.number == round
         and @ledger == old @ledger
     } else {
-      @follows_turn(:winner, before)
+      @ledger.adds_in_turn(winner, before.absentee_after(:winner), from: old @ledger.purchases.size)
+        and @follows_turn(:winner, before)
     }
   }
 
   claim if succeeds and old @ring is some(before) { @has_rest_of(before.lot.pens) }
+
+  // A winner who's absent isn't made to bid again for a pen that their order would have taken.
+  claim if succeeds
+      and old @ring?.leader is some(winner)
+      and winner.source is :absentee
+      and @ring is some(rest) {
+    absentee.wants_none(@book, winner.buyer, price, rest.lot.pens, @ledger)
+  }
 
   claim if succeeds { @ledger.apart_from(round) == old @ledger.purchases }
   claim identical(@book, old @book)
@@ -371,6 +387,14 @@ export fn Clerk.choose(edit self, round: Int, buyer: Int, pens: [Int]) -> List<N
     @follows_turn(offer.turn, before) and @has_rest_of(before.lot.pens)
   }
 
+  // The buyer gets the pens that they named, and after them only an absent runner-up may buy.
+  claim if succeeds and old @ring is some(before) and before.offer is some(offer) {
+    start = old @ledger.purchases.size
+    (every at, pen in pens {
+      @ledger.purchases.get(start + at) is some(sold) and sold.pen == pen and sold.buyer == buyer
+    }) and @ledger.adds_only_for(before.absentee_after(offer.turn), from: start + pens.size)
+  }
+
   claim @ledger.apart_from(round) == (old @ledger).apart_from(round)
   claim identical(@book, old @book)
 
@@ -378,7 +402,13 @@ export fn Clerk.choose(edit self, round: Int, buyer: Int, pens: [Int]) -> List<N
   current.check_choice(round, buyer, pens)
 
   var notices = List<Notice>()
-  for pen in pens {
+  for at, pen in pens {
+    invariant @ledger.purchases.size == old @ledger.purchases.size + at
+    invariant every done in 0..at {
+      sold = @ledger.purchases[old @ledger.purchases.size + done]
+      sold.pen == pens[done] and sold.buyer == buyer
+    }
+
     invariant current.offer == old @ring?.offer and current.leader == old @ring?.leader
     invariant current.is_unsold(@ledger) and current.number == round
     invariant old @ring is some(before)
@@ -444,6 +474,8 @@ export fn Clerk.reopen(edit self, round: Int, ask: Int, increment: Int) -> List<
 
   var notices = @ring?.cancellation() else []
   for at, purchase in disputed {
+    invariant every pen in lot.pens { lot.pens.count(other => other.number == pen.number) == 1 }
+    invariant every later in disputed[at..] { not lot.pens.any(pen => pen.number == later.pen) }
     invariant every done in disputed[..at] {
       lot.pens.has(Pen { number: done.pen, head: done.head })
     }
@@ -468,6 +500,7 @@ fn Clerk.lot_to_reopen(self, round: Int, disputed: [Purchase]) -> Lot fails Refu
 
 fn Clerk.start_round(edit self, lot: Lot, opening: Price, increment: Price) -> List<Notice> {
   proved require not lot.pens.is_empty()
+  proved require every pen in lot.pens { lot.pens.count(other => other.number == pen.number) == 1 }
   proved require every pen in lot.pens { pen.head >= 1 and not @ledger.has_sold(pen.number) }
   claim identical(@book, old @book) and @ledger == old @ledger and @ring?.lot == lot
   claim @ring is some(round) and round.opens_at(opening, increment)
@@ -499,6 +532,10 @@ fn Clerk.end_turn(edit self, take round: Round) -> List<Notice> {
   claim (old @ledger.purchases).is_prefix_of(@ledger.purchases)
 
   // Only the runner-up may buy here, and within their order.
+  claim if old round.offer is some(offer) {
+    @ledger.adds_only_for((old round).absentee_after(offer.turn), from: old @ledger.purchases.size)
+  }
+
   claim every purchase in @ledger.purchases {
     (old @ledger.purchases).has(purchase) or absentee.is_within_order(@book, purchase, @ledger)
   }

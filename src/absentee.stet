@@ -81,6 +81,11 @@ pub spec fn may_bid(book: Book, bid: Bid, pens: [Pen], ledger: Ledger) -> Bool {
     and instructions.covers(bid.buyer, bid.price, pens, ledger)
 }
 
+// Says whether a buyer's order would take none of these pens at a price.
+pub spec fn wants_none(book: Book, buyer: Int, price: Int, pens: [Pen], ledger: Ledger) -> Bool {
+  not (book.get(buyer) is some(instructions) and instructions.covers(buyer, price, pens, ledger))
+}
+
 // Says whether a purchase was within its buyer's price, and left them within their head count.
 pub spec fn is_within_order(book: Book, purchase: Purchase, ledger: Ledger) -> Bool {
   book.get(purchase.buyer) is some(instructions)
@@ -229,11 +234,28 @@ pub fn choose(book: Book, edit round: Round, edit ledger: Ledger) -> List<Notice
     other == round.offer?.buyer or ledger.total_head(other) == (old ledger).total_head(other)
   }
 
+  claim every at, purchase in ledger.purchases {
+    at < old ledger.purchases.size
+      or purchase.buyer == round.offer?.buyer and purchase.source == round.offer?.source
+  }
+
+  // It leaves nothing that the order would still take.
+  claim if round.offer is some(turn) {
+    wants_none(book, turn.buyer, turn.price, round.lot.pens, ledger)
+  }
+
   offer = round.offer else panic("it's somebody's turn")
   instructions = book.get(offer.buyer) else return []
 
   var notices = List<Notice>()
   for pen, max_price in instructions.max_prices {
+    invariant every left in round.lot.pens {
+      _rest.has(left.number)
+        or not (instructions.max_prices.get(left.number) is some(limit)
+          and offer.price <= limit
+          and ledger.total_head(offer.buyer) + left.head <= instructions.max_head)
+    }
+
     head = round.head_in(pen) else continue
     if offer.price <= max_price and head <= instructions.allowance(offer.buyer, ledger) {
       notices.push(round.sell(pen, edit ledger))

@@ -1,6 +1,6 @@
 // The record of who bought each pen.
 
-import ./terms { Pen, Purchase }
+import ./terms { Bid, Pen, Purchase }
 
 pub type Ledger { pub readonly purchases: List<Purchase> = [] }
   // No pen is sold twice.
@@ -28,6 +28,10 @@ pub fn Ledger.record(edit self, purchase: Purchase) {
 }
 
 pub fn Ledger.sold_in(self, round: Int) -> List<Purchase> {
+  claim every at, purchase in result {
+    every later in result[at + 1..] { later.pen != purchase.pen }
+  }
+
   @purchases.filter(purchase => purchase.round == round)
 }
 
@@ -38,6 +42,26 @@ pub spec fn Ledger.apart_from(self, round: Int) -> [Purchase] {
 // Says whether all that's been sold since an earlier ledger went at one price.
 pub spec fn Ledger.adds_only_at(self, price: Int, earlier: Ledger) -> Bool {
   every purchase in @purchases { earlier.purchases.has(purchase) or purchase.price == price }
+}
+
+// Says whether all the purchases from a position on are by the maker of a bid.
+pub spec fn Ledger.adds_only_for(self, bid: Bid?, from: Int) -> Bool {
+  every at, purchase in @purchases {
+    at < from or purchase.buyer == bid?.buyer and purchase.source == bid?.source
+  }
+}
+
+// Says whether the purchases from a position on are one or more by the winner, and then any by the
+// next buyer.
+pub spec fn Ledger.adds_in_turn(self, winner: Bid, next: Bid?, from: Int) -> Bool {
+  @purchases.get(from)?.buyer == winner.buyer and every at, purchase in @purchases {
+    at <= from
+      or if purchase.buyer == winner.buyer {
+        @purchases.get(at - 1)?.buyer == winner.buyer
+      } else {
+        purchase.buyer == next?.buyer
+      }
+  }
 }
 
 // Says whether each of some pens is either sold or among the rest, which has no other pens.

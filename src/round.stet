@@ -1,7 +1,7 @@
 // One round of bidding for the pens that are in the ring.
 
 import ./ledger { Ledger }
-import ./terms { Ask, Bid, Lot, Notice, Offer, Pen, Price, Prompt, Purchase, Refusal }
+import ./terms { Ask, Bid, Lot, Notice, Offer, Pen, Price, Prompt, Purchase, Refusal, Turn }
 
 pub type Round {
   pub readonly number: Int,
@@ -16,6 +16,8 @@ pub type Round {
   pub readonly offer: Offer? = none,
 }
   claim every pen in @lot.pens { pen.head >= 1 }
+  // No pen is in the ring twice.
+  claim every pen in @lot.pens { @lot.pens.count(other => other.number == pen.number) == 1 }
   // Nobody has outbid themselves.
   claim if @runner_up is some(beaten) {
     @leader is some(leader) and leader.buyer != beaten.buyer and leader.price > beaten.price
@@ -32,6 +34,7 @@ pub type Round {
 
 pub fn Round.new(number: Int, take lot: Lot, opening: Price, increment: Price) -> Round {
   proved require every pen in lot.pens { pen.head >= 1 }
+  proved require every pen in lot.pens { lot.pens.count(other => other.number == pen.number) == 1 }
 
   Round { number, lot, opening, increment }
 }
@@ -73,6 +76,11 @@ pub fn Round.absentee_bid_by(self, buyer: Int) -> Bid? {
   } else {
     none
   }
+}
+
+// Returns the runner-up's bid, if the clerk chooses for them straight after this turn.
+pub spec fn Round.absentee_after(self, turn: Turn) -> Bid? {
+  if turn is :winner and @runner_up?.source == :absentee { @runner_up } else { none }
 }
 
 pub fn Round.prompt(self) -> Prompt {
@@ -150,6 +158,8 @@ pub fn Round.check_choice(self, number: Int, buyer: Int, pens: [Int]) fails Refu
 
 // Returns a pen's head count, if it's still for sale in this round.
 pub fn Round.head_in(self, number: Int) -> Int? {
+  claim every pen in @lot.pens { pen.number != number or result == pen.head }
+
   @lot.pens.first_where(pen => pen.number == number)?.head
 }
 
