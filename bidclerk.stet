@@ -64,6 +64,17 @@ pub type Clerk {
       leader == old @ring?.leader
     }
   }
+  // A runner-up who bid for themselves held the lead until this report, or was runner-up already.
+  claim every pub method except [bid] {
+    if @ring?.runner_up is some(beaten) and beaten.source is not :absentee {
+      beaten
+        == (if @ring?.leader == old @ring?.leader {
+          old @ring?.runner_up
+        } else {
+          old @ring?.leader
+        })
+    }
+  }
   // The clerk's leading bid for an absentee is within their price for a pen that they have room
   // for.
   claim if @ring is some(round)
@@ -232,11 +243,19 @@ export fn Clerk.withdraw_order(edit self, buyer: Int) -> List<Notice> fails Refu
 
 // Brings a lot into the empty ring, and opens a round of bidding at the price `ask`.
 export fn Clerk.open(edit self, lot: Lot, ask: Int, increment: Int) -> List<Notice> fails Refusal {
+  claim succeeds
+    == (old @ring is none
+      and terms.is_price(ask)
+      and terms.is_price(increment)
+      and lot.pens.size >= 1
+      and every pen in lot.pens {
+        pen.head >= 1
+          and lot.pens.count(other => other.number == pen.number) == 1
+          and not (old @ledger).has_sold(pen.number)
+      })
+
   claim if succeeds {
-    old @ring is none
-      and @ring is some(round)
-      and round.lot == lot
-      and round.opens_at(ask, increment)
+    @ring is some(round) and round.lot == lot and round.opens_at(ask, increment)
   }
 
   if @ring is not none { fail :ring_busy }
@@ -275,7 +294,12 @@ export fn Clerk.bid(edit self, round: Int, buyer: Int, channel: Channel, price: 
       and taken.source == (if channel is :online { :online } else { :ringside })
       and @is_bidding(round)
       and @ring?.leader is some(leader)
-      and (leader == taken or leader.source is :absentee)
+      and if leader == taken {
+        @ring?.runner_up == old @ring?.leader
+      } else {
+        leader.source is :absentee
+          and (@ring?.runner_up == taken or @ring?.runner_up?.source == :absentee)
+      }
   }
 
   edit current = @ring else fail :wrong_round
@@ -429,6 +453,9 @@ export fn Clerk.choose(edit self, round: Int, buyer: Int, pens: [Int]) -> List<N
 
 // Sends the pens in the ring out unsold, before the hammer. They may be opened again later.
 export fn Clerk.pass(edit self, round: Int) -> List<Notice> fails Refusal {
+  claim succeeds == (old self).is_bidding(round)
+  claim if succeeds { @ring is none }
+
   current = @ring else fail :wrong_round
   current.check_bidding(round)
   notices = current.cancellation()
@@ -453,13 +480,30 @@ export fn Clerk.reopen(edit self, round: Int, ask: Int, increment: Int) -> List<
     @ring is some(again) and again.number > old @rounds_opened and again.opens_at(ask, increment)
   }
 
-  // Its pens are for sale again.
+  // Its pens are for sale again, after any that were in the ring, and with no others.
+  claim if succeeds {
+    returned = (old @ledger.purchases)
+      .filter(purchase => purchase.round == round)
+      .map(purchase => Pen { number: purchase.pen, head: purchase.head })
+    @ring is some(again) and again.lot.pens == (old self).pens_in_ring() + returned
+  }
+
   claim if succeeds {
     every purchase in old @ledger.purchases {
       purchase.round != round
         or @ring is some(again)
           and again.lot.pens.has(Pen { number: purchase.pen, head: purchase.head })
     }
+  }
+
+  // The round in the ring can always be reopened. An earlier one never takes away a later round's
+  // hammer, or joins another lot.
+  claim if old @ring is some(current) and terms.is_price(ask) and terms.is_price(increment) {
+    succeeds
+      == (current.number == round
+        or current.offer is none
+          and (old @ledger.purchases).first_where(purchase => purchase.round == round)?.lot
+            == current.lot.number)
   }
 
   // A sale can always be reopened once the ring is empty.

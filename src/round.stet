@@ -173,6 +173,7 @@ pub fn Round.sell(edit self, pen: Int, edit ledger: Ledger) -> Notice {
   claim result is :sold(sold)
     and ledger.purchases == old ledger.purchases + [sold]
     and sold.pen == pen
+    and sold.lot == @lot.number
     and (old @lot.pens).has(Pen { number: pen, head: sold.head })
     and sold.source == @offer?.source
     and sold.buyer == @offer?.buyer
