@@ -7,6 +7,7 @@ import /src/terms { Ask, Bid, Notice, Offer, Order, Pen, Purchase, Turn }
 pub data Auditor {
   orders: List<Order> = [],
   purchases: List<Purchase> = [],
+  lot: Int = 0,
   pens: List<Pen> = [],
   round: Int = 0,
   opening: Int = 0,
@@ -60,7 +61,7 @@ pub fn Auditor.hear_choice(edit self, pens: [Int], edit notices: List<Notice>) {
   expect offer.turn is :runner_up or not pens.is_empty()
   for number in pens {
     :sold(sale) = notices.remove(0) else panic("expected the sale of pen {number}")
-    expect sale.pen == number and @pens.has(Pen { number, head: sale.head })
+    expect sale.lot == @lot and sale.pen == number and @pens.has(Pen { number, head: sale.head })
     expect (sale.round, sale.buyer, sale.source, sale.price)
       == (@round, offer.buyer, offer.source, offer.price)
     expect not @purchases.any(earlier => earlier.pen == number)
@@ -111,7 +112,9 @@ pub fn Auditor.hear_bid(edit self, edit notices: List<Notice>) -> Bid {
   bid
 }
 
-fn Auditor.would_pay(self, buyer: Int, price: Int) -> Bool { not @wanted(buyer, price).is_empty() }
+pub fn Auditor.would_pay(self, buyer: Int, price: Int) -> Bool {
+  not @wanted(buyer, price).is_empty()
+}
 
 // Returns the absentees who would pay the ask, by highest limit and then by oldest order.
 fn Auditor.contenders(self) -> List<Int> {

@@ -2,15 +2,16 @@
 
 import random { Rng }
 import /bidclerk { Clerk }
-import /src/terms { Bid, Lot, Notice, Order, Pen }
+import /src/terms { Channel, Lot, Notice, Order, Pen, Refusal }
 import ./auditor { Auditor }
+import ./faults
 import ./helpers { order_of }
 
 type Report =
   | leave_order(Order)
   | withdraw_order(Int)
   | open(Lot, Int, Int)
-  | bid(Bid)
+  | bid(Int, Int, Channel, Int)
   | set_increment(Int, Int)
   | set_ask(Int, Int)
   | hammer(Int, Int)
@@ -43,7 +44,7 @@ fn draw_report(audit: Auditor, edit rng: Rng) -> Report {
     }
     6..=10 => {
       price = max(audit.ask() + rng.below(4) - 1, 1)
-      :bid(Bid { round, buyer, source: if rng.below(2) == 0 { :online } else { :ringside }, price })
+      :bid(round, buyer, if rng.below(2) == 0 { :online } else { :ringside }, price)
     }
     11 => :set_increment(round, increment)
     12 => :set_ask(round, ask)
@@ -67,12 +68,7 @@ fn send(report: Report, edit clerk: Clerk) -> List<Notice> {
     :leave_order(order) => clerk.leave_order(order)
     :withdraw_order(buyer) => clerk.withdraw_order(buyer)
     :open(lot, ask, increment) => clerk.open(lot, ask, increment)
-    :bid(bid) => clerk.bid(
-      bid.round,
-      bid.buyer,
-      if bid.source is :online { :online } else { :ringside },
-      bid.price,
-    )
+    :bid(round, buyer, channel, price) => clerk.bid(round, buyer, channel, price)
     :set_increment(round, increment) => clerk.set_increment(round, increment)
     :set_ask(round, ask) => clerk.set_ask(round, ask)
     :hammer(round, price) => clerk.hammer(round, price)
@@ -82,43 +78,22 @@ fn send(report: Report, edit clerk: Clerk) -> List<Notice> {
   }
 }
 
-// Returns the price of the clerk's bid for a buyer, if that's leading.
-fn standing_price(audit: Auditor, buyer: Int) -> Int? {
-  bid = try audit.bids.last()
-  if audit.is_bidding(bid.round) and bid.buyer == buyer and bid.source is :absentee {
-    bid.price
-  } else {
-    none
-  }
-}
-
-fn should_accept(report: Report, audit: Auditor) -> Bool {
+// Returns every reason that there is to refuse a report. The clerk may give any one of them.
+fn faults_in(report: Report, audit: Auditor) -> List<Refusal> {
   match report {
-    :leave_order(order) => {
-      price = standing_price(audit, order.buyer) else return true
-      not Auditor { ..audit, orders: [order] }.wanted(order.buyer, price).is_empty()
-    }
-    :withdraw_order(buyer) =>
-      audit.orders.any(order => order.buyer == buyer) and standing_price(audit, buyer) is none
-    :open(lot, _, _) => audit.pens.is_empty()
-      and not lot.pens.any(pen => audit.purchases.any(sale => sale.pen == pen.number))
-    :bid(bid) =>
-      audit.is_bidding(bid.round) and bid.price >= audit.ask() and not audit.leads(bid.buyer)
-    :set_increment(round, _) | :pass(round) => audit.is_bidding(round)
-    :set_ask(round, _) => audit.is_bidding(round) and audit.bids.is_empty()
-    :hammer(round, price) =>
-      audit.is_bidding(round) and audit.bids.last() is some(bid) and bid.price == price
-    :choose(round, buyer, pens) => {
-      offer = audit.turns.first() else return false
-      (offer.round, offer.buyer) == (round, buyer)
-        and (offer.turn is :runner_up or not pens.is_empty())
-        and pens.all(number => audit.pens.any(pen => pen.number == number))
-    }
-    :reopen(round, _, _) => {
-      if round == audit.round and not audit.pens.is_empty() { return true }
-      sale = audit.purchases.first_where(sale => sale.round == round) else return false
-      audit.turns.is_empty() and audit.pens.all(pen => pen.number / 10 == sale.pen / 10)
-    }
+    :leave_order(order) => faults.of_order(order, audit)
+    :withdraw_order(buyer) => faults.of_withdrawal(buyer, audit)
+    :open(lot, ask, increment) => faults.of_prices([ask, increment]) + faults.of_lot(lot, audit)
+    :bid(round, buyer, _, price) =>
+      faults.of_prices([price]) + faults.of_bid(round, buyer, price, audit)
+    :set_increment(round, increment) =>
+      faults.of_prices([increment]) + faults.of_round(round, audit)
+    :set_ask(round, ask) => faults.of_prices([ask]) + faults.of_new_ask(round, audit)
+    :hammer(round, price) => faults.of_hammer(round, price, audit)
+    :choose(round, buyer, pens) => faults.of_choice(round, buyer, pens, audit)
+    :pass(round) => faults.of_round(round, audit)
+    :reopen(round, ask, increment) =>
+      faults.of_prices([ask, increment]) + faults.of_dispute(round, audit)
   }
 }
 
@@ -130,10 +105,15 @@ fn follow(report: Report, take answer: List<Notice>, edit audit: Auditor) {
       audit.orders = audit.orders.filter(other => other.buyer != order.buyer) + [order]
     :withdraw_order(buyer) => audit.orders.retain(order => order.buyer != buyer)
     :open(lot, ask, increment) => {
-      (audit.pens, audit.opening, audit.increment) = (lot.pens, ask, increment)
+      (audit.lot, audit.pens) = (lot.number, lot.pens)
+      (audit.opening, audit.increment) = (ask, increment)
       audit.hear_opening(edit notices)
     }
-    :bid(bid) => expect audit.hear_bid(edit notices) == bid
+    :bid(round, buyer, channel, price) => {
+      bid = audit.hear_bid(edit notices)
+      expect (bid.round, bid.buyer, bid.source.name, Int(bid.price))
+        == (round, buyer, channel.name, price)
+    }
     :set_increment(_, increment) => audit.increment = increment
     :set_ask(_, ask) => audit.opening = ask
     :hammer(_, _) => {
@@ -152,6 +132,7 @@ fn follow(report: Report, take answer: List<Notice>, edit audit: Auditor) {
       audit.hear_cancellation(edit notices)
       for sale in audit.purchases.filter(sale => sale.round == round) {
         expect notices.remove(0) == :reversed(sale)
+        audit.lot = sale.lot
         audit.pens.push(Pen { number: sale.pen, head: sale.head })
       }
 
@@ -169,12 +150,13 @@ fn audited_sale(seed: Int, reports: Int) -> List<Notice> {
   var rng = random.new(seed), clerk = Clerk(), audit = Auditor {}, heard = List<Notice>()
   for _ in 0..reports {
     report = draw_report(audit, edit rng)
-    if should_accept(report, audit) {
+    reasons = faults_in(report, audit)
+    if reasons.is_empty() {
       notices = send(report, edit clerk)
       heard.extend(notices)
       follow(report, notices, edit audit)
     } else {
-      expect send(report, edit clerk) fails _
+      expect send(report, edit clerk) fails reason and reasons.has(reason)
     }
 
     audit.compare(clerk)

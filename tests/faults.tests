@@ -1,0 +1,103 @@
+// What's wrong with a report, by the auditor's own record of the sale. Each function returns every
+// refusal that would be true, so a report with none has to be accepted.
+
+import /src/terms { Lot, Order, Refusal }
+import ./auditor { Auditor }
+
+// This is max_price, written out so that it doesn't come from the library.
+pub const highest_price = (1 << 62) - 1
+
+fn given(is_true: Bool, refusal: Refusal) -> List<Refusal> {
+  if is_true { [refusal] } else { [] }
+}
+
+pub fn of_prices(prices: [Int]) -> List<Refusal> {
+  given(prices.any(price => price < 1 or price > highest_price), :bad_price)
+}
+
+fn of_repeats(pens: [Int]) -> List<Refusal> {
+  pens.flat_map(pen => given(pens.count(other => other == pen) > 1, :repeated_pen(pen)))
+}
+
+// Returns the price of the clerk's bid for a buyer, if that's leading.
+fn standing_price(buyer: Int, audit: Auditor) -> Int? {
+  bid = try audit.bids.last()
+  if audit.is_bidding(bid.round) and bid.buyer == buyer and bid.source is :absentee {
+    bid.price
+  } else {
+    none
+  }
+}
+
+pub fn of_order(order: Order, audit: Auditor) -> List<Refusal> {
+  found = given(order.max_head < 1, :bad_head_count)
+    + given(order.limits.is_empty(), :no_pens)
+    + of_prices(order.limits.map(limit => limit.max_price))
+    + of_repeats(order.limits.map(limit => limit.pen))
+  if not found.is_empty() { return found }
+
+  price = standing_price(order.buyer, audit) else return []
+  given(not Auditor { ..audit, orders: [order] }.would_pay(order.buyer, price), :bid_stands)
+}
+
+pub fn of_withdrawal(buyer: Int, audit: Auditor) -> List<Refusal> {
+  given(not audit.orders.any(order => order.buyer == buyer), :no_order)
+    + given(standing_price(buyer, audit) is not none, :bid_stands)
+}
+
+pub fn of_lot(lot: Lot, audit: Auditor) -> List<Refusal> {
+  var found = given(not audit.pens.is_empty(), :ring_busy) + given(lot.pens.is_empty(), :no_pens)
+  for pen in lot.pens {
+    found += given(pen.head < 1, :empty_pen(pen.number))
+    found += given(audit.purchases.any(sale => sale.pen == pen.number), :already_sold(pen.number))
+  }
+
+  found + of_repeats(lot.pens.map(pen => pen.number))
+}
+
+fn is_in_ring(round: Int, audit: Auditor) -> Bool {
+  round == audit.round and not audit.pens.is_empty()
+}
+
+// This applies to every report that has to come before the hammer.
+pub fn of_round(round: Int, audit: Auditor) -> List<Refusal> {
+  if not is_in_ring(round, audit) { return [:wrong_round] }
+  given(not audit.turns.is_empty(), :bidding_closed)
+}
+
+pub fn of_bid(round: Int, buyer: Int, price: Int, audit: Auditor) -> List<Refusal> {
+  if not audit.is_bidding(round) { return of_round(round, audit) }
+  given(audit.leads(buyer), :already_leading) + given(price < audit.ask(), :below_ask(audit.ask()))
+}
+
+pub fn of_new_ask(round: Int, audit: Auditor) -> List<Refusal> {
+  if not audit.is_bidding(round) { return of_round(round, audit) }
+  given(not audit.bids.is_empty(), :bid_stands)
+}
+
+pub fn of_hammer(round: Int, price: Int, audit: Auditor) -> List<Refusal> {
+  if not audit.is_bidding(round) { return of_round(round, audit) }
+  bid = audit.bids.last() else return [:no_bids]
+  given(price != bid.price, :price_differs(bid.price))
+}
+
+pub fn of_choice(round: Int, buyer: Int, pens: [Int], audit: Auditor) -> List<Refusal> {
+  if not is_in_ring(round, audit) { return [:wrong_round] }
+  offer = audit.turns.first() else return [:not_your_turn]
+  if buyer != offer.buyer { return [:not_your_turn] }
+
+  given(pens.is_empty() and offer.turn is :winner, :must_take_one)
+    + of_repeats(pens)
+    + pens.flat_map(
+      number => given(not audit.pens.any(pen => pen.number == number), :not_in_ring(number))
+    )
+}
+
+pub fn of_dispute(round: Int, audit: Auditor) -> List<Refusal> {
+  if is_in_ring(round, audit) { return [] }
+  sale = audit.purchases.first_where(sale => sale.round == round) else return [:no_such_sale]
+  given(
+    not audit.pens.is_empty() and (audit.lot != sale.lot or not audit.turns.is_empty()),
+    :ring_busy,
+  )
+}
