@@ -15,6 +15,8 @@ pub data Auditor {
   bids: List<Bid> = [],
   // The turns that are still to come, after the hammer.
   turns: List<Offer> = [],
+  // The times that a runner-up had to be picked from absentees with the same limit.
+  ties_for_second: Int = 0,
 }
 
 pub fn Auditor.ask(self) -> Int {
@@ -27,8 +29,9 @@ pub fn Auditor.is_bidding(self, round: Int) -> Bool {
   round == @round and not @pens.is_empty() and @turns.is_empty()
 }
 
-fn Auditor.room(self, order: Order) -> Int {
-  order.max_head - @purchases.filter(sale => sale.buyer == order.buyer).sum(sale => Int(sale.head))
+fn Auditor.room(self, order: Order) -> i128 {
+  bought = @purchases.filter(sale => sale.buyer == order.buyer).sum(sale => i128(sale.head))
+  i128(order.max_head) - bought
 }
 
 // Returns the pens that a buyer's order would take at a price.
@@ -116,15 +119,17 @@ pub fn Auditor.would_pay(self, buyer: Int, price: Int) -> Bool {
   not @wanted(buyer, price).is_empty()
 }
 
+// Returns the most that a buyer's order would pay for a pen in the ring.
+fn Auditor.limit(self, buyer: Int) -> Int {
+  order = @orders.first_where(order => order.buyer == buyer) else return 0
+  prices = order.limits.map(limit => limit.max_price)
+  prices.filter(price => @would_pay(buyer, price)).max() else 0
+}
+
 // Returns the absentees who would pay the ask, by highest limit and then by oldest order.
 fn Auditor.contenders(self) -> List<Int> {
-  @orders
-    .filter(order => @would_pay(order.buyer, @ask()))
-    .sorted_by(order => {
-      prices = order.limits.map(limit => limit.max_price)
-      -(prices.filter(price => @would_pay(order.buyer, price)).max() else panic("they would pay"))
-    })
-    .map(order => order.buyer)
+  buyers = @orders.map(order => order.buyer)
+  buyers.filter(buyer => @would_pay(buyer, @ask())).sorted_by(buyer => -@limit(buyer))
 }
 
 // Returns the absentees whom the clerk should bid for now, in the order of their bids.
@@ -139,6 +144,12 @@ fn Auditor.due_to_bid(self) -> List<Int> {
 
 // Expects all the remaining notices to be of bids that the orders call for, with none left out.
 pub fn Auditor.hear_absentees(edit self, take notices: List<Notice>) {
+  if @is_bidding(@round)
+      and @contenders() is [_, second, third, ..]
+      and @limit(second) == @limit(third) {
+    @ties_for_second += 1
+  }
+
   var rest = notices
   for buyer in @due_to_bid() {
     ask = @ask()
@@ -168,7 +179,10 @@ fn Auditor.has_rival(self, buyer: Int, price: Int) -> Bool {
 
 pub fn Auditor.compare(self, clerk: Clerk) {
   expect clerk.purchases() == @purchases and clerk.pens_in_ring() == @pens
-  for order in @orders { expect clerk.allowance(order.buyer) == max(@room(order), 0) }
+  for order in @orders {
+    expect clerk.allowance(order.buyer) == Int(max(@room(order), 0))
+  }
+
   if @turns.first() is some(offer) {
     expect clerk.prompt() == :choice(offer)
   } else if @pens.is_empty() {

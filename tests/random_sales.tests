@@ -2,9 +2,9 @@
 
 import random { Rng }
 import /bidclerk { Clerk }
-import /src/terms { Channel, Lot, Notice, Order, Pen, Refusal }
+import /src/terms { Channel, Limit, Lot, Notice, Order, Pen, Refusal }
 import ./auditor { Auditor }
-import ./faults
+import ./faults { highest_price }
 import ./helpers { order_of }
 
 type Report =
@@ -20,9 +20,9 @@ type Report =
   | reopen(Int, Int, Int)
 
 // Lot n has up to four pens, numbered from 10 * n. Prices are close together, so that they tie.
-fn draw_report(audit: Auditor, edit rng: Rng) -> Report {
+fn draw_report(audit: Auditor, buyers: Int, edit rng: Rng) -> Report {
   round = if rng.below(8) == 0 { audit.round - 1 } else { audit.round }
-  buyer = rng.below(5)
+  buyer = rng.below(buyers)
   lot = audit.purchases.size / 2 + rng.below(2)
   ask = 10 + rng.below(6)
   increment = 1 + rng.below(3)
@@ -43,7 +43,7 @@ fn draw_report(audit: Auditor, edit rng: Rng) -> Report {
       )
     }
     6..=10 => {
-      price = max(audit.ask() + rng.below(4) - 1, 1)
+      price = min(audit.ask(), highest_price) + rng.below(4) - 1
       :bid(round, buyer, if rng.below(2) == 0 { :online } else { :ringside }, price)
     }
     11 => :set_increment(round, increment)
@@ -60,6 +60,76 @@ fn draw_report(audit: Auditor, edit rng: Rng) -> Report {
     }
     18 => :pass(round)
     else => :reopen(audit.round - rng.below(4), ask, increment)
+  }
+}
+
+// The numbers on each side of every limit, and the furthest from them.
+const odd_numbers = [
+  Int.min_value(),
+  -1,
+  0,
+  1,
+  highest_price - 1,
+  highest_price,
+  highest_price + 1,
+  Int.max_value(),
+]
+
+// Returns a number as it is, or one time in three an odd one.
+fn garble(number: Int, edit rng: Rng) -> Int {
+  if rng.below(3) == 0 { odd_numbers[rng.below(odd_numbers.size)] } else { number }
+}
+
+// Returns a list with one item garbled or listed again, or with no items.
+fn garble_list<T: Copy>(items: [T], edit rng: Rng, garble_item: fn(T, edit Rng) -> T) -> List<T> {
+  if items.is_empty() or rng.below(6) == 0 { return [] }
+  var garbled = copy items
+  at = rng.below(items.size)
+  item = garble_item(items[at], edit rng)
+  if rng.below(2) == 0 {
+    garbled[at] = item
+  } else {
+    garbled.insert(rng.below(items.size + 1), item)
+  }
+
+  garbled
+}
+
+fn garble_limit(limit: Limit, edit rng: Rng) -> Limit {
+  Limit { pen: garble(limit.pen, edit rng), max_price: garble(limit.max_price, edit rng) }
+}
+
+fn garble_pen(pen: Pen, edit rng: Rng) -> Pen {
+  Pen { number: garble(pen.number, edit rng), head: garble(pen.head, edit rng) }
+}
+
+// Returns a report as a careless sale program might send it.
+fn garble_report(report: Report, edit rng: Rng) -> Report {
+  match report {
+    :leave_order(order) => :leave_order(Order {
+      buyer: garble(order.buyer, edit rng),
+      max_head: garble(order.max_head, edit rng),
+      limits: garble_list(order.limits, edit rng, garble_limit),
+    })
+    :withdraw_order(buyer) => :withdraw_order(garble(buyer, edit rng))
+    :open(lot, ask, increment) => :open(
+      Lot {
+        number: garble(lot.number, edit rng),
+        pens: garble_list(lot.pens, edit rng, garble_pen),
+      },
+      garble(ask, edit rng),
+      garble(increment, edit rng),
+    )
+    :bid(round, buyer, channel, price) =>
+      :bid(garble(round, edit rng), garble(buyer, edit rng), channel, garble(price, edit rng))
+    :set_increment(round, increment) =>
+      :set_increment(garble(round, edit rng), garble(increment, edit rng))
+    :set_ask(round, ask) => :set_ask(garble(round, edit rng), garble(ask, edit rng))
+    :hammer(round, price) => :hammer(garble(round, edit rng), garble(price, edit rng))
+    :choose(round, buyer, pens) => :choose(round, buyer, garble_list(pens, edit rng, garble))
+    :pass(round) => :pass(garble(round, edit rng))
+    :reopen(round, ask, increment) =>
+      :reopen(garble(round, edit rng), garble(ask, edit rng), garble(increment, edit rng))
   }
 }
 
@@ -145,32 +215,73 @@ fn follow(report: Report, take answer: List<Notice>, edit audit: Auditor) {
   audit.hear_absentees(notices)
 }
 
-// Returns every notice of a sale.
-fn audited_sale(seed: Int, reports: Int) -> List<Notice> {
-  var rng = random.new(seed), clerk = Clerk(), audit = Auditor {}, heard = List<Notice>()
-  for _ in 0..reports {
-    report = draw_report(audit, edit rng)
+// What happened in one or more sales.
+data Record {
+  notices: List<Notice> = [],
+  refusals: List<Refusal> = [],
+  most_orders: Int = 0,
+  // The times that the clerk had to pick a runner-up from absentees with the same limit.
+  ties_for_second: Int = 0,
+}
+
+// In a careless sale, one report in four is garbled.
+fn audit_sale(seed: Int, buyers: Int, is_careless: Bool, edit record: Record) {
+  var rng = random.new(seed), clerk = Clerk(), audit = Auditor {}
+  for _ in 0..300 {
+    var report = draw_report(audit, buyers, edit rng)
+    if is_careless and rng.below(4) == 0 { report = garble_report(report, edit rng) }
+
     reasons = faults_in(report, audit)
     if reasons.is_empty() {
       notices = send(report, edit clerk)
-      heard.extend(notices)
+      record.notices.extend(notices)
       follow(report, notices, edit audit)
     } else {
       expect send(report, edit clerk) fails reason and reasons.has(reason)
+      if reasons.all(other => other == reasons[0]) { record.refusals.push(reasons[0]) }
     }
 
     audit.compare(clerk)
+    for buyer in 0..buyers {
+      expect (clerk.allowance(buyer) is none) == not audit.orders.any(order => order.buyer == buyer)
+    }
+
+    record.most_orders = max(record.most_orders, audit.orders.size)
   }
 
-  heard
+  record.ties_for_second += audit.ties_for_second
 }
 
-test "every notice of a random sale keeps the rules" (seed: Int) { _ = audited_sale(seed, 300) }
+fn audit_sales(count: Int, buyers: Int, is_careless: Bool) -> Record {
+  var record = Record {}
+  for seed in 0..count { audit_sale(seed, buyers, is_careless, edit record) }
+  record
+}
+
+test "every notice of a random sale keeps the rules" (seed: Int) {
+  var record = Record {}
+  for buyers in [2, 5, 40] {
+    for is_careless in [false, true] { audit_sale(seed, buyers, is_careless, edit record) }
+  }
+}
 
 test "random sales reach absentees' purchases, runners-up and disputes" {
-  heard = List.filled_by(200, seed => audited_sale(seed, 300)).flatten()
+  heard = audit_sales(200, buyers: 5, is_careless: false).notices
   expect heard.count(notice => notice is :sold(sale) and sale.source is :absentee) > 200
   expect heard.count(notice => notice is :offered(offer) and offer.turn is :runner_up) > 200
   expect heard.count(notice => notice is :reversed(sale) and sale.source is :absentee) > 20
   expect heard.count(notice => notice is :withdrawn(_)) > 20
+}
+
+test "crowded sales reach long lists of orders, and ties for second place" {
+  record = audit_sales(100, buyers: 40, is_careless: false)
+  expect record.most_orders > 25 and record.ties_for_second > 50
+}
+
+test "careless sales reach the highest price, and each refusal as a report's only fault" {
+  record = audit_sales(200, buyers: 5, is_careless: true)
+  expect record.notices.any(notice => notice is :sold(sale) and sale.price == highest_price)
+  printed = record.refusals.map(refusal => "{refusal}")
+  kinds = Set.of(printed.map(text => text.cut('(').0))
+  expect kinds.size == 19  // That's every case of Refusal.
 }
