@@ -166,7 +166,7 @@ pub fn bid(book: Book, edit round: Round, ledger: Ledger) -> List<Notice> {
   claim round.leader == old round.leader
     or round.leader is some(placed) and may_bid(book, placed, round.lot.pens, ledger)
 
-  claim is_caught_up(book, round, ledger)
+  claim round.continues(old round) and is_caught_up(book, round, ledger)
   claim round.leader == old round.leader or leads_by_rank(book, round, ledger)
   claim if round.leader is some(placed) and round.leader != old round.leader {
     if placed.price == (old round).ask() {
