@@ -58,6 +58,12 @@ pub type Clerk {
         old @ring is some(before) and round.continues(before)
       }
   }
+  // An order, a bid or a new ask or increment never ends a round or a turn.
+  claim every pub method except [open, hammer, choose, pass, reopen] {
+    @ring?.number == old @ring?.number
+      and @ring?.offer == old @ring?.offer
+      and @ring?.lot == old @ring?.lot
+  }
   // A buyer's own bid is never made or altered by any other report.
   claim every pub method except [bid] {
     if @ring?.leader is some(leader) and leader.source is not :absentee {
@@ -88,17 +94,8 @@ pub type Clerk {
     if (old self).is_caught_up() { @is_caught_up() }
   }
   // The clerk's bids go to the highest limit and then the oldest order, for both the lead and
-  // second place.
-  claim every pub method {
-    if @ring is some(round)
-        and round.leader?.source == :absentee
-        and round.leader != old @ring?.leader {
-      absentee.leads_by_rank(@book, round, @ledger)
-        and (round.runner_up?.source != :absentee
-          or round.runner_up == old @ring?.leader
-          or absentee.follows_by_rank(@book, round, @ledger))
-    }
-  }
+  // second place. `bid` says so for itself, since its own bid comes first.
+  claim every pub method except [bid] { @has_bid_by_rank(old @ring?.leader) }
   // Whatever the clerk buys for an absentee is within their price and their total head count.
   claim every pub method {
     every purchase in @ledger.purchases {
@@ -111,6 +108,29 @@ pub type Clerk {
 spec fn Clerk.is_caught_up(self) -> Bool {
   round = @ring else return true
   round.offer is not none or absentee.is_caught_up(@book, round, @ledger)
+}
+
+// Says whether any bids that the clerk has made since an earlier one went by the orders' ranks.
+spec fn Clerk.has_bid_by_rank(self, led_before: Bid?) -> Bool {
+  round = @ring else return true
+  leader = round.leader else return true
+  if leader.source is not :absentee or round.leader == led_before { return true }
+  absentee.leads_by_rank(@book, round, @ledger, led_before)
+    and (absentee.follows_by_rank(@book, round, @ledger)
+      or round.runner_up is none and leader.price == round.opening
+      or round.runner_up is some(beaten)
+        and beaten == led_before
+        and leader.price == beaten.price + round.increment)
+}
+
+// Returns the price of the clerk's bid for a buyer, if that's what the hammer would fall on.
+spec fn Clerk.standing_price(self, buyer: Int) -> Price? {
+  leader = try @ring?.leader
+  if @ring?.offer is none and leader.buyer == buyer and leader.source is :absentee {
+    leader.price
+  } else {
+    none
+  }
 }
 
 spec fn Clerk.is_bidding(self, round: Int) -> Bool {
@@ -210,9 +230,16 @@ export fn Clerk.leave_order(edit self, order: Order) -> List<Notice> fails Refus
   }
 
   // One that makes sense is taken, unless it would go back on the clerk's leading bid.
-  claim if old @ring?.absentee_bid_by(order.buyer) is none {
-    succeeds == absentee.is_well_formed(order)
-  }
+  claim succeeds
+    == (absentee.is_well_formed(order)
+      and if (old self).standing_price(order.buyer) is some(price) {
+        any limit in order.limits {
+          price <= limit.max_price and any pen in (old self).pens_in_ring() {
+            pen.number == limit.pen
+              and (old @ledger).total_head(order.buyer) + pen.head <= order.max_head
+          }
+        }
+      })
 
   buyer = order.buyer
   instructions = Instructions(order)
@@ -228,7 +255,7 @@ export fn Clerk.leave_order(edit self, order: Order) -> List<Notice> fails Refus
 
 // Stops bidding and buying for a buyer. It's refused while the clerk's bid for them is leading.
 export fn Clerk.withdraw_order(edit self, buyer: Int) -> List<Notice> fails Refusal {
-  claim succeeds == ((old @book).has(buyer) and old @ring?.absentee_bid_by(buyer) is none)
+  claim succeeds == ((old @book).has(buyer) and (old self).standing_price(buyer) is none)
 
   // That order goes, and the others stay as they were.
   claim if succeeds {
@@ -293,6 +320,7 @@ export fn Clerk.bid(edit self, round: Int, buyer: Int, channel: Channel, price: 
       and taken.price == price
       and taken.source == (if channel is :online { :online } else { :ringside })
       and @is_bidding(round)
+      and @has_bid_by_rank(taken)
       and @ring?.leader is some(leader)
       and if leader == taken {
         @ring?.runner_up == old @ring?.leader
@@ -519,6 +547,10 @@ export fn Clerk.reopen(edit self, round: Int, ask: Int, increment: Int) -> List<
   var notices = @ring?.cancellation() else []
   for at, purchase in disputed {
     invariant every pen in lot.pens { lot.pens.count(other => other.number == pen.number) == 1 }
+    invariant every pen in lot.pens {
+      every sold in @ledger.purchases { sold.pen != pen.number or sold.round == round }
+    }
+
     invariant every later in disputed[at..] { not lot.pens.any(pen => pen.number == later.pen) }
     invariant every done in disputed[..at] {
       lot.pens.has(Pen { number: done.pen, head: done.head })

@@ -49,13 +49,14 @@ pub spec fn ranks_first(
   }
 }
 
-// Says whether a round's leader is the first in rank. They may instead be the second, if they've
-// outbid the first at a price that no order can beat.
-pub spec fn leads_by_rank(book: Book, round: Round, ledger: Ledger) -> Bool {
+// Says whether a round's new leader is the first in rank. They may instead be the second, if the
+// first led before, and one increment more is a price that no order can beat.
+pub spec fn leads_by_rank(book: Book, round: Round, ledger: Ledger, led_before: Bid?) -> Bool {
   pens = round.lot.pens
   leader = round.leader else return false
   ranks_first(leader.buyer, book, pens, ledger, apart_from: none)
-    or round.runner_up is some(beaten)
+    or led_before is some(beaten)
+      and leader.price == beaten.price + round.increment
       and ranks_first(beaten.buyer, book, pens, ledger, apart_from: none)
       and ranks_first(leader.buyer, book, pens, ledger, apart_from: beaten.buyer)
       and every buyer, instructions in book {
@@ -167,7 +168,7 @@ pub fn bid(book: Book, edit round: Round, ledger: Ledger) -> List<Notice> {
     or round.leader is some(placed) and may_bid(book, placed, round.lot.pens, ledger)
 
   claim round.continues(old round) and is_caught_up(book, round, ledger)
-  claim round.leader == old round.leader or leads_by_rank(book, round, ledger)
+  claim round.leader == old round.leader or leads_by_rank(book, round, ledger, old round.leader)
   claim if round.leader is some(placed) and round.leader != old round.leader {
     if placed.price == (old round).ask() {
       round.runner_up == old round.leader

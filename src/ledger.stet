@@ -8,7 +8,11 @@ pub type Ledger { pub readonly purchases: List<Purchase> = [] }
 
 pub fn Ledger.new() -> Ledger { Ledger {} }
 
-pub fn Ledger.has_sold(self, pen: Int) -> Bool { @purchases.any(purchase => purchase.pen == pen) }
+pub fn Ledger.has_sold(self, pen: Int) -> Bool {
+  claim result == any purchase in @purchases { purchase.pen == pen }
+
+  @purchases.any(purchase => purchase.pen == pen)
+}
 
 pub spec fn Ledger.total_head(self, buyer: Int) -> Int {
   @purchases.sum(purchase => if purchase.buyer == buyer { Int(purchase.head) } else { 0 })
@@ -28,6 +32,10 @@ pub fn Ledger.record(edit self, purchase: Purchase) {
 }
 
 pub fn Ledger.sold_in(self, round: Int) -> List<Purchase> {
+  claim every purchase in result {
+    every other in @purchases { other.pen != purchase.pen or other.round == round }
+  }
+
   claim every at, purchase in result {
     every later in result[at + 1..] { later.pen != purchase.pen }
   }
