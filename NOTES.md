@@ -16,6 +16,8 @@ SPEC.md is silent on these. Each has the answer that the library gives today.
 5. When a sale is reopened, I get back exactly the head count that it used, and no other sale changes.
 6. No pen is sold twice.
 7. The winner chooses first, the runner-up is offered the rest at the same price, and only then does bidding reopen.
+8. My order stays as I left it, until I change or withdraw it.
+9. What I've bought stays mine, unless that sale is reopened.
 
 ## Other rules
 - A bid above the ask is accepted at its own price, even if that's between increments.
@@ -24,9 +26,10 @@ SPEC.md is silent on these. Each has the answer that the library gives today.
 - After the choices, bidding reopens for the rest at the last round's opening price, with the latest increment.
 - A lot can be passed only before the hammer. After it, reopen the round first.
 - A buyer has one order. One that's replaced counts as the newest.
-- The clerk bids for an absentee at once, at the ask. Between absentees it skips to the last bid of each: the higher limit wins, one increment past the other if it can afford that, and the older order wins a tie.
+- The clerk bids for an absentee at once, at the ask. Between absentees it skips to the last bid of each: the higher limit wins, one increment past the other if it can afford that, and the older order wins a tie. Among three or more, it bids only for the first two, so the older order wins a tie for runner-up too.
 - A leader's bid is never raised to keep a rival out. So if a leading absentee and another can each afford only the ask, the other gets it.
 - An absentee who wins, or is runner-up, takes every pen that's within their price and still fits, in the order that they listed them. If the bid was their own and not the clerk's, they choose for themselves.
 - While the clerk's bid for an absentee leads, their order can't be withdrawn, or cut below that bid.
 - A dispute undoes a whole round, including the runner-up's purchases. It can also restart a round before the hammer.
 - An earlier round can be reopened when the ring is empty, or is taking bids for the rest of the same lot. Those bids are then called off, and the pens are offered together.
+- A report with several faults is refused for just one of them.

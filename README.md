@@ -48,15 +48,41 @@ dist/c/bidclerk.h documents each function. Their names begin with `bidclerk_Cler
 In a sale of 2,000 pens, with 200 absentees who name 50 pens each, a report takes about 10 µs. With 5,000 pens, and 500 absentees who each name them all, it takes about 1.3 ms.
 
 ## What's proved
-- A ringside or online bid is accepted just when it's for the round being bid on, meets the ask, is at most `max_price` and isn't from the leader. It's taken at the price offered, and no other report raises it. Working out the ask is only tested.
+These hold for any reports in any order. The proofs are about the clerk's state, as `prompt`, `pens_in_ring`, `allowance` and `purchases` return it. They stop short of the lists of notices, except that an accepted bid's first notice is that bid.
+
+**Bids**
+- The ask is the opening price until somebody bids, and then the leading bid plus the increment. The opening price and the increment are the last that the auctioneer named.
+- A ringside or online bid is accepted just when it's for the round being bid on, meets the ask, is at most `max_price` and isn't from the leader. It's taken at the price offered, and no other report raises it.
+- A round's pens don't change before its hammer, and its number isn't used again, so a late bid can't land on other cattle.
 - Nobody's leading bid is followed by another of their own, whether they or the clerk made it.
-- The clerk's bids for an absentee are within their price for a pen in the ring that they have room for. What it buys is within their price for that pen and their total head count. Filing an order under the right buyer is only tested.
-- Reopening a round removes that round's purchases and no others, puts their pens back in the ring, and changes no order. After a hammer, any choices and a reopening, every allowance is just what it was before.
-- No pen is in two purchases at once.
-- Only the winner and the runner-up get a turn to choose, and every pen sells at the winning bid's price.
+
+**Absentees**
+- An order that makes sense is taken, unless it would go back on the clerk's leading bid. It's filed under its buyer, just as they wrote it, and as the newest. It stays that way until they replace or withdraw it, and nobody else's order is touched.
+- The clerk's bids for an absentee are within their price for a pen in the ring that they have room for. What it buys is within their price for that pen and their total head count.
+- While bidding is open, no absentee but the leader would pay the ask.
+- The clerk gives the lead to the highest limit, and among equal limits to the oldest order. The one exception is in NOTES.md: when that buyer already leads and nobody can afford more than the ask, the next in rank gets it. Whenever the clerk goes above the ask, the runner-up is the next in rank.
+- An absentee's turn to choose leaves no pen that's within their price and still fits.
+
+**Turns**
+- The hammer falls just on the leading bid. The winner chooses first, and takes at least one pen. What's left is offered to the runner-up, if there is one, and only then does bidding reopen. No pen leaves the ring on the way, except by being sold.
+- A buyer who chooses gets just the pens that they name, and every pen sells at the winning bid's price.
+
+**Purchases and disputes**
+- Only a hammer or a choice adds to the purchases, and only a dispute removes any. No pen is in two purchases at once.
+- Reopening a round removes that round's purchases and no others, puts just their pens back in the ring, and changes no order. After a hammer, any choices and a reopening, every allowance is just what it was before.
+
+**Refusals**
+- Each kind of report has a claim that says exactly when it's accepted, so a valid one is never refused.
 - A refused report changes nothing, and no number in a report can cause an overflow.
 
 ## What's only tested
-Examples cover the rest, along with random sales that an independent auditor follows notice by notice: that the winner chooses before the runner-up and bidding then reopens, which pens an absentee takes, that no absentee who could bid is left out, and that the notices and prompts match what happened. Which absentee wins a tie has examples alone. The C programs are only tested.
+- That the notices match what happened, and come in that order.
+- Which reason a refusal gives, and its words.
+- That an absentee takes pens in the order that they listed them.
+- That the clerk's bids fall on whole increments, and that a losing absentee's last bid is one increment behind.
+- The C programs.
 
+Examples cover these, along with random sales that an independent auditor follows notice by notice. Those have 2, 5 or 40 buyers, and half of them have garbled reports, with numbers at and past their limits, repeated pens and empty lists. The auditor works out whom the clerk should bid for, and which reasons for a refusal would be true.
+
+## What's checked at run time
 A few assumptions, such as that a chosen pen is still in the ring, are checked at run time. Breaking one would abort the process, as would running out of memory or passing a `bidclerk_Channel` that isn't one of its two constants.
