@@ -15,6 +15,18 @@ test "a leading absentee who raises their limit doesn't raise their bid" {
   expect leader(clerk) == bid_of(ann, :absentee, 405)
 }
 
+test "an absentee who raises their limit pays the ask, if the leader can't answer it" {
+  var clerk = Clerk()
+  _ = clerk.leave_order(order_of(ann, 50, [(11, 250)]))
+  _ = clerk.leave_order(order_of(bob, 50, [(11, 260)]))
+  _ = clerk.open(lot_of(1, [20]), 200, 5)
+  expect leader(clerk) == bid_of(bob, :absentee, 255)
+
+  // Bob would need 265 to answer Ann's 260, so it makes no difference how much further she'd go.
+  _ = clerk.leave_order(order_of(ann, 50, [(11, each(260, 265, 900))]))
+  expect leader(clerk) == bid_of(ann, :absentee, 260)
+}
+
 test "an order can't be changed so as to go back on a leading bid" {
   var clerk = ann_leading()
   expect clerk.withdraw_order(ann) fails :bid_stands
