@@ -96,6 +96,12 @@ pub type Clerk {
   // The clerk's bids go to the highest limit and then the oldest order, for both the lead and
   // second place. `bid` says so for itself, since its own bid comes first.
   claim every pub method except [bid] { @has_bid_by_rank(old @ring?.leader) }
+  // The clerk never bids an absentee up against themselves.
+  claim every pub method {
+    if @ring is some(round) and round.leader?.source == :absentee {
+      round.leader == old @ring?.leader or absentee.is_forced_up(@book, round, @ledger)
+    }
+  }
   // Whatever the clerk buys for an absentee is within their price and their total head count.
   claim every pub method {
     every purchase in @ledger.purchases {

@@ -70,6 +70,18 @@ pub spec fn follows_by_rank(book: Book, round: Round, ledger: Ledger) -> Bool {
     and ranks_first(beaten.buyer, book, round.lot.pens, ledger, apart_from: round.leader?.buyer)
 }
 
+// Says whether only the runner-up has taken the lead above the opening price. It's one increment
+// past their bid, or else their order would have answered that, and come within an increment.
+pub spec fn is_forced_up(book: Book, round: Round, ledger: Ledger) -> Bool {
+  leader = round.leader else return false
+  beaten = round.runner_up else return leader.price == round.opening
+  lowest = beaten.price + round.increment
+  answer = max(lowest + round.increment, leader.price - round.increment)
+  leader.price == lowest
+    or book.get(beaten.buyer) is some(instructions)
+      and instructions.limit(beaten.buyer, round.lot.pens, ledger) >= answer
+}
+
 // Says whether every absentee who would pay the ask is already in the lead.
 pub spec fn is_caught_up(book: Book, round: Round, ledger: Ledger) -> Bool {
   every buyer, instructions in book {

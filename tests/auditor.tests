@@ -160,6 +160,7 @@ pub fn Auditor.hear_absentees(edit self, take notices: List<Notice>) {
 
     // The last bid goes one increment past the others if it can, and one before it is just behind.
     if rest.is_empty() {
+      expect bid.price == ask or @has_rival(buyer, ask + @increment)  // Or the ask would have won.
       expect not (@has_rival(buyer, bid.price) and @would_pay(buyer, bid.price + @increment))
     } else {
       expect rest[0] is :accepted(next) and next.price == @ask()
