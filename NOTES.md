@@ -27,7 +27,7 @@ SPEC.md is silent on these. Each has the answer that the library gives today.
 - A lot can be passed only before the hammer. After it, reopen the round first.
 - A buyer has one order. One that's replaced counts as the newest.
 - The clerk bids for an absentee at once, at the ask. Between absentees it skips to the last bid of each: the higher limit wins, one increment past the other if it can afford that, and the older order wins a tie. Among three or more, it bids only for the first two, so the older order wins a tie for runner-up too.
-- A leader's bid is never raised to keep a rival out. So if a leading absentee and another can each afford only the ask, the other gets it.
+- A leader's bid is never raised to keep a rival out. So if a leading absentee can afford only the ask, another who can afford it gets it at that price, whatever their limit.
 - An absentee who wins, or is runner-up, takes every pen that's within their price and still fits, in the order that they listed them. If the bid was their own and not the clerk's, they choose for themselves.
 - While the clerk's bid for an absentee leads, their order can't be withdrawn, or cut below that bid.
 - A dispute undoes a whole round, including the runner-up's purchases. It can also restart a round before the hammer.

@@ -59,6 +59,7 @@ These hold for any reports in any order. The proofs are about the clerk's state,
 **Absentees**
 - An order that makes sense is taken, unless it would go back on the clerk's leading bid. It's filed under its buyer, just as they wrote it, and as the newest. It stays that way until they replace or withdraw it, and nobody else's order is touched.
 - The clerk's bids for an absentee are within their price for a pen in the ring that they have room for. What it buys is within their price for that pen and their total head count.
+- Only a rival takes an absentee's price up. The clerk gives them the lead at the opening price, or one increment past the runner-up's bid. It goes higher only if the runner-up's order would have answered that, and then at most one increment past their limit.
 - While bidding is open, no absentee but the leader would pay the ask.
 - The clerk gives the lead to the highest limit, and among equal limits to the oldest order. The one exception is in NOTES.md: when that buyer already leads and nobody can afford more than the ask, the next in rank gets it. Whenever the clerk goes above the ask, the runner-up is the next in rank.
 - An absentee's turn to choose leaves no pen that's within their price and still fits.

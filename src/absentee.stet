@@ -181,6 +181,7 @@ pub fn bid(book: Book, edit round: Round, ledger: Ledger) -> List<Notice> {
 
   claim round.continues(old round) and is_caught_up(book, round, ledger)
   claim round.leader == old round.leader or leads_by_rank(book, round, ledger, old round.leader)
+  claim round.leader == old round.leader or is_forced_up(book, round, ledger)
   claim if round.leader is some(placed) and round.leader != old round.leader {
     if placed.price == (old round).ask() {
       round.runner_up == old round.leader

@@ -40,10 +40,14 @@ pub fn bid_for(bidders: [Bidder], edit round: Round) -> List<Notice> {
     }
   }
 
-  // The winner goes a whole increment past the others, if they can afford to.
+  // The winner goes a whole increment past the others, if they can afford to. But they needn't go
+  // above the ask if the next in rank led already, and so couldn't bid it.
   claim if round.leader is some(bid) and round.leader != old round.leader {
     bidders.all(other => other.buyer == bid.buyer or other.ceiling < bid.price)
       or bidders.all(bidder => bidder.ceiling < round.ask())
+      or bid.price == (old round).ask()
+        and old round.leader is some(beaten)
+        and ranks_first(beaten.buyer, bidders, apart_from: bid.buyer)
   }
 
   // The lead goes to the first in rank. But if they had it already, and can afford only the ask,
@@ -71,6 +75,11 @@ pub fn bid_for(bidders: [Bidder], edit round: Round) -> List<Notice> {
   best = strongest(bidders, ask, apart_from: none) else return []
   rival = strongest(bidders, ask, apart_from: best.buyer) else {
     return if round.is_led_by(best.buyer) { [] } else { place(best, ask, edit round) }
+  }
+
+  // A rival who leads can't bid the ask themselves, so it wins unless they can answer it.
+  if round.is_led_by(rival.buyer) and rival.ceiling < ask + step {
+    return place(best, ask, edit round)
   }
 
   // The best bidder stops one increment past the rival, or at the last one that they can afford.

@@ -55,6 +55,13 @@ test "a leader who can afford only the ask loses to a rival who bids it" {
   expect contest([204, 200], leader: 0) == [(1, 200)]
 }
 
+test "a leader raises the price only if they could answer a bid at the ask" {
+  expect contest([each(199, 200, 204), 300], leader: 0) == [(1, 200)]
+  expect contest([204, 300, 202], leader: 0) == [(1, 200)]
+  expect contest([205, 300], leader: 0) == [(1, 210)]
+  expect contest([205, 206], leader: 0) == [(1, 205)]
+}
+
 test "the longest contest takes two bids" {
   expect contest([max_price, max_price]) == [(1, max_price - 8), (0, max_price - 3)]
 }

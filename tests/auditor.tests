@@ -150,6 +150,11 @@ pub fn Auditor.hear_absentees(edit self, take notices: List<Notice>) {
     @ties_for_second += 1
   }
 
+  // A leader can't bid the ask, so one who's second in rank may have no answer to it.
+  ask_wins = @contenders() is [_, second, ..]
+    and @leads(second)
+    and not @would_pay(second, @ask() + @increment)
+
   var rest = notices
   for buyer in @due_to_bid() {
     ask = @ask()
@@ -161,7 +166,8 @@ pub fn Auditor.hear_absentees(edit self, take notices: List<Notice>) {
     // The last bid goes one increment past the others if it can, and one before it is just behind.
     if rest.is_empty() {
       expect bid.price == ask or @has_rival(buyer, ask + @increment)  // Or the ask would have won.
-      expect not (@has_rival(buyer, bid.price) and @would_pay(buyer, bid.price + @increment))
+      expect ask_wins
+        or not (@has_rival(buyer, bid.price) and @would_pay(buyer, bid.price + @increment))
     } else {
       expect rest[0] is :accepted(next) and next.price == @ask()
     }
