@@ -15,9 +15,11 @@ for session in hosts/c/sessions/*.txt; do
 done
 
 # A line that can't be read is reported, and never reaches the clerk.
-for line in 'shout 1' 'pass' 'pass 1x' 'open 1 200 5 11' 'online 1 7 99999999999999999999'; do
+for line in 'shout 1' 'pass' 'pass 1x' 'open 1 200 5 11' 'online 1 7 99999999999999999999' \
+  'open 1 200 5 11 12' 'open 1 11:20 12:30' 'order 11:250 12:250' 'choose 1 7 11:20' \
+  'online 1 7 20\0000' '\0hammer 1 200'; do
   status=0
-  answer=$(echo "$line" | dist/sale 2>&1) || status=$?
+  answer=$(printf '%b\n' "$line" | dist/sale 2>&1) || status=$?
   test "$status: $answer" = "1: sale: can't read line 1"
 done
 
