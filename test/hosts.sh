@@ -22,6 +22,7 @@ for line in 'shout 1' 'pass' 'pass 1x' 'open 1 200 5 11' 'online 1 7 99999999999
   answer=$(printf '%b\n' "$line" | dist/sale 2>&1) || status=$?
   test "$status: $answer" = "1: sale: can't read line 1"
 done
+sh hosts/c/check_lines.sh
 
 # A large regional sale: 2,000 pens, and 200 absentees who each name 50 of them or all of them.
 dist/full_day 400 200 50

@@ -1,0 +1,63 @@
+#!/bin/sh
+# Checks that `sale` reads just the lines that README.md describes, and that no others reach the
+# clerk. It runs in the package's folder, once test/hosts.sh has built dist/sale.
+set -eu
+export LC_ALL=C
+
+# Prints each command with up to seven numbers, joined by spaces and colons in every way. Then it
+# prints good lines with each character in turn dropped, replaced or preceded by another.
+# An @ stands for a zero byte.
+draw_lines() {
+  awk '
+    function extend(line, count) {
+      print line
+      if (count == 7) return
+      extend(line " " count + 1, count + 1)
+      extend(line ":" count + 1, count + 1)
+    }
+    BEGIN { count = split(" ,\t,\r,:,-,+,#,.,x,0,@", odd, ",") }
+    {
+      extend($1, 0)
+      for (at = 1; at <= length($0) + 1; at++) {
+        before = substr($0, 1, at - 1)
+        print before substr($0, at + 1)
+        for (i = 1; i <= count; i++) {
+          print before odd[i] substr($0, at + 1)
+          print before odd[i] substr($0, at)
+        }
+      }
+    }' <<END
+order 201 50 11:250 12:250
+withdraw 201
+open 1 200 5 11:20 12:30
+ask 1 190
+increment 1 10
+ringside 1 101 200
+online 1 102 210
+hammer 1 210
+choose 1 102 11 12
+allowance 201
+purchases
+reopen 1 200 5
+pass 2
+# comment
+END
+}
+
+blank=$(printf '[ \t\r]')
+digits='[-+]?[0-9]+'
+number="$blank+$digits"
+pair="$number:$digits"
+readable="$blank*(|#[^@]*|purchases|(withdraw|pass|allowance)$number|(ask|increment|hammer)($number){2}"
+readable="$readable|(ringside|online|reopen)($number){3}|choose($number){2,}"
+readable="$readable|order($number){2}($pair)*|open($number){3}($pair)*)$blank*"
+
+draw_lines > dist/lines.txt
+grep -nvxE "$readable" dist/lines.txt | sed "s/:.*//; s/^/sale: can't read line /" > dist/unreadable.txt
+grep -xE "$readable" dist/lines.txt | dist/sale > dist/readable_answers.txt
+
+status=0
+tr @ '\000' < dist/lines.txt | dist/sale > dist/answers.txt 2> dist/errors.txt || status=$?
+test "$status" = 1
+diff -u dist/unreadable.txt dist/errors.txt
+diff -u dist/readable_answers.txt dist/answers.txt
