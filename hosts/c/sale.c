@@ -103,9 +103,8 @@ static void *allocate(size_t count, size_t size) {
   return memory;
 }
 
-// Runs `open LOT ASK INCREMENT PEN:HEAD...`.
-static void open_lot(bidclerk_Clerk *clerk, const int64_t *n, size_t count) {
-  size_t size = (count - 3) / 2;
+// Runs `open LOT ASK INCREMENT PEN:HEAD...`, for `size` pens.
+static void open_lot(bidclerk_Clerk *clerk, const int64_t *n, size_t size) {
   bidclerk_Pen *pens = allocate(size, sizeof *pens);
   for (size_t i = 0; i < size; i++) pens[i] = (bidclerk_Pen){.number = n[3 + 2 * i], .head = n[4 + 2 * i]};
 
@@ -115,9 +114,8 @@ static void open_lot(bidclerk_Clerk *clerk, const int64_t *n, size_t count) {
   free(pens);
 }
 
-// Runs `order BUYER MAX_HEAD PEN:MAX_PRICE...`.
-static void leave_order(bidclerk_Clerk *clerk, const int64_t *n, size_t count) {
-  size_t size = (count - 2) / 2;
+// Runs `order BUYER MAX_HEAD PEN:MAX_PRICE...`, for `size` pens.
+static void leave_order(bidclerk_Clerk *clerk, const int64_t *n, size_t size) {
   bidclerk_Limit *limits = allocate(size, sizeof *limits);
   for (size_t i = 0; i < size; i++) limits[i] = (bidclerk_Limit){.pen = n[2 + 2 * i], .max_price = n[3 + 2 * i]};
 
@@ -126,12 +124,15 @@ static void leave_order(bidclerk_Clerk *clerk, const int64_t *n, size_t count) {
   free(limits);
 }
 
-// Runs a command on its numbers. Returns false if there's no such command for that many.
-static bool run_command(bidclerk_Clerk *clerk, const char *name, const int64_t *n, size_t count) {
-  if (!strcmp(name, "open") && count >= 3 && count % 2 == 1) {
-    open_lot(clerk, n, count);
-  } else if (!strcmp(name, "order") && count >= 2 && count % 2 == 0) {
-    leave_order(clerk, n, count);
+// Runs a command on its numbers, which are `count` single ones and then some pairs. Returns false
+// if there's no such command for that many of each.
+static bool run_command(bidclerk_Clerk *clerk, const char *name, const int64_t *n, size_t count, size_t pairs) {
+  if (!strcmp(name, "open") && count == 3) {
+    open_lot(clerk, n, pairs);
+  } else if (!strcmp(name, "order") && count == 2) {
+    leave_order(clerk, n, pairs);
+  } else if (pairs > 0) {
+    return false;
   } else if (!strcmp(name, "withdraw") && count == 1) {
     show(clerk, bidclerk_Clerk_withdraw_order(clerk, n[0]));
   } else if (!strcmp(name, "ringside") && count == 3) {
@@ -160,21 +161,37 @@ static bool run_command(bidclerk_Clerk *clerk, const char *name, const int64_t *
   return true;
 }
 
+// Reads a word that's one number and nothing else. Returns false if it isn't.
+static bool read_number(const char *word, int64_t *number) {
+  char *end;
+  errno = 0;
+  *number = strtoll(word, &end, 10);
+  return errno == 0 && end != word && *end == '\0';
+}
+
 // Runs a line, which is a command and its numbers, a comment or blank. Returns false if it isn't.
-static bool run_line(bidclerk_Clerk *clerk, char *line) {
-  static const char separators[] = " :\t\r\n";
-  int64_t *numbers = allocate(strlen(line), sizeof *numbers);
-  size_t count = 0;
+static bool run_line(bidclerk_Clerk *clerk, char *line, size_t size) {
+  static const char blanks[] = " \t\r\n";
+  if (strlen(line) != size) return false;  // A zero byte would hide the rest of the line.
+
+  int64_t *numbers = allocate(size, sizeof *numbers), *next = numbers;
+  size_t count = 0, pairs = 0;
   bool is_valid = true;
 
-  const char *name = strtok(line, separators);
+  const char *name = strtok(line, blanks);
   if (name && name[0] != '#') {
-    for (char *word, *end; is_valid && (word = strtok(NULL, separators));) {
-      errno = 0;
-      numbers[count++] = strtoll(word, &end, 10);
-      is_valid = errno == 0 && *end == '\0';
+    for (char *word; is_valid && (word = strtok(NULL, blanks));) {
+      char *colon = strchr(word, ':');
+      if (colon) {
+        *colon = '\0';
+        is_valid = read_number(word, next++) && read_number(colon + 1, next++);
+        pairs++;
+      } else {
+        is_valid = pairs == 0 && read_number(word, next++);
+        count++;
+      }
     }
-    is_valid = is_valid && run_command(clerk, name, numbers, count);
+    is_valid = is_valid && run_command(clerk, name, numbers, count, pairs);
   }
 
   free(numbers);
@@ -194,9 +211,10 @@ int main(int argc, char **argv) {
   int status = 0;
   char *line = NULL;
   size_t capacity = 0;
-  for (long number = 1; getline(&line, &capacity, stdin) != -1; number++) {
-    if (should_echo) fputs(line, stdout);
-    if (!run_line(&clerk, line)) {
+  ssize_t size;
+  for (long number = 1; (size = getline(&line, &capacity, stdin)) != -1; number++) {
+    if (should_echo) fwrite(line, 1, size, stdout);
+    if (!run_line(&clerk, line, size)) {
       fprintf(stderr, "sale: can't read line %ld\n", number);
       status = 1;
     }
