@@ -19,7 +19,7 @@ printf '%s\n' 'order 201 50 11:24200' 'open 1 24000 100 11:40' 'online 1 102 240
   sold pen 11, 40 head, to buyer 201 (absentee) at 24000
   > next lot
 ```
-hosts/c/sessions/ has longer examples. `sh test/hosts.sh` runs them, and the other tests in C. To ship the library, build it with `release` in place of `build`.
+`sale` reports and skips a line that it can't read, and then ends with status 1. hosts/c/sessions/ has longer examples. `sh test/hosts.sh` runs them, and the other tests in C. To ship the library, build it with `release` in place of `build`.
 
 ## Calling it
 dist/c/bidclerk.h documents each function. Their names begin with `bidclerk_Clerk_`.
@@ -43,7 +43,7 @@ dist/c/bidclerk.h documents each function. Their names begin with `bidclerk_Cler
 - Make a clerk with `bidclerk_Clerk_new`, and free it with `bidclerk_drop_Clerk`. It runs one ring, and takes one call at a time, so put reports from several threads through one queue or lock.
 - A report returns either notices to send, which you free with `bidclerk_drop_NoticeList`, or a refusal, which `bidclerk_Refusal_explain` puts in words.
 - Prices are in cents. A *round* is one run of bidding up to a hammer, and gets a new number each time that bidding opens. **Report a bid with the round and the price that the bidder saw,** since that's how the clerk knows that it's late.
-- The clerk saves nothing and reads no clock. To survive a crash, log your reports, and replay them into a new clerk.
+- The clerk saves nothing and reads no clock. To survive a crash, log your reports, and replay them into a new clerk of the same version. Leave out a last one that was cut short, since part of a number is still a number.
 
 In a sale of 2,000 pens, with 200 absentees who name 50 pens each, a report takes about 10 µs. With 5,000 pens, and 500 absentees who each name them all, it takes about 1.3 ms.
 
@@ -80,10 +80,11 @@ These hold for any reports in any order. The proofs are about the clerk's state,
 - That the notices match what happened, and come in that order.
 - Which reason a refusal gives, and its words.
 - That an absentee takes pens in the order that they listed them.
-- That the clerk's bids fall on whole increments, and that a losing absentee's last bid is one increment behind.
+- That the clerk's bids fall on whole increments, and that any last bid that it makes for a losing absentee is one increment behind.
+- That pens keep their lot's number when bidding reopens.
 - The C programs.
 
 Examples cover these, along with random sales that an independent auditor follows notice by notice. Those have 2, 5 or 40 buyers, and half of them have garbled reports, with numbers at and past their limits, repeated pens and empty lists. The auditor works out whom the clerk should bid for, and which reasons for a refusal would be true.
 
 ## What's checked at run time
-A few assumptions, such as that a chosen pen is still in the ring, are checked at run time. Breaking one would abort the process, as would running out of memory or passing a `bidclerk_Channel` that isn't one of its two constants.
+A few assumptions, such as that a chosen pen is still in the ring, are checked at run time. Breaking one would abort the process, as would running out of memory or passing a `bidclerk_Channel` that isn't one of its two constants. C lets you pass a `bidclerk_Source` there by mistake, and `absentee` then aborts.
