@@ -281,8 +281,9 @@ export fn Clerk.open(edit self, lot: Lot, ask: Int, increment: Int) -> List<Noti
       and terms.is_price(ask)
       and terms.is_price(increment)
       and lot.pens.size >= 1
+      and terms.are_priced_alike(lot.pens)
       and every pen in lot.pens {
-        pen.head >= 1
+        pen.is_valid()
           and lot.pens.count(other => other.number == pen.number) == 1
           and not (old @ledger).has_sold(pen.number)
       })
@@ -296,6 +297,7 @@ export fn Clerk.open(edit self, lot: Lot, ask: Int, increment: Int) -> List<Noti
   step = checked_price(increment)
   if lot.pens.is_empty() { fail :no_pens }
   if lot.pens.first_where(pen => pen.head < 1) is some(pen) { fail :empty_pen(pen.number) }
+  lot.check_weights()
   terms.check_no_repeats(lot.pens.map(pen => pen.number))
   if lot.pens.first_where(pen => @ledger.has_sold(pen.number)) is some(pen) {
     fail :already_sold(pen.number)
@@ -502,7 +504,7 @@ export fn Clerk.pass(edit self, round: Int) -> List<Notice> fails Refusal {
 //
 // The round may be the one in the ring, before or after the hammer. If it's an earlier one, the
 // ring has to be empty, or taking bids for the rest of the same lot, which then joins the new
-// round.
+// round. Pens that are sold by weight never join pens that are sold by the head.
 export fn Clerk.reopen(edit self, round: Int, ask: Int, increment: Int) -> List<Notice>
     fails Refusal {
   // Just that round's purchases are undone, and no order changes.
@@ -518,26 +520,25 @@ export fn Clerk.reopen(edit self, round: Int, ask: Int, increment: Int) -> List<
   claim if succeeds {
     returned = (old @ledger.purchases)
       .filter(purchase => purchase.round == round)
-      .map(purchase => Pen { number: purchase.pen, head: purchase.head })
+      .map(purchase => purchase.as_pen())
     @ring is some(again) and again.lot.pens == (old self).pens_in_ring() + returned
   }
 
   claim if succeeds {
     every purchase in old @ledger.purchases {
-      purchase.round != round
-        or @ring is some(again)
-          and again.lot.pens.has(Pen { number: purchase.pen, head: purchase.head })
+      purchase.round != round or @ring is some(again) and again.lot.pens.has(purchase.as_pen())
     }
   }
 
   // The round in the ring can always be reopened. An earlier one never takes away a later round's
-  // hammer, or joins another lot.
+  // hammer, joins another lot, or mixes pens that are sold by weight and by the head.
   claim if old @ring is some(current) and terms.is_price(ask) and terms.is_price(increment) {
     succeeds
       == (current.number == round
         or current.offer is none
-          and (old @ledger.purchases).first_where(purchase => purchase.round == round)?.lot
-            == current.lot.number)
+          and (old @ledger.purchases).first_where(purchase => purchase.round == round) is some(sold)
+          and sold.lot == current.lot.number
+          and (sold.pounds is none) == every pen in current.lot.pens { pen.pounds is none })
   }
 
   // A sale can always be reopened once the ring is empty.
@@ -558,11 +559,9 @@ export fn Clerk.reopen(edit self, round: Int, ask: Int, increment: Int) -> List<
     }
 
     invariant every later in disputed[at..] { not lot.pens.any(pen => pen.number == later.pen) }
-    invariant every done in disputed[..at] {
-      lot.pens.has(Pen { number: done.pen, head: done.head })
-    }
+    invariant every done in disputed[..at] { lot.pens.has(done.as_pen()) }
 
-    lot.pens.push(Pen { number: purchase.pen, head: purchase.head })
+    lot.pens.push(Pen { number: purchase.pen, head: purchase.head, pounds: purchase.pounds })
     notices.push(:reversed(purchase))
   }
 
@@ -577,13 +576,14 @@ fn Clerk.lot_to_reopen(self, round: Int, disputed: [Purchase]) -> Lot fails Refu
   purchase = disputed.first() else fail :no_such_sale
   current = @ring else return Lot { number: purchase.lot, pens: [] }
   if current.lot.number != purchase.lot or current.offer is not none { fail :ring_busy }
+  if current.lot.is_by_weight() != (purchase.pounds is not none) { fail :ring_busy }
   current.lot
 }
 
 fn Clerk.start_round(edit self, lot: Lot, opening: Price, increment: Price) -> List<Notice> {
   proved require not lot.pens.is_empty()
   proved require every pen in lot.pens { lot.pens.count(other => other.number == pen.number) == 1 }
-  proved require every pen in lot.pens { pen.head >= 1 and not @ledger.has_sold(pen.number) }
+  proved require every pen in lot.pens { pen.is_valid() and not @ledger.has_sold(pen.number) }
   claim identical(@book, old @book) and @ledger == old @ledger and @ring?.lot == lot
   claim @ring is some(round) and round.opens_at(opening, increment)
 

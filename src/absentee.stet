@@ -270,7 +270,7 @@ pub fn choose(book: Book, edit round: Round, edit ledger: Ledger) -> List<Notice
           and ledger.total_head(offer.buyer) + left.head <= instructions.max_head)
     }
 
-    head = round.head_in(pen) else continue
+    head = round.pen(pen)?.head else continue
     if offer.price <= max_price and head <= instructions.allowance(offer.buyer, ledger) {
       notices.push(round.sell(pen, edit ledger))
     }

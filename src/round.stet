@@ -15,7 +15,7 @@ pub type Round {
   // Whose turn it is to choose. There's none until the hammer falls.
   pub readonly offer: Offer? = none,
 }
-  claim every pen in @lot.pens { pen.head >= 1 }
+  claim every pen in @lot.pens { pen.is_valid() }
   // No pen is in the ring twice.
   claim every pen in @lot.pens { @lot.pens.count(other => other.number == pen.number) == 1 }
   // Nobody has outbid themselves.
@@ -33,7 +33,7 @@ pub type Round {
   }
 
 pub fn Round.new(number: Int, take lot: Lot, opening: Price, increment: Price) -> Round {
-  proved require every pen in lot.pens { pen.head >= 1 }
+  proved require every pen in lot.pens { pen.is_valid() }
   proved require every pen in lot.pens { lot.pens.count(other => other.number == pen.number) == 1 }
 
   Round { number, lot, opening, increment }
@@ -153,14 +153,14 @@ pub fn Round.check_choice(self, number: Int, buyer: Int, pens: [Int]) fails Refu
   if buyer != offer.buyer { fail :not_your_turn }
   if pens.is_empty() and offer.turn is :winner { fail :must_take_one }
   terms.check_no_repeats(pens)
-  if pens.first_where(pen => @head_in(pen) is none) is some(pen) { fail :not_in_ring(pen) }
+  if pens.first_where(pen => @pen(pen) is none) is some(pen) { fail :not_in_ring(pen) }
 }
 
-// Returns a pen's head count, if it's still for sale in this round.
-pub fn Round.head_in(self, number: Int) -> Int? {
-  claim every pen in @lot.pens { pen.number != number or result == pen.head }
+// Returns a pen, if it's still for sale in this round.
+pub fn Round.pen(self, number: Int) -> Pen? {
+  claim every pen in @lot.pens { pen.number != number or result == pen }
 
-  @lot.pens.first_where(pen => pen.number == number)?.head
+  @lot.pens.first_where(pen => pen.number == number)
 }
 
 pub spec fn Round.is_unsold(self, ledger: Ledger) -> Bool {
@@ -174,7 +174,7 @@ pub fn Round.sell(edit self, pen: Int, edit ledger: Ledger) -> Notice {
     and ledger.purchases == old ledger.purchases + [sold]
     and sold.pen == pen
     and sold.lot == @lot.number
-    and (old @lot.pens).has(Pen { number: pen, head: sold.head })
+    and (old @lot.pens).has(sold.as_pen())
     and sold.source == @offer?.source
     and sold.buyer == @offer?.buyer
     and sold.price == @offer?.price
@@ -182,8 +182,8 @@ pub fn Round.sell(edit self, pen: Int, edit ledger: Ledger) -> Notice {
   claim @is_unsold(ledger) and ledger.leaves(@lot.pens, old @lot.pens)
 
   Offer { buyer, source, price, .. } = @offer else panic("it's somebody's turn")
-  head = @head_in(pen) else panic("the pen is in the ring")
-  purchase = Purchase { round: @number, lot: @lot.number, pen, head, buyer, source, price }
+  Pen { head, pounds, .. } = @pen(pen) else panic("the pen is in the ring")
+  purchase = Purchase { round: @number, lot: @lot.number, pen, head, pounds, buyer, source, price }
   @lot.pens.retain(other => other.number != pen)
   ledger.record(purchase)
   :sold(purchase)

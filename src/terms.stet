@@ -8,10 +8,16 @@ pub type Price = Int where 1 <= it <= max_price
 
 pub type Head = Int where it >= 1
 
-// Cattle that are sold together. A pen's number identifies it for the whole sale.
-pub data Pen { number: Int, head: Int }
+export const max_pounds = 10_000_000
+
+pub type Pounds = Int where 1 <= it <= max_pounds
+
+// Cattle that are sold together. A pen's number identifies it for the whole sale. It's sold by the
+// hundredweight if it has a total weight, and otherwise by the head.
+pub data Pen { number: Int, head: Int, pounds: Int? = none }
 
 // What comes into the ring at one time. If it has several pens, the winner chooses among them.
+// Either all of them have a weight, or none has.
 pub data Lot { number: Int, pens: List<Pen> }
 
 // The most that an absent buyer will pay for one pen.
@@ -42,6 +48,8 @@ pub data Purchase {
   lot: Int,
   pen: Int,
   head: Head,
+  // The pen's weight, if it was sold by weight.
+  pounds: Pounds?,
   buyer: Int,
   source: Source,
   price: Price,
@@ -118,6 +126,10 @@ pub type Refusal =
   | not_in_ring(Int)
   // That round isn't in the ring, and has no sale to undo.
   | no_such_sale
+  // The pen with this number weighs less than a pound, or more than max_pounds.
+  | bad_weight(Int)
+  // The pen with this number has no weight, and another in its lot has.
+  | no_weight(Int)
 
 // Returns a refusal in words, for a screen.
 export fn Refusal.explain(self) -> Text {
@@ -141,10 +153,35 @@ export fn Refusal.explain(self) -> Text {
     :must_take_one => "the winner has to take a pen"
     :not_in_ring(pen) => "pen {pen} isn't in the ring"
     :no_such_sale => "that round has no sale to reopen"
+    :bad_weight(pen) => "pen {pen}'s weight is out of range"
+    :no_weight(pen) => "pen {pen} has no weight, and others in its lot have"
   }
 }
 
 pub spec fn is_price(cents: Int) -> Bool { 1 <= cents <= max_price }
+
+pub spec fn Pen.is_valid(self) -> Bool {
+  @head >= 1 and if @pounds is some(pounds) { 1 <= pounds <= 10_000_000 }
+}
+
+// Says whether these pens are all sold by weight, or all by the head.
+pub spec fn are_priced_alike(pens: [Pen]) -> Bool {
+  (every pen in pens { pen.pounds is none }) or every pen in pens { pen.pounds is not none }
+}
+
+// Returns the pen that was bought, as it stood in the ring.
+pub spec fn Purchase.as_pen(self) -> Pen { Pen { number: @pen, head: @head, pounds: @pounds } }
+
+pub fn Lot.is_by_weight(self) -> Bool { @pens.any(pen => pen.pounds is not none) }
+
+// Refuses a lot that's sold by weight, unless each of its pens has a weight that's in range.
+pub fn Lot.check_weights(self) fails Refusal {
+  if not @is_by_weight() { return }
+  for pen in @pens {
+    pounds = pen.pounds else fail :no_weight(pen.number)
+    if Pounds.of(pounds) is none { fail :bad_weight(pen.number) }
+  }
+}
 
 // Checks a price or an increment that the sale program reported.
 pub fn checked_price(cents: Int) -> Price fails Refusal { Price.of(cents) else fail :bad_price }

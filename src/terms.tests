@@ -19,4 +19,6 @@ test Refusal.explain {
   :must_take_one      => "the winner has to take a pen"
   :not_in_ring(14)    => "pen 14 isn't in the ring"
   :no_such_sale       => "that round has no sale to reopen"
+  :bad_weight(15)     => "pen 15's weight is out of range"
+  :no_weight(16)      => "pen 16 has no weight, and others in its lot have"
 }

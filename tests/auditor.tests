@@ -19,6 +19,10 @@ pub data Auditor {
   ties_for_second: Int = 0,
 }
 
+pub fn pen_in(sale: Purchase) -> Pen {
+  Pen { number: sale.pen, head: sale.head, pounds: sale.pounds }
+}
+
 pub fn Auditor.ask(self) -> Int {
   if @bids.last() is some(bid) { bid.price + @increment } else { @opening }
 }
@@ -64,7 +68,7 @@ pub fn Auditor.hear_choice(edit self, pens: [Int], edit notices: List<Notice>) {
   expect offer.turn is :runner_up or not pens.is_empty()
   for number in pens {
     :sold(sale) = notices.remove(0) else panic("expected the sale of pen {number}")
-    expect sale.lot == @lot and sale.pen == number and @pens.has(Pen { number, head: sale.head })
+    expect sale.lot == @lot and sale.pen == number and @pens.has(pen_in(sale))
     expect (sale.round, sale.buyer, sale.source, sale.price)
       == (@round, offer.buyer, offer.source, offer.price)
     expect not @purchases.any(earlier => earlier.pen == number)

@@ -7,6 +7,8 @@ import ./auditor { Auditor }
 // This is max_price, written out so that it doesn't come from the library.
 pub const highest_price = (1 << 62) - 1
 
+pub const heaviest_pen = 10_000_000
+
 fn given(is_true: Bool, refusal: Refusal) -> List<Refusal> {
   if is_true { [refusal] } else { [] }
 }
@@ -49,6 +51,14 @@ pub fn of_lot(lot: Lot, audit: Auditor) -> List<Refusal> {
   var found = given(not audit.pens.is_empty(), :ring_busy) + given(lot.pens.is_empty(), :no_pens)
   for pen in lot.pens {
     found += given(pen.head < 1, :empty_pen(pen.number))
+    found += given(
+      pen.pounds is some(pounds) and (pounds < 1 or pounds > heaviest_pen),
+      :bad_weight(pen.number),
+    )
+    found += given(
+      pen.pounds is none and lot.pens.any(other => other.pounds is not none),
+      :no_weight(pen.number),
+    )
     found += given(audit.purchases.any(sale => sale.pen == pen.number), :already_sold(pen.number))
   }
 
@@ -96,8 +106,10 @@ pub fn of_choice(round: Int, buyer: Int, pens: [Int], audit: Auditor) -> List<Re
 pub fn of_dispute(round: Int, audit: Auditor) -> List<Refusal> {
   if is_in_ring(round, audit) { return [] }
   sale = audit.purchases.first_where(sale => sale.round == round) else return [:no_such_sale]
+  would_mix = audit.pens.any(pen => (pen.pounds is none) != (sale.pounds is none))
   given(
-    not audit.pens.is_empty() and (audit.lot != sale.lot or not audit.turns.is_empty()),
+    not audit.pens.is_empty()
+      and (audit.lot != sale.lot or not audit.turns.is_empty() or would_mix),
     :ring_busy,
   )
 }

@@ -18,6 +18,7 @@ test "the hammer sells a single pen to the leader, once" {
     lot: 1,
     pen: 11,
     head: 20,
+    pounds: none,
     buyer: ann,
     source: :online,
     price: 200,

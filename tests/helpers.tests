@@ -13,6 +13,18 @@ pub fn lot_of(number: Int, heads: [Int]) -> Lot {
   }
 }
 
+// A lot that's sold by weight, with its pens numbered in the same way, and 40 head in each.
+pub fn weighed_lot(number: Int, weights: [Int]) -> Lot {
+  Lot {
+    number,
+    pens: List.filled_by(weights.size, i => Pen {
+      number: number * 10 + i + 1,
+      head: 40,
+      pounds: weights[i],
+    }),
+  }
+}
+
 // A clerk in round 1, who's asking 200 for lot 1, in steps of 5.
 pub fn selling(heads: [Int]) -> Clerk {
   var clerk = Clerk()

@@ -3,8 +3,8 @@
 import random { Rng }
 import /bidclerk { Clerk }
 import /src/terms { Channel, Limit, Lot, Notice, Order, Pen, Refusal }
-import ./auditor { Auditor }
-import ./faults { highest_price }
+import ./auditor { Auditor, pen_in }
+import ./faults { heaviest_pen, highest_price }
 import ./helpers { order_of }
 
 type Report =
@@ -18,6 +18,15 @@ type Report =
   | choose(Int, Int, List<Int>)
   | pass(Int)
   | reopen(Int, Int, Int)
+
+// A pen costs about the same, whichever way it's sold.
+fn draw_pen(number: Int, is_by_weight: Bool, edit rng: Rng) -> Pen {
+  Pen {
+    number,
+    head: 1 + rng.below(5),
+    pounds: if is_by_weight { 1 + rng.below(500) } else { none },
+  }
+}
 
 // Lot n has up to four pens, numbered from 10 * n. Prices are close together, so that they tie.
 fn draw_report(audit: Auditor, buyers: Int, edit rng: Rng) -> Report {
@@ -36,11 +45,9 @@ fn draw_report(audit: Auditor, buyers: Int, edit rng: Rng) -> Report {
     3 => :withdraw_order(buyer)
     4..=5 => {
       pens.truncate(1 + rng.below(4))
-      :open(
-        Lot { number: lot, pens: pens.map(number => Pen { number, head: 1 + rng.below(5) }) },
-        ask,
-        increment,
-      )
+      is_by_weight = rng.below(2) == 0
+      drawn = pens.map(number => draw_pen(number, is_by_weight, edit rng))
+      :open(Lot { number: lot, pens: drawn }, ask, increment)
     }
     6..=10 => {
       price = min(audit.ask(), highest_price) + rng.below(4) - 1
@@ -69,6 +76,8 @@ const odd_numbers = [
   -1,
   0,
   1,
+  heaviest_pen,
+  heaviest_pen + 1,
   highest_price - 1,
   highest_price,
   highest_price + 1,
@@ -100,7 +109,8 @@ fn garble_limit(limit: Limit, edit rng: Rng) -> Limit {
 }
 
 fn garble_pen(pen: Pen, edit rng: Rng) -> Pen {
-  Pen { number: garble(pen.number, edit rng), head: garble(pen.head, edit rng) }
+  pounds = if rng.below(6) == 0 { none } else { pen.pounds.map(pounds => garble(pounds, edit rng)) }
+  Pen { number: garble(pen.number, edit rng), head: garble(pen.head, edit rng), pounds }
 }
 
 // Returns a report as a careless sale program might send it.
@@ -203,7 +213,7 @@ fn follow(report: Report, take answer: List<Notice>, edit audit: Auditor) {
       for sale in audit.purchases.filter(sale => sale.round == round) {
         expect notices.remove(0) == :reversed(sale)
         audit.lot = sale.lot
-        audit.pens.push(Pen { number: sale.pen, head: sale.head })
+        audit.pens.push(pen_in(sale))
       }
 
       audit.purchases.retain(sale => sale.round != round)
@@ -283,5 +293,5 @@ test "careless sales reach the highest price, and each refusal as a report's onl
   expect record.notices.any(notice => notice is :sold(sale) and sale.price == highest_price)
   printed = record.refusals.map(refusal => "{refusal}")
   kinds = Set.of(printed.map(text => text.cut('(').0))
-  expect kinds.size == 19  // That's every case of Refusal.
+  expect kinds.size == 21  // That's every case of Refusal.
 }
