@@ -6,6 +6,9 @@ export const max_price = 4_611_686_018_427_387_903
 // Cents for each head or each hundredweight, whichever the pens are sold by.
 pub type Price = Int where 1 <= it <= max_price
 
+// A cost, a debt or some credit, in cents.
+pub type Amount = Int where 0 <= it <= max_price
+
 pub type Head = Int where it >= 1
 
 export const max_pounds = 10_000_000

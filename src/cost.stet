@@ -1,0 +1,33 @@
+// What a pen costs at a price, and how high a price some credit will pay for.
+
+import ./terms { Amount, Pen, Price }
+
+// Returns a pen's cost in cents. By weight, that's to the nearest cent, with a half going up.
+pub spec fn exact(pen: Pen, price: Int) -> Int {
+  pounds = pen.pounds else return price * pen.head
+  hundredths = price * pounds
+  hundredths / 100 + if hundredths % 100 >= 50 { 1 } else { 0 }
+}
+
+// Returns a pen's cost, which may be far more than anybody can pay.
+pub fn of(pen: Pen, price: Price) -> i128 {
+  proved require pen.is_valid()
+  claim result == exact(pen, price) and result >= 0
+
+  if pen.pounds is some(pounds) {
+    (i128(price) * pounds + 50) / 100
+  } else {
+    i128(price) * pen.head
+  }
+}
+
+// Returns the highest price at which some credit pays for a pen, or 0 if there's none.
+pub fn highest_price(pen: Pen, credit: Amount) -> Amount {
+  proved require pen.is_valid()
+  claim every price: Price { (price <= result) == (exact(pen, price) <= credit) }
+
+  pounds = pen.pounds else return credit / pen.head
+
+  // Up to 49 hundredths of a cent more than the credit are rounded away.
+  Amount(min((i128(credit) * 100 + 49) / pounds, terms.max_price))
+}
