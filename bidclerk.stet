@@ -81,8 +81,12 @@ pub type Clerk {
         })
     }
   }
-  // The clerk's leading bid for an absentee is within their price for a pen that they have room
-  // for.
+  // The leader, or a winner who has yet to choose, can pay for a pen at the price that they bid.
+  claim if @ring is some(round) and round.binding_bid() is some(bid) {
+    any pen in round.lot.pens { @ledger.can_pay(bid.buyer, pen, bid.price) }
+  }
+  // The clerk's leading bid for an absentee is within their price for a pen that they have the
+  // room and the credit for.
   claim if @ring is some(round)
       and round.offer is none
       and round.leader is some(leader)
@@ -220,7 +224,7 @@ export fn Clerk.allowance(self, buyer: Int) -> Int? {
 
 // Takes an absent buyer's order, which applies at once, even to the pens in the ring. It replaces
 // any that they had, and is then the newest in a tie. If the clerk's bid for them is leading, the
-// new order has to cover that bid.
+// new order has to cover that bid, for a pen that they can pay for.
 export fn Clerk.leave_order(edit self, order: Order) -> List<Notice> fails Refusal {
   // It's filed under its buyer, just as they wrote it, and as the newest.
   claim if succeeds {
@@ -243,6 +247,7 @@ export fn Clerk.leave_order(edit self, order: Order) -> List<Notice> fails Refus
           price <= limit.max_price and any pen in (old self).pens_in_ring() {
             pen.number == limit.pen
               and (old @ledger).total_head(order.buyer) + pen.head <= order.max_head
+              and (old @ledger).can_pay(order.buyer, pen, price)
           }
         }
       })
@@ -310,12 +315,14 @@ export fn Clerk.open(edit self, lot: Lot, ask: Int, increment: Int) -> List<Noti
 // current ones, so that a late bid is refused instead of being raised or moved to other cattle.
 export fn Clerk.bid(edit self, round: Int, buyer: Int, channel: Channel, price: Int) -> List<Notice>
     fails Refusal {
-  // A bid is accepted just when it's for this round, meets the ask and isn't from the leader.
+  // A bid is accepted just when it's for this round, meets the ask, isn't from the leader, and
+  // is at a price at which the buyer can pay for a pen.
   claim succeeds
     == (old @prompt() is :ask(ask)
       and ask.round == round
       and ask.price <= price <= terms.max_price
-      and ask.leader?.buyer != buyer)
+      and ask.leader?.buyer != buyer
+      and any pen in (old self).pens_in_ring() { (old @ledger).can_pay(buyer, pen, price) })
 
   // However late it is, it never takes the lead from a bid that's as high.
   claim if succeeds and old @ring?.leader is some(beaten) { price > beaten.price }
@@ -341,7 +348,7 @@ export fn Clerk.bid(edit self, round: Int, buyer: Int, channel: Channel, price: 
   edit current = @ring else fail :wrong_round
   current.check_bidding(round)
   bid = Bid { round, buyer, source: source_of(channel), price: checked_price(price) }
-  if current.refusal(buyer, bid.price) is some(reason) { fail reason }
+  if current.refusal(buyer, bid.price, @ledger) is some(reason) { fail reason }
   notices = current.accept(bid)
   notices + @bid_for_absentees()
 }
@@ -422,7 +429,8 @@ export fn Clerk.hammer(edit self, round: Int, price: Int) -> List<Notice> fails 
 }
 
 // Reports which pens a buyer takes, when the prompt says that it's their turn. The runner-up
-// declines by taking none.
+// declines by taking none. A choice that the buyer can't pay for is refused whole, and it's still
+// their turn.
 export fn Clerk.choose(edit self, round: Int, buyer: Int, pens: [Int]) -> List<Notice>
     fails Refusal {
   // Only the buyer whose turn it is can choose, and every pen goes at the hammer's price.
@@ -432,13 +440,15 @@ export fn Clerk.choose(edit self, round: Int, buyer: Int, pens: [Int]) -> List<N
       and @ledger.adds_only_at(offer.price, old @ledger)
   }
 
-  // A choice is accepted just when it's of different pens in the ring, and a winner's has one.
+  // A choice is accepted just when it's of different pens in the ring that the buyer can pay
+  // for, and a winner's has one.
   claim succeeds
     == (old @ring is some(before)
       and before.offer is some(offer)
       and offer.round == round
       and offer.buyer == buyer
       and (offer.turn is :runner_up or pens.size >= 1)
+      and before.cost_of(pens, offer.price) <= (old @ledger).credit(buyer)
       and every pen in pens {
         pens.count_of(pen) == 1 and before.lot.pens.any(other => other.number == pen)
       })
@@ -459,7 +469,7 @@ export fn Clerk.choose(edit self, round: Int, buyer: Int, pens: [Int]) -> List<N
   claim identical(@book, old @book)
 
   edit current = @ring else fail :wrong_round
-  current.check_choice(round, buyer, pens)
+  current.check_choice(round, buyer, pens, @ledger)
 
   var notices = List<Notice>()
   for at, pen in pens {

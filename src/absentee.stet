@@ -1,5 +1,6 @@
 // Absent buyers' orders, and what the clerk may bid and buy under them.
 
+import ./cost
 import ./ledger { Ledger }
 import ./proxy { Bidder }
 import ./round { Round }
@@ -11,12 +12,14 @@ pub data Instructions { max_head: Head, max_prices: Map<Int, Price> }
 // Each absentee's instructions, by buyer, oldest first.
 pub type Book = Map<Int, Instructions>
 
-// Says whether the buyer would pay a price for one of these pens, and has room for that pen.
+// Says whether the buyer would pay a price for one of these pens, and has the room and the credit
+// for that pen.
 pub spec fn Instructions.covers(self, buyer: Int, price: Int, pens: [Pen], ledger: Ledger) -> Bool {
   any pen in pens {
     @max_prices.get(pen.number) is some(max_price)
       and price <= max_price
       and ledger.total_head(buyer) + pen.head <= @max_head
+      and ledger.can_pay(buyer, pen, price)
   }
 }
 
@@ -29,7 +32,8 @@ pub spec fn Instructions.limit(self, buyer: Int, pens: [Pen], ledger: Ledger) ->
   pen = pens.last() else return 0
   fits = ledger.total_head(buyer) + pen.head <= @max_head
   price = if fits and @max_prices.get(pen.number) is some(max_price) { Int(max_price) } else { 0 }
-  max(price, @limit(buyer, pens[..pens.size - 1], ledger))
+  affordable = cost.highest_price(pen, ledger.credit_left(buyer))
+  max(min(price, affordable), @limit(buyer, pens[..pens.size - 1], ledger))
 }
 
 // Says whether a buyer's order has the highest limit, and is the oldest of those that have it.
@@ -156,9 +160,10 @@ pub fn Instructions.allowance(self, buyer: Int, ledger: Ledger) -> Int {
   Int(max(i128(@max_head) - ledger.head_bought_by(buyer), 0))
 }
 
-// Returns the most that the buyer would pay for any one of these pens that they have room for.
+// Returns the most that the buyer would pay for any one of these pens, within their head count and
+// their credit.
 pub fn Instructions.ceiling(self, buyer: Int, pens: [Pen], ledger: Ledger) -> Price? {
-  proved require every pen in pens { pen.head >= 1 }
+  proved require every pen in pens { pen.is_valid() }
   claim if result is some(ceiling) { @covers(buyer, ceiling, pens, ledger) }
   claim (result else 0) == @limit(buyer, pens, ledger)
 
@@ -166,7 +171,11 @@ pub fn Instructions.ceiling(self, buyer: Int, pens: [Pen], ledger: Ledger) -> Pr
   if wanted.is_empty() { return none }  // This spares most orders a pass over the ledger.
 
   room = @allowance(buyer, ledger)
-  wanted.filter(pen => pen.head <= room).map(pen => @max_prices[pen.number]).max()
+  credit = ledger.credit_left(buyer)
+  prices = wanted
+    .filter(pen => pen.head <= room)
+    .map(pen => min(@max_prices[pen.number], cost.highest_price(pen, credit)))
+  Price.of(try prices.max())
 }
 
 // Makes the bids that the orders call for now.
@@ -193,9 +202,9 @@ pub fn bid(book: Book, edit round: Round, ledger: Ledger) -> List<Notice> {
   proxy.bid_for(bidders_for(book, round.lot.pens, ledger), edit round)
 }
 
-// Returns the absentees who want one of these pens and have room for it, oldest order first.
+// Returns the absentees who want one of these pens and could take it, oldest order first.
 fn bidders_for(book: Book, pens: [Pen], ledger: Ledger) -> List<Bidder> {
-  proved require every pen in pens { pen.head >= 1 }
+  proved require every pen in pens { pen.is_valid() }
   claim every bidder in result {
     book.get(bidder.buyer) is some(instructions)
       and instructions.limit(bidder.buyer, pens, ledger) == bidder.ceiling
@@ -224,7 +233,8 @@ fn bidders_for(book: Book, pens: [Pen], ledger: Ledger) -> List<Bidder> {
   })
 }
 
-// Takes an absentee's turn to choose, and buys each pen that's within their price and still fits.
+// Takes an absentee's turn to choose, and buys each pen that's within their price, and within the
+// head count and the credit that are left by then.
 pub fn choose(book: Book, edit round: Round, edit ledger: Ledger) -> List<Notice> {
   proved require round.is_unsold(ledger)
   claim round.is_unsold(ledger) and ledger.leaves(round.lot.pens, old round.lot.pens)
@@ -262,17 +272,20 @@ pub fn choose(book: Book, edit round: Round, edit ledger: Ledger) -> List<Notice
   instructions = book.get(offer.buyer) else return []
 
   var notices = List<Notice>()
-  for pen, max_price in instructions.max_prices {
+  for number, max_price in instructions.max_prices {
     invariant every left in round.lot.pens {
       _rest.has(left.number)
         or not (instructions.max_prices.get(left.number) is some(limit)
           and offer.price <= limit
-          and ledger.total_head(offer.buyer) + left.head <= instructions.max_head)
+          and ledger.total_head(offer.buyer) + left.head <= instructions.max_head
+          and ledger.can_pay(offer.buyer, left, offer.price))
     }
 
-    head = round.pen(pen)?.head else continue
-    if offer.price <= max_price and head <= instructions.allowance(offer.buyer, ledger) {
-      notices.push(round.sell(pen, edit ledger))
+    pen = round.pen(number) else continue
+    if offer.price <= max_price
+        and pen.head <= instructions.allowance(offer.buyer, ledger)
+        and cost.of(pen, offer.price) <= ledger.credit_left(offer.buyer) {
+      notices.push(round.sell(number, edit ledger))
     }
   }
 

@@ -1,10 +1,16 @@
-// The record of who bought each pen.
+// The record of who bought each pen, and what they owe.
 
-import ./terms { Bid, Pen, Purchase }
+import ./cost
+import ./terms { Amount, Bid, Pen, Purchase }
 
 pub type Ledger { pub readonly purchases: List<Purchase> = [] }
   // No pen is sold twice.
   claim every purchase in @purchases { @purchases.count(other => other.pen == purchase.pen) == 1 }
+  claim every purchase in @purchases {
+    purchase.cost == cost.exact(purchase.as_pen(), purchase.price)
+  }
+  // Nobody owes more than they may.
+  claim every buyer: Int { @credit(buyer) >= 0 }
 
 pub fn Ledger.new() -> Ledger { Ledger {} }
 
@@ -25,8 +31,32 @@ pub fn Ledger.head_bought_by(self, buyer: Int) -> i128 {
   @purchases.sum(purchase => if purchase.buyer == buyer { i128(purchase.head) } else { 0 })
 }
 
+pub spec fn Ledger.total_cost(self, buyer: Int) -> Int {
+  @purchases.sum(purchase => if purchase.buyer == buyer { Int(purchase.cost) } else { 0 })
+}
+
+pub spec fn Ledger.credit(self, buyer: Int) -> Int { terms.max_price - @total_cost(buyer) }
+
+pub spec fn Ledger.can_pay(self, buyer: Int, pen: Pen, price: Int) -> Bool {
+  cost.exact(pen, price) <= @credit(buyer)
+}
+
+pub fn Ledger.owed_by(self, buyer: Int) -> Amount {
+  claim result == @total_cost(buyer)
+
+  @purchases.sum(purchase => if purchase.buyer == buyer { Int(purchase.cost) } else { 0 })
+}
+
+pub fn Ledger.credit_left(self, buyer: Int) -> Amount {
+  claim result == @credit(buyer)
+
+  terms.max_price - @owed_by(buyer)
+}
+
 pub fn Ledger.record(edit self, purchase: Purchase) {
   proved require not @has_sold(purchase.pen)
+  proved require purchase.cost == cost.exact(purchase.as_pen(), purchase.price)
+  proved require purchase.cost <= @credit(purchase.buyer)
 
   @purchases.push(purchase)
 }

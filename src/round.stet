@@ -1,7 +1,8 @@
 // One round of bidding for the pens that are in the ring.
 
+import ./cost
 import ./ledger { Ledger }
-import ./terms { Ask, Bid, Lot, Notice, Offer, Pen, Price, Prompt, Purchase, Refusal, Turn }
+import ./terms { Amount, Ask, Bid, Lot, Notice, Offer, Pen, Price, Prompt, Purchase, Refusal, Turn }
 
 pub type Round {
   pub readonly number: Int,
@@ -78,6 +79,11 @@ pub fn Round.absentee_bid_by(self, buyer: Int) -> Bid? {
   }
 }
 
+// Returns the leading bid, until the buyer who made it has taken a pen.
+pub fn Round.binding_bid(self) -> Bid? {
+  if @offer?.turn == :runner_up { none } else { @leader }
+}
+
 // Returns the runner-up's bid, if the clerk chooses for them straight after this turn.
 pub spec fn Round.absentee_after(self, turn: Turn) -> Bid? {
   if turn is :winner and @runner_up?.source == :absentee { @runner_up } else { none }
@@ -95,10 +101,18 @@ pub fn Round.check_bidding(self, number: Int) fails Refusal {
 }
 
 // Says why a buyer can't bid a price now, if they can't.
-pub fn Round.refusal(self, buyer: Int, price: Price) -> Refusal? {
+pub fn Round.refusal(self, buyer: Int, price: Price, ledger: Ledger) -> Refusal? {
   if @is_led_by(buyer) { return :already_leading }
   if price < @ask() { return :below_ask(@ask()) }
-  none
+  credit = ledger.credit_left(buyer)
+  if @has_pen_within(credit, price) { none } else { :over_credit(credit) }
+}
+
+// Says whether some credit pays for at least one pen in the ring, at a price.
+pub fn Round.has_pen_within(self, credit: Amount, price: Price) -> Bool {
+  claim result == any pen in @lot.pens { cost.exact(pen, price) <= credit }
+
+  @lot.pens.any(pen => cost.of(pen, price) <= credit)
 }
 
 // Gives a bid the lead. Every bid comes through here, whoever made it.
@@ -147,13 +161,29 @@ pub fn Round.offer_rest(edit self) -> Offer? {
 }
 
 // Refuses a choice of pens that the buyer can't make now.
-pub fn Round.check_choice(self, number: Int, buyer: Int, pens: [Int]) fails Refusal {
+pub fn Round.check_choice(self, number: Int, buyer: Int, pens: [Int], ledger: Ledger)
+    fails Refusal {
   if number != @number { fail :wrong_round }
   offer = @offer else fail :not_your_turn
   if buyer != offer.buyer { fail :not_your_turn }
   if pens.is_empty() and offer.turn is :winner { fail :must_take_one }
   terms.check_no_repeats(pens)
   if pens.first_where(pen => @pen(pen) is none) is some(pen) { fail :not_in_ring(pen) }
+
+  // Each cost is taken off in turn, since their sum could overflow.
+  credit = ledger.credit_left(buyer)
+  var left = i128(credit)
+  for at, pen in pens {
+    invariant 0 <= left <= credit and left == credit - @cost_of(pens[..at], offer.price)
+
+    left -= cost.of(@pen(pen) else panic("the pen is in the ring"), offer.price)
+    if left < 0 { fail :over_credit(credit) }
+  }
+}
+
+// Returns what the pens in the ring that have these numbers cost together.
+pub spec fn Round.cost_of(self, pens: [Int], price: Int) -> Int {
+  pens.sum(number => if @pen(number) is some(pen) { cost.exact(pen, price) } else { 0 })
 }
 
 // Returns a pen, if it's still for sale in this round.
@@ -170,6 +200,10 @@ pub spec fn Round.is_unsold(self, ledger: Ledger) -> Bool {
 // Moves a pen from the ring to the ledger, as bought by the buyer whose turn it is.
 pub fn Round.sell(edit self, pen: Int, edit ledger: Ledger) -> Notice {
   proved require @is_unsold(ledger)
+  proved require if @offer is some(offer) and @pen(pen) is some(chosen) {
+    ledger.can_pay(offer.buyer, chosen, offer.price)
+  }
+
   claim result is :sold(sold)
     and ledger.purchases == old ledger.purchases + [sold]
     and sold.pen == pen
@@ -182,8 +216,19 @@ pub fn Round.sell(edit self, pen: Int, edit ledger: Ledger) -> Notice {
   claim @is_unsold(ledger) and ledger.leaves(@lot.pens, old @lot.pens)
 
   Offer { buyer, source, price, .. } = @offer else panic("it's somebody's turn")
-  Pen { head, pounds, .. } = @pen(pen) else panic("the pen is in the ring")
-  purchase = Purchase { round: @number, lot: @lot.number, pen, head, pounds, buyer, source, price }
+  chosen = @pen(pen) else panic("the pen is in the ring")
+  purchase = Purchase {
+    round: @number,
+    lot: @lot.number,
+    pen,
+    head: chosen.head,
+    pounds: chosen.pounds,
+    buyer,
+    source,
+    price,
+    cost: Amount(cost.of(chosen, price)),
+  }
+
   @lot.pens.retain(other => other.number != pen)
   ledger.record(purchase)
   :sold(purchase)

@@ -56,6 +56,8 @@ pub data Purchase {
   buyer: Int,
   source: Source,
   price: Price,
+  // What the buyer owes for the pen, in cents.
+  cost: Amount,
 }
 
 // Something that happened, which the sale program should tell people.
@@ -133,6 +135,8 @@ pub type Refusal =
   | bad_weight(Int)
   // The pen with this number has no weight, and another in its lot has.
   | no_weight(Int)
+  // The buyer can't pay for the bid or the choice, and has this much credit left.
+  | over_credit(Int)
 
 // Returns a refusal in words, for a screen.
 export fn Refusal.explain(self) -> Text {
@@ -158,6 +162,7 @@ export fn Refusal.explain(self) -> Text {
     :no_such_sale => "that round has no sale to reopen"
     :bad_weight(pen) => "pen {pen}'s weight is out of range"
     :no_weight(pen) => "pen {pen} has no weight, and others in its lot have"
+    :over_credit(left) => "that buyer has only {left} of credit left"
   }
 }
 

@@ -21,4 +21,5 @@ test Refusal.explain {
   :no_such_sale       => "that round has no sale to reopen"
   :bad_weight(15)     => "pen 15's weight is out of range"
   :no_weight(16)      => "pen 16 has no weight, and others in its lot have"
+  :over_credit(900)   => "that buyer has only 900 of credit left"
 }

@@ -1,4 +1,5 @@
 import /bidclerk { Clerk }
+import /src/terms { Lot, Pen }
 import ./helpers {
   ann, asking, bid_of, bob, cy, leader, lot_of, order_of, pen_numbers, sales, selling,
 }
@@ -99,7 +100,11 @@ test "an order that comes after the hammer waits for the next round" {
 }
 
 test "what a buyer takes in person counts toward their order, however much it is" {
-  var clerk = selling([Int.max_value(), Int.max_value(), 1])
+  // They're sold by weight, since nobody could pay for so many by the head.
+  pens =
+    lot_of(1, [Int.max_value(), Int.max_value(), 1]).pens.map(pen => Pen { ..pen, pounds: 500 })
+  var clerk = Clerk()
+  _ = clerk.open(Lot { number: 1, pens }, 200, 5)
   _ = clerk.leave_order(order_of(ann, 50, [(13, 200)]))
   _ = clerk.bid(1, cy, :ringside, 205)
   _ = clerk.bid(1, ann, :ringside, 400)

@@ -4,6 +4,9 @@
 import /bidclerk { Clerk }
 import /src/terms { Ask, Bid, Notice, Offer, Order, Pen, Purchase, Turn }
 
+// This is max_price, written out so that it doesn't come from the library.
+pub const highest_price = (1 << 62) - 1
+
 pub data Auditor {
   orders: List<Order> = [],
   purchases: List<Purchase> = [],
@@ -21,6 +24,22 @@ pub data Auditor {
 
 pub fn pen_in(sale: Purchase) -> Pen {
   Pen { number: sale.pen, head: sale.head, pounds: sale.pounds }
+}
+
+pub fn cost_of(pen: Pen, price: Int) -> i128 {
+  pounds = pen.pounds else return i128(price) * pen.head
+  hundredths = i128(price) * pounds
+  if hundredths % 100 < 50 { hundredths / 100 } else { hundredths / 100 + 1 }
+}
+
+pub fn Auditor.owed(self, buyer: Int) -> Int {
+  @purchases.filter(sale => sale.buyer == buyer).sum(sale => Int(sale.cost))
+}
+
+pub fn Auditor.credit(self, buyer: Int) -> Int { highest_price - @owed(buyer) }
+
+pub fn Auditor.can_pay_for_one(self, buyer: Int, price: Int) -> Bool {
+  @pens.any(pen => cost_of(pen, price) <= @credit(buyer))
 }
 
 pub fn Auditor.ask(self) -> Int {
@@ -41,12 +60,16 @@ fn Auditor.room(self, order: Order) -> i128 {
 // Returns the pens that a buyer's order would take at a price.
 pub fn Auditor.wanted(self, buyer: Int, price: Int) -> List<Int> {
   order = @orders.first_where(order => order.buyer == buyer) else return []
-  var room = @room(order), wanted = List<Int>()
+  var room = @room(order), credit = i128(@credit(buyer)), wanted = List<Int>()
   for limit in order.limits {
     for pen in @pens {
-      if pen.number == limit.pen and price <= limit.max_price and pen.head <= room {
+      if pen.number == limit.pen
+          and price <= limit.max_price
+          and pen.head <= room
+          and cost_of(pen, price) <= credit {
         wanted.push(pen.number)
         room -= pen.head
+        credit -= cost_of(pen, price)
       }
     }
   }
@@ -72,6 +95,7 @@ pub fn Auditor.hear_choice(edit self, pens: [Int], edit notices: List<Notice>) {
     expect (sale.round, sale.buyer, sale.source, sale.price)
       == (@round, offer.buyer, offer.source, offer.price)
     expect not @purchases.any(earlier => earlier.pen == number)
+    expect sale.cost == cost_of(pen_in(sale), sale.price) and sale.cost <= @credit(sale.buyer)
     @purchases.push(sale)
     @pens.retain(pen => pen.number != number)
   }
@@ -114,6 +138,7 @@ pub fn Auditor.hear_cancellation(self, edit notices: List<Notice>) {
 pub fn Auditor.hear_bid(edit self, edit notices: List<Notice>) -> Bid {
   :accepted(bid) = notices.remove(0) else panic("expected a bid")
   expect @is_bidding(bid.round) and bid.price >= @ask() and not @leads(bid.buyer)
+  expect @can_pay_for_one(bid.buyer, bid.price)
   if @bids.last() is some(beaten) { expect notices.remove(0) == :outbid(beaten) }
   @bids.push(bid)
   bid
@@ -123,11 +148,17 @@ pub fn Auditor.would_pay(self, buyer: Int, price: Int) -> Bool {
   not @wanted(buyer, price).is_empty()
 }
 
-// Returns the most that a buyer's order would pay for a pen in the ring.
+// Returns the most that a buyer's order would pay for a pen in the ring. It searches, where the
+// library divides.
 fn Auditor.limit(self, buyer: Int) -> Int {
   order = @orders.first_where(order => order.buyer == buyer) else return 0
-  prices = order.limits.map(limit => limit.max_price)
-  prices.filter(price => @would_pay(buyer, price)).max() else 0
+  var low = 0, high = order.limits.map(limit => limit.max_price).max() else 0
+  while low < high {
+    middle = high - (high - low) / 2
+    if @would_pay(buyer, middle) { low = middle } else { high = middle - 1 }
+  }
+
+  low
 }
 
 // Returns the absentees who would pay the ask, by highest limit and then by oldest order.

@@ -77,7 +77,7 @@ test "the opening price can move until somebody bids" {
 }
 
 test "the largest prices don't overflow" {
-  var clerk = selling([20])
+  var clerk = selling([1])
   expect clerk.bid(1, ann, :online, each(0, Int.min_value(), max_price + 1)) fails :bad_price
   _ = clerk.set_increment(1, max_price)
   _ = clerk.bid(1, ann, :online, max_price)

@@ -2,10 +2,7 @@
 // refusal that would be true, so a report with none has to be accepted.
 
 import /src/terms { Lot, Order, Refusal }
-import ./auditor { Auditor }
-
-// This is max_price, written out so that it doesn't come from the library.
-pub const highest_price = (1 << 62) - 1
+import ./auditor { Auditor, cost_of, highest_price }
 
 pub const heaviest_pen = 10_000_000
 
@@ -77,7 +74,9 @@ pub fn of_round(round: Int, audit: Auditor) -> List<Refusal> {
 
 pub fn of_bid(round: Int, buyer: Int, price: Int, audit: Auditor) -> List<Refusal> {
   if not audit.is_bidding(round) { return of_round(round, audit) }
-  given(audit.leads(buyer), :already_leading) + given(price < audit.ask(), :below_ask(audit.ask()))
+  given(audit.leads(buyer), :already_leading)
+    + given(price < audit.ask(), :below_ask(audit.ask()))
+    + given(not audit.can_pay_for_one(buyer, price), :over_credit(audit.credit(buyer)))
 }
 
 pub fn of_new_ask(round: Int, audit: Auditor) -> List<Refusal> {
@@ -96,7 +95,12 @@ pub fn of_choice(round: Int, buyer: Int, pens: [Int], audit: Auditor) -> List<Re
   offer = audit.turns.first() else return [:not_your_turn]
   if buyer != offer.buyer { return [:not_your_turn] }
 
+  // No cost counts for more than it takes to pass any limit, so that the sum fits.
+  total = audit.pens
+    .filter(pen => pens.has(pen.number))
+    .sum(pen => min(cost_of(pen, offer.price), highest_price + 1))
   given(pens.is_empty() and offer.turn is :winner, :must_take_one)
+    + given(total > audit.credit(buyer), :over_credit(audit.credit(buyer)))
     + of_repeats(pens)
     + pens.flat_map(
       number => given(not audit.pens.any(pen => pen.number == number), :not_in_ring(number))

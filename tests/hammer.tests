@@ -22,6 +22,7 @@ test "the hammer sells a single pen to the leader, once" {
     buyer: ann,
     source: :online,
     price: 200,
+    cost: 4_000,
   }
 
   expect clerk.hammer(1, 200) == [:sold(purchase)]

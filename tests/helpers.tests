@@ -53,6 +53,8 @@ pub fn leader(clerk: Clerk) -> Bid? {
 
 pub fn pen_numbers(clerk: Clerk) -> List<Int> { clerk.pens_in_ring().map(pen => pen.number) }
 
+pub fn costs(clerk: Clerk) -> List<Int> { clerk.purchases().map(purchase => Int(purchase.cost)) }
+
 // Returns each purchase as its pen, its buyer and its price.
 pub fn sales(clerk: Clerk) -> List<(Int, Int, Int)> {
   clerk.purchases().map(purchase => (purchase.pen, purchase.buyer, Int(purchase.price)))

@@ -3,8 +3,8 @@
 import random { Rng }
 import /bidclerk { Clerk }
 import /src/terms { Channel, Limit, Lot, Notice, Order, Pen, Refusal }
-import ./auditor { Auditor, pen_in }
-import ./faults { heaviest_pen, highest_price }
+import ./auditor { Auditor, highest_price, pen_in }
+import ./faults { heaviest_pen }
 import ./helpers { order_of }
 
 type Report =
@@ -293,5 +293,5 @@ test "careless sales reach the highest price, and each refusal as a report's onl
   expect record.notices.any(notice => notice is :sold(sale) and sale.price == highest_price)
   printed = record.refusals.map(refusal => "{refusal}")
   kinds = Set.of(printed.map(text => text.cut('(').0))
-  expect kinds.size == 21  // That's every case of Refusal.
+  expect kinds.size == 22  // That's every case of Refusal.
 }
