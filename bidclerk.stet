@@ -7,10 +7,11 @@
 must only panic explicitly
 
 import ./src/absentee { Book, Instructions }
+import ./src/cost
 import ./src/ledger { Ledger }
 import ./src/round { Round }
 import ./src/terms {
-  Bid, Channel, Lot, Notice, Order, Pen, Price, Prompt, Purchase, Refusal, Source, Turn,
+  Amount, Bid, Channel, Lot, Notice, Order, Pen, Price, Prompt, Purchase, Refusal, Source, Turn,
   checked_price,
 }
 
@@ -37,6 +38,8 @@ pub type Clerk {
   }
   // An order stays as its buyer left it, and keeps its place, through every other kind of report.
   claim every pub method except [leave_order, withdraw_order] { identical(@book, old @book) }
+  // A credit limit stays as the office left it.
+  claim every pub method except [set_credit_limit] { @ledger.limits == old @ledger.limits }
   // Only a hammer or a choice adds to the purchases, and only a dispute takes from them.
   claim every pub method except [hammer, choose, reopen] {
     @ledger.purchases == old @ledger.purchases
@@ -58,7 +61,7 @@ pub type Clerk {
         old @ring is some(before) and round.continues(before)
       }
   }
-  // An order, a bid or a new ask or increment never ends a round or a turn.
+  // An order, a limit, a bid or a new ask or increment never ends a round or a turn.
   claim every pub method except [open, hammer, choose, pass, reopen] {
     @ring?.number == old @ring?.number
       and @ring?.offer == old @ring?.offer
@@ -140,6 +143,23 @@ spec fn Clerk.standing_price(self, buyer: Int) -> Price? {
     leader.price
   } else {
     none
+  }
+}
+
+// Says whether this much credit would let a buyer take a pen, if they lead, or have won and not yet
+// chosen. Where the clerk made the bid, only the pens that their order allows count.
+spec fn Clerk.can_keep_bid(self, buyer: Int, credit: Int) -> Bool {
+  round = @ring else return true
+  bid = round.leader else return true
+  if bid.buyer != buyer or round.offer?.turn == :runner_up { return true }
+  any pen in round.lot.pens {
+    cost.exact(pen, bid.price) <= credit
+      and if bid.source is :absentee {
+        @book.get(buyer) is some(instructions)
+          and instructions.max_prices.get(pen.number) is some(max_price)
+          and bid.price <= max_price
+          and @ledger.total_head(buyer) + pen.head <= instructions.max_head
+      }
   }
 }
 
@@ -277,6 +297,37 @@ export fn Clerk.withdraw_order(edit self, buyer: Int) -> List<Notice> fails Refu
   if @ring?.absentee_bid_by(buyer) is not none { fail :bid_stands }
   @book.retain((other, _) => other != buyer)
   []
+}
+
+// Sets or changes a buyer's credit limit, or with none removes it. The clerk bids at once if it now
+// can. The limit has to cover what the buyer owes, and also a pen at their bid if they lead, or
+// have won and not yet chosen.
+export fn Clerk.set_credit_limit(edit self, buyer: Int, limit: Int?) -> List<Notice> fails Refusal {
+  claim if succeeds { @ledger.limits.get(buyer) == limit }
+  claim every other: Int {
+    other == buyer or @ledger.limits.get(other) == (old @ledger.limits).get(other)
+  }
+
+  spec most = limit else terms.max_price
+  spec left = most - (old @ledger).total_cost(buyer)
+  claim succeeds
+    == (0 <= most <= terms.max_price and left >= 0 and (old self).can_keep_bid(buyer, left))
+
+  checked: Amount? = if limit is some(cents) { Amount.of(cents) else fail :bad_limit } else { none }
+  credit = @ledger.credit_under(checked, buyer) else fail :below_owed(@ledger.owed_by(buyer))
+  if @ring is some(current) and current.binding_bid() is some(bid) and bid.buyer == buyer {
+    pens = if bid.source is :absentee {
+      instructions = @book.get(buyer) else panic("an order stays while its bid leads")
+      instructions.allowed(buyer, bid.price, current.lot.pens, @ledger)
+    } else {
+      current.lot.pens
+    }
+
+    if not cost.pays_for_one(credit, pens, bid.price) { fail :bid_stands }
+  }
+
+  @ledger.set_limit(buyer, checked)
+  @bid_for_absentees()
 }
 
 // Brings a lot into the empty ring, and opens a round of bidding at the price `ask`.

@@ -178,6 +178,22 @@ pub fn Instructions.ceiling(self, buyer: Int, pens: [Pen], ledger: Ledger) -> Pr
   Price.of(try prices.max())
 }
 
+// Returns the pens that the order allows at a price, whether or not the buyer can pay for them.
+pub fn Instructions.allowed(
+  self,
+  buyer: Int,
+  price: Int,
+  pens: [Pen],
+  ledger: Ledger,
+) -> List<Pen> {
+  room = @allowance(buyer, ledger)
+  pens.filter(
+    pen => @max_prices.get(pen.number) is some(max_price)
+      and price <= max_price
+      and pen.head <= room
+  )
+}
+
 // Makes the bids that the orders call for now.
 pub fn bid(book: Book, edit round: Round, ledger: Ledger) -> List<Notice> {
   proved require round.offer is none

@@ -21,6 +21,14 @@ pub fn of(pen: Pen, price: Price) -> i128 {
   }
 }
 
+// Says whether some credit pays for at least one of these pens, at a price.
+pub fn pays_for_one(credit: Amount, pens: [Pen], price: Price) -> Bool {
+  proved require every pen in pens { pen.is_valid() }
+  claim result == any pen in pens { exact(pen, price) <= credit }
+
+  pens.any(pen => of(pen, price) <= credit)
+}
+
 // Returns the highest price at which some credit pays for a pen, or 0 if there's none.
 pub fn highest_price(pen: Pen, credit: Amount) -> Amount {
   proved require pen.is_valid()

@@ -1,9 +1,13 @@
-// The record of who bought each pen, and what they owe.
+// The record of who bought each pen, what they owe, and how much they may owe.
 
 import ./cost
 import ./terms { Amount, Bid, Pen, Purchase }
 
-pub type Ledger { pub readonly purchases: List<Purchase> = [] }
+pub type Ledger {
+  pub readonly purchases: List<Purchase> = [],
+  // The credit limit of each buyer who has one.
+  pub readonly limits: Map<Int, Amount> = Map(),
+}
   // No pen is sold twice.
   claim every purchase in @purchases { @purchases.count(other => other.pen == purchase.pen) == 1 }
   claim every purchase in @purchases {
@@ -35,7 +39,9 @@ pub spec fn Ledger.total_cost(self, buyer: Int) -> Int {
   @purchases.sum(purchase => if purchase.buyer == buyer { Int(purchase.cost) } else { 0 })
 }
 
-pub spec fn Ledger.credit(self, buyer: Int) -> Int { terms.max_price - @total_cost(buyer) }
+pub spec fn Ledger.credit(self, buyer: Int) -> Int {
+  (@limits.get(buyer) else terms.max_price) - @total_cost(buyer)
+}
 
 pub spec fn Ledger.can_pay(self, buyer: Int, pen: Pen, price: Int) -> Bool {
   cost.exact(pen, price) <= @credit(buyer)
@@ -50,7 +56,19 @@ pub fn Ledger.owed_by(self, buyer: Int) -> Amount {
 pub fn Ledger.credit_left(self, buyer: Int) -> Amount {
   claim result == @credit(buyer)
 
-  terms.max_price - @owed_by(buyer)
+  @credit_under(@limits.get(buyer), buyer) else panic("nobody owes more than their limit")
+}
+
+// Returns the credit that a buyer would have left under a limit, or none if they owe more. With no
+// limit, they're still held to the largest price, so that what they owe fits in an Amount.
+pub fn Ledger.credit_under(self, limit: Amount?, buyer: Int) -> Amount? {
+  Amount.of((limit else terms.max_price) - @owed_by(buyer))
+}
+
+pub fn Ledger.set_limit(edit self, buyer: Int, limit: Amount?) {
+  proved require (limit else terms.max_price) >= @total_cost(buyer)
+
+  if limit is some(cents) { @limits[buyer] = cents } else { _ = @limits.swap_remove(buyer) }
 }
 
 pub fn Ledger.record(edit self, purchase: Purchase) {

@@ -105,14 +105,7 @@ pub fn Round.refusal(self, buyer: Int, price: Price, ledger: Ledger) -> Refusal?
   if @is_led_by(buyer) { return :already_leading }
   if price < @ask() { return :below_ask(@ask()) }
   credit = ledger.credit_left(buyer)
-  if @has_pen_within(credit, price) { none } else { :over_credit(credit) }
-}
-
-// Says whether some credit pays for at least one pen in the ring, at a price.
-pub fn Round.has_pen_within(self, credit: Amount, price: Price) -> Bool {
-  claim result == any pen in @lot.pens { cost.exact(pen, price) <= credit }
-
-  @lot.pens.any(pen => cost.of(pen, price) <= credit)
+  if cost.pays_for_one(credit, @lot.pens, price) { none } else { :over_credit(credit) }
 }
 
 // Gives a bid the lead. Every bid comes through here, whoever made it.

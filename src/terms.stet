@@ -137,6 +137,10 @@ pub type Refusal =
   | no_weight(Int)
   // The buyer can't pay for the bid or the choice, and has this much credit left.
   | over_credit(Int)
+  // A credit limit is below 0 or above max_price.
+  | bad_limit
+  // The credit limit is less than this, which the buyer owes.
+  | below_owed(Int)
 
 // Returns a refusal in words, for a screen.
 export fn Refusal.explain(self) -> Text {
@@ -163,6 +167,8 @@ export fn Refusal.explain(self) -> Text {
     :bad_weight(pen) => "pen {pen}'s weight is out of range"
     :no_weight(pen) => "pen {pen} has no weight, and others in its lot have"
     :over_credit(left) => "that buyer has only {left} of credit left"
+    :bad_limit => "a credit limit is out of range"
+    :below_owed(owed) => "that buyer already owes {owed}"
   }
 }
 

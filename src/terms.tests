@@ -22,4 +22,6 @@ test Refusal.explain {
   :bad_weight(15)     => "pen 15's weight is out of range"
   :no_weight(16)      => "pen 16 has no weight, and others in its lot have"
   :over_credit(900)   => "that buyer has only 900 of credit left"
+  :bad_limit          => "a credit limit is out of range"
+  :below_owed(800)    => "that buyer already owes 800"
 }

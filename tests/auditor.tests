@@ -10,6 +10,7 @@ pub const highest_price = (1 << 62) - 1
 pub data Auditor {
   orders: List<Order> = [],
   purchases: List<Purchase> = [],
+  credit_limits: Map<Int, Int> = Map(),
   lot: Int = 0,
   pens: List<Pen> = [],
   round: Int = 0,
@@ -36,7 +37,9 @@ pub fn Auditor.owed(self, buyer: Int) -> Int {
   @purchases.filter(sale => sale.buyer == buyer).sum(sale => Int(sale.cost))
 }
 
-pub fn Auditor.credit(self, buyer: Int) -> Int { highest_price - @owed(buyer) }
+pub fn Auditor.credit(self, buyer: Int) -> Int {
+  (@credit_limits.get(buyer) else highest_price) - @owed(buyer)
+}
 
 pub fn Auditor.can_pay_for_one(self, buyer: Int, price: Int) -> Bool {
   @pens.any(pen => cost_of(pen, price) <= @credit(buyer))

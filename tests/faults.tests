@@ -44,6 +44,25 @@ pub fn of_withdrawal(buyer: Int, audit: Auditor) -> List<Refusal> {
     + given(standing_price(buyer, audit) is not none, :bid_stands)
 }
 
+pub fn of_credit_limit(buyer: Int, limit: Int?, audit: Auditor) -> List<Refusal> {
+  cents = limit else return []
+  if cents < 0 or cents > highest_price { return [:bad_limit] }
+  if cents < audit.owed(buyer) { return [:below_owed(audit.owed(buyer))] }
+
+  bid = audit.bids.last() else return []
+  has_yet_to_buy = audit.is_bidding(bid.round) or audit.turns.first()?.turn == :winner
+  if bid.buyer != buyer or not has_yet_to_buy { return [] }
+
+  after = Auditor { ..audit, credit_limits: Map.of_pairs([(buyer, cents)]) }
+  can_buy = if bid.source is :absentee {
+    after.would_pay(buyer, bid.price)
+  } else {
+    after.can_pay_for_one(buyer, bid.price)
+  }
+
+  given(not can_buy, :bid_stands)
+}
+
 pub fn of_lot(lot: Lot, audit: Auditor) -> List<Refusal> {
   var found = given(not audit.pens.is_empty(), :ring_busy) + given(lot.pens.is_empty(), :no_pens)
   for pen in lot.pens {

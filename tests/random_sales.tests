@@ -10,6 +10,7 @@ import ./helpers { order_of }
 type Report =
   | leave_order(Order)
   | withdraw_order(Int)
+  | set_credit_limit(Int, Int?)
   | open(Lot, Int, Int)
   | bid(Int, Int, Channel, Int)
   | set_increment(Int, Int)
@@ -29,7 +30,7 @@ fn draw_pen(number: Int, is_by_weight: Bool, edit rng: Rng) -> Pen {
 }
 
 // Lot n has up to four pens, numbered from 10 * n. Prices are close together, so that they tie.
-fn draw_report(audit: Auditor, buyers: Int, edit rng: Rng) -> Report {
+fn draw_report(audit: Auditor, buyers: Int, has_limits: Bool, edit rng: Rng) -> Report {
   round = if rng.below(8) == 0 { audit.round - 1 } else { audit.round }
   buyer = rng.below(buyers)
   lot = audit.purchases.size / 2 + rng.below(2)
@@ -39,7 +40,7 @@ fn draw_report(audit: Auditor, buyers: Int, edit rng: Rng) -> Report {
   if not audit.pens.is_empty() and rng.below(8) > 0 { pens = audit.pens.map(pen => pen.number) }
   rng.shuffle(edit pens)
 
-  match rng.below(20) {
+  match rng.below(if has_limits { 24 } else { 20 }) {
     0..=2 =>
       :leave_order(order_of(buyer, 1 + rng.below(30), pens.map(pen => (pen, 10 + rng.below(15)))))
     3 => :withdraw_order(buyer)
@@ -66,7 +67,15 @@ fn draw_report(audit: Auditor, buyers: Int, edit rng: Rng) -> Report {
       :choose(round, chooser, pens.first_items(rng.below(3)))
     }
     18 => :pass(round)
-    else => :reopen(audit.round - rng.below(4), ask, increment)
+    19 => :reopen(audit.round - rng.below(4), ask, increment)
+    else => {
+      // Half of the limits are the leader's, and most leave about enough for a pen or two.
+      whose = if rng.below(2) == 0 and audit.bids.last() is some(bid) { bid.buyer } else { buyer }
+      :set_credit_limit(
+        whose,
+        if rng.below(6) == 0 { none } else { audit.owed(whose) + rng.below(100) - 5 },
+      )
+    }
   }
 }
 
@@ -122,6 +131,8 @@ fn garble_report(report: Report, edit rng: Rng) -> Report {
       limits: garble_list(order.limits, edit rng, garble_limit),
     })
     :withdraw_order(buyer) => :withdraw_order(garble(buyer, edit rng))
+    :set_credit_limit(buyer, limit) =>
+      :set_credit_limit(garble(buyer, edit rng), limit.map(cents => garble(cents, edit rng)))
     :open(lot, ask, increment) => :open(
       Lot {
         number: garble(lot.number, edit rng),
@@ -147,6 +158,7 @@ fn send(report: Report, edit clerk: Clerk) -> List<Notice> {
   match report {
     :leave_order(order) => clerk.leave_order(order)
     :withdraw_order(buyer) => clerk.withdraw_order(buyer)
+    :set_credit_limit(buyer, limit) => clerk.set_credit_limit(buyer, limit)
     :open(lot, ask, increment) => clerk.open(lot, ask, increment)
     :bid(round, buyer, channel, price) => clerk.bid(round, buyer, channel, price)
     :set_increment(round, increment) => clerk.set_increment(round, increment)
@@ -163,6 +175,7 @@ fn faults_in(report: Report, audit: Auditor) -> List<Refusal> {
   match report {
     :leave_order(order) => faults.of_order(order, audit)
     :withdraw_order(buyer) => faults.of_withdrawal(buyer, audit)
+    :set_credit_limit(buyer, limit) => faults.of_credit_limit(buyer, limit, audit)
     :open(lot, ask, increment) => faults.of_prices([ask, increment]) + faults.of_lot(lot, audit)
     :bid(round, buyer, _, price) =>
       faults.of_prices([price]) + faults.of_bid(round, buyer, price, audit)
@@ -184,6 +197,10 @@ fn follow(report: Report, take answer: List<Notice>, edit audit: Auditor) {
     :leave_order(order) =>
       audit.orders = audit.orders.filter(other => other.buyer != order.buyer) + [order]
     :withdraw_order(buyer) => audit.orders.retain(order => order.buyer != buyer)
+    :set_credit_limit(buyer, limit) => {
+      _ = audit.credit_limits.swap_remove(buyer)
+      if limit is some(cents) { audit.credit_limits[buyer] = cents }
+    }
     :open(lot, ask, increment) => {
       (audit.lot, audit.pens) = (lot.number, lot.pens)
       (audit.opening, audit.increment) = (ask, increment)
@@ -232,19 +249,25 @@ data Record {
   most_orders: Int = 0,
   // The times that the clerk had to pick a runner-up from absentees with the same limit.
   ties_for_second: Int = 0,
+  // The times that a change of credit limit made the clerk bid.
+  bids_on_new_credit: Int = 0,
 }
 
-// In a careless sale, one report in four is garbled.
+// In a careless sale, one report in four is garbled. Sales with an odd seed have credit limits.
 fn audit_sale(seed: Int, buyers: Int, is_careless: Bool, edit record: Record) {
   var rng = random.new(seed), clerk = Clerk(), audit = Auditor {}
   for _ in 0..300 {
-    var report = draw_report(audit, buyers, edit rng)
+    var report = draw_report(audit, buyers, has_limits: seed % 2 != 0, edit rng)
     if is_careless and rng.below(4) == 0 { report = garble_report(report, edit rng) }
 
     reasons = faults_in(report, audit)
     if reasons.is_empty() {
       notices = send(report, edit clerk)
       record.notices.extend(notices)
+      if report is :set_credit_limit(_, _) and not notices.is_empty() {
+        record.bids_on_new_credit += 1
+      }
+
       follow(report, notices, edit audit)
     } else {
       expect send(report, edit clerk) fails reason and reasons.has(reason)
@@ -283,6 +306,12 @@ test "random sales reach absentees' purchases, runners-up and disputes" {
   expect heard.count(notice => notice is :withdrawn(_)) > 20
 }
 
+test "random sales reach refusals for want of credit, and bids that a new limit lets in" {
+  record = audit_sales(200, buyers: 5, is_careless: false)
+  expect record.refusals.count(refusal => refusal is :over_credit(_)) > 200
+  expect record.bids_on_new_credit > 10
+}
+
 test "crowded sales reach long lists of orders, and ties for second place" {
   record = audit_sales(100, buyers: 40, is_careless: false)
   expect record.most_orders > 25 and record.ties_for_second > 50
@@ -293,5 +322,5 @@ test "careless sales reach the highest price, and each refusal as a report's onl
   expect record.notices.any(notice => notice is :sold(sale) and sale.price == highest_price)
   printed = record.refusals.map(refusal => "{refusal}")
   kinds = Set.of(printed.map(text => text.cut('(').0))
-  expect kinds.size == 22  // That's every case of Refusal.
+  expect kinds.size == 24  // That's every case of Refusal.
 }
