@@ -11,8 +11,8 @@ import ./src/cost
 import ./src/ledger { Ledger }
 import ./src/round { Round }
 import ./src/terms {
-  Amount, Bid, Channel, Lot, Notice, Order, Pen, Price, Prompt, Purchase, Refusal, Source, Turn,
-  checked_price,
+  Amount, Bid, Bill, Channel, Lot, Notice, Order, Pen, Price, Prompt, Purchase, Refusal, Source,
+  Turn, checked_price,
 }
 
 // The state of one sale, in one ring.
@@ -240,6 +240,25 @@ export fn Clerk.allowance(self, buyer: Int) -> Int? {
   }
 
   @book.get(buyer)?.allowance(buyer, @ledger)
+}
+
+// Returns what a buyer has bought and owes, and their credit. Any buyer has a bill, if only an
+// empty one.
+export fn Clerk.bill(self, buyer: Int) -> Bill {
+  claim result.purchases == @purchases().filter(purchase => purchase.buyer == buyer)
+  claim result.credit?.limit == @ledger.limits.get(buyer)
+
+  // What they owe is exactly the cost of their pens, and is never above their limit.
+  claim every purchase in result.purchases {
+    purchase.cost == cost.exact(purchase.as_pen(), purchase.price)
+  }
+
+  claim result.owed == result.purchases.sum(purchase => Int(purchase.cost))
+  claim if result.credit is some(credit) {
+    result.owed <= credit.limit and credit.left == credit.limit - result.owed
+  }
+
+  @ledger.bill(buyer)
 }
 
 // Takes an absent buyer's order, which applies at once, even to the pens in the ring. It replaces

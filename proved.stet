@@ -6,7 +6,7 @@ import ./bidclerk { Clerk }
 pub data Choice { buyer: Int, pens: List<Int> }
 
 // If a round is hammered down, any choices are made and the sale is then reopened, the purchases
-// and every buyer's allowance are just what they were before the hammer.
+// and every buyer's allowance and bill are just what they were before the hammer.
 pub fn reopening_restores(
   before: Clerk,
   round: Int,
@@ -22,5 +22,7 @@ pub fn reopening_restores(
   _ = clerk.hammer(round, price)
   for choice in choices { _ = clerk.choose(round, choice.buyer, choice.pens) }
   _ = clerk.reopen(round, ask, increment)
-  clerk.purchases() == before.purchases() and clerk.allowance(buyer) == before.allowance(buyer)
+  clerk.purchases() == before.purchases()
+    and clerk.allowance(buyer) == before.allowance(buyer)
+    and clerk.bill(buyer) == before.bill(buyer)
 }

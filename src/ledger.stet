@@ -1,7 +1,7 @@
 // The record of who bought each pen, what they owe, and how much they may owe.
 
 import ./cost
-import ./terms { Amount, Bid, Pen, Purchase }
+import ./terms { Amount, Bid, Bill, Credit, Pen, Purchase }
 
 pub type Ledger {
   pub readonly purchases: List<Purchase> = [],
@@ -63,6 +63,14 @@ pub fn Ledger.credit_left(self, buyer: Int) -> Amount {
 // limit, they're still held to the largest price, so that what they owe fits in an Amount.
 pub fn Ledger.credit_under(self, limit: Amount?, buyer: Int) -> Amount? {
   Amount.of((limit else terms.max_price) - @owed_by(buyer))
+}
+
+pub fn Ledger.bill(self, buyer: Int) -> Bill {
+  Bill {
+    purchases: @purchases.filter(purchase => purchase.buyer == buyer),
+    owed: @owed_by(buyer),
+    credit: @limits.get(buyer).map(limit => Credit { limit, left: @credit_left(buyer) }),
+  }
 }
 
 pub fn Ledger.set_limit(edit self, buyer: Int, limit: Amount?) {

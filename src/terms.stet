@@ -60,6 +60,13 @@ pub data Purchase {
   cost: Amount,
 }
 
+// A buyer's credit limit, and how much of it they haven't spent.
+pub data Credit { limit: Amount, left: Amount }
+
+// A buyer's pens in the order that they bought them, and their total cost. `credit` is none if the
+// buyer has no limit.
+pub data Bill { purchases: List<Purchase>, owed: Amount, credit: Credit? }
+
 // Something that happened, which the sale program should tell people.
 pub type Notice =
   // Bidding has opened, in the round with this number.

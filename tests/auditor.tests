@@ -222,6 +222,14 @@ fn Auditor.has_rival(self, buyer: Int, price: Int) -> Bool {
   @orders.any(rival => rival.buyer != buyer and @would_pay(rival.buyer, price))
 }
 
+pub fn Auditor.compare_bill(self, buyer: Int, clerk: Clerk) {
+  bill = clerk.bill(buyer)
+  expect bill.purchases == @purchases.filter(sale => sale.buyer == buyer)
+  expect bill.owed == @owed(buyer) and @credit(buyer) >= 0
+  expect bill.credit.map(credit => (Int(credit.limit), Int(credit.left)))
+    == @credit_limits.get(buyer).map(limit => (limit, @credit(buyer)))
+}
+
 pub fn Auditor.compare(self, clerk: Clerk) {
   expect clerk.purchases() == @purchases and clerk.pens_in_ring() == @pens
   for order in @orders {

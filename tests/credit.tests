@@ -36,7 +36,7 @@ test "a limit has to cover what's owed, and the leading bid" {
   expect clerk.set_credit_limit(7, 5_629_999) fails :bid_stands
   _ = clerk.set_credit_limit(7, 5_630_000)
   _ = clerk.hammer(2, 25_000)
-  expect costs(clerk) == [630_000, 5_000_000]
+  expect costs(clerk) == [630_000, 5_000_000] and clerk.bill(7).credit?.left == 0
 }
 
 // Buyer 7 has won the choice of two pens at 25,100. Buyer 8 is runner-up, and can't pay that.

@@ -276,6 +276,7 @@ fn audit_sale(seed: Int, buyers: Int, is_careless: Bool, edit record: Record) {
 
     audit.compare(clerk)
     for buyer in 0..buyers {
+      audit.compare_bill(buyer, clerk)
       expect (clerk.allowance(buyer) is none) == not audit.orders.any(order => order.buyer == buyer)
     }
 
