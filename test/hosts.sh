@@ -17,6 +17,7 @@ done
 # A line that can't be read is reported, and never reaches the clerk.
 for line in 'shout 1' 'pass' 'pass 1x' 'open 1 200 5 11' 'online 1 7 99999999999999999999' \
   'open 1 200 5 11 12' 'open 1 11:20 12:30' 'order 11:250 12:250' 'choose 1 7 11:20' \
+  'open 1 200 5 11:20:9000 12:30' 'open 1 200 5 11:20:12:30' 'order 7 50 11:20:250' 'limit 7' \
   'online 1 7 20\0000' '\0hammer 1 200'; do
   status=0
   answer=$(printf '%b\n' "$line" | dist/sale 2>&1) || status=$?

@@ -29,6 +29,8 @@ draw_lines() {
     }' <<END
 order 201 50 11:250 12:250
 withdraw 201
+limit 102 20000
+unlimit 101
 open 1 200 5 11:20 12:30
 ask 1 190
 increment 1 10
@@ -37,9 +39,11 @@ online 1 102 210
 hammer 1 210
 choose 1 102 11 12
 allowance 201
+bill 102
 purchases
 reopen 1 200 5
 pass 2
+open 2 200 5 21:20:9000 22:30:12000
 # comment
 END
 }
@@ -48,9 +52,10 @@ blank=$(printf '[ \t\r]')
 digits='[-+]?[0-9]+'
 number="$blank+$digits"
 pair="$number:$digits"
-readable="$blank*(|#[^@]*|purchases|(withdraw|pass|allowance)$number|(ask|increment|hammer)($number){2}"
+triple="$pair:$digits"
+readable="$blank*(|#[^@]*|purchases|(withdraw|unlimit|pass|allowance|bill)$number|(limit|ask|increment|hammer)($number){2}"
 readable="$readable|(ringside|online|reopen)($number){3}|choose($number){2,}"
-readable="$readable|order($number){2}($pair)*|open($number){3}($pair)*)$blank*"
+readable="$readable|order($number){2}($pair)*|open($number){3}(($pair)*|($triple)*))$blank*"
 
 draw_lines > dist/lines.txt
 grep -nvxE "$readable" dist/lines.txt | sed "s/:.*//; s/^/sale: can't read line /" > dist/unreadable.txt

@@ -30,8 +30,10 @@ static void print_offer(const char *what, bidclerk_Offer offer) {
 }
 
 static void print_purchase(const char *what, bidclerk_Purchase purchase) {
-  printf("%s pen %" PRId64 ", %" PRId64 " head, to buyer %" PRId64 " (%s) at %" PRId64, what,
-         purchase.pen, purchase.head, purchase.buyer, source_names[purchase.source], purchase.price);
+  printf("%s pen %" PRId64 ", %" PRId64 " head", what, purchase.pen, purchase.head);
+  if (purchase.pounds.is_some) printf(", %" PRId64 " lb", purchase.pounds.value);
+  printf(", to buyer %" PRId64 " (%s) at %" PRId64 ", cost %" PRId64, purchase.buyer,
+         source_names[purchase.source], purchase.price, purchase.cost);
 }
 
 static void print_notice(bidclerk_Notice notice) {
@@ -79,13 +81,29 @@ static void show(const bidclerk_Clerk *clerk, bidclerk_NoticeListOrRefusal answe
   print_prompt(clerk);
 }
 
-static void print_purchases(const bidclerk_Clerk *clerk) {
-  bidclerk_PurchaseList purchases = bidclerk_Clerk_purchases(clerk);
+static void list_purchases(bidclerk_PurchaseList purchases) {
   for (size_t i = 0; i < purchases.size; i++) {
     print_purchase("  sold", purchases.data[i]);
     putchar('\n');
   }
+}
+
+static void print_purchases(const bidclerk_Clerk *clerk) {
+  bidclerk_PurchaseList purchases = bidclerk_Clerk_purchases(clerk);
+  list_purchases(purchases);
   bidclerk_drop_PurchaseList(&purchases);
+}
+
+static void print_bill(const bidclerk_Clerk *clerk, int64_t buyer) {
+  bidclerk_Bill bill = bidclerk_Clerk_bill(clerk, buyer);
+  list_purchases(bill.purchases);
+  printf("  owes %" PRId64, bill.owed);
+  if (bill.credit.is_some) {
+    printf(", limit %" PRId64 ", credit left %" PRId64 "\n", bill.credit.value.limit, bill.credit.value.left);
+  } else {
+    puts(", no limit");
+  }
+  bidclerk_drop_Bill(&bill);
 }
 
 static void print_allowance(const bidclerk_Clerk *clerk, int64_t buyer) {
@@ -103,10 +121,15 @@ static void *allocate(size_t count, size_t size) {
   return memory;
 }
 
-// Runs `open LOT ASK INCREMENT PEN:HEAD...`, for `size` pens.
-static void open_lot(bidclerk_Clerk *clerk, const int64_t *n, size_t size) {
+// Runs `open LOT ASK INCREMENT PEN:HEAD...`, for `size` pens, or the same with PEN:HEAD:POUNDS.
+static void open_lot(bidclerk_Clerk *clerk, const int64_t *n, size_t size, bool is_by_weight) {
   bidclerk_Pen *pens = allocate(size, sizeof *pens);
-  for (size_t i = 0; i < size; i++) pens[i] = (bidclerk_Pen){.number = n[3 + 2 * i], .head = n[4 + 2 * i]};
+  const int64_t *next = n + 3;
+  for (size_t i = 0; i < size; i++) {
+    pens[i].number = *next++;
+    pens[i].head = *next++;
+    if (is_by_weight) pens[i].pounds = (bidclerk_IntOrNone){.is_some = true, .value = *next++};
+  }
 
   // A capacity of 0 says that the list is ours. The clerk copies what it keeps.
   bidclerk_Lot lot = {.number = n[0], .pens = {.data = pens, .size = size, .capacity = 0}};
@@ -124,17 +147,24 @@ static void leave_order(bidclerk_Clerk *clerk, const int64_t *n, size_t size) {
   free(limits);
 }
 
-// Runs a command on its numbers, which are `count` single ones and then some pairs. Returns false
-// if there's no such command for that many of each.
-static bool run_command(bidclerk_Clerk *clerk, const char *name, const int64_t *n, size_t count, size_t pairs) {
-  if (!strcmp(name, "open") && count == 3) {
-    open_lot(clerk, n, pairs);
+// Runs a command on its numbers, which are `count` single ones and then some pairs or triples.
+// Returns false if there's no such command for that many of each.
+static bool run_command(bidclerk_Clerk *clerk, const char *name, const int64_t *n, size_t count, size_t pairs,
+                        size_t triples) {
+  if (!strcmp(name, "open") && count == 3 && (pairs == 0 || triples == 0)) {
+    open_lot(clerk, n, pairs + triples, triples > 0);
+  } else if (triples > 0) {
+    return false;
   } else if (!strcmp(name, "order") && count == 2) {
     leave_order(clerk, n, pairs);
   } else if (pairs > 0) {
     return false;
   } else if (!strcmp(name, "withdraw") && count == 1) {
     show(clerk, bidclerk_Clerk_withdraw_order(clerk, n[0]));
+  } else if (!strcmp(name, "limit") && count == 2) {
+    show(clerk, bidclerk_Clerk_set_credit_limit(clerk, n[0], (bidclerk_IntOrNone){.is_some = true, .value = n[1]}));
+  } else if (!strcmp(name, "unlimit") && count == 1) {
+    show(clerk, bidclerk_Clerk_set_credit_limit(clerk, n[0], (bidclerk_IntOrNone){.is_some = false}));
   } else if (!strcmp(name, "ringside") && count == 3) {
     show(clerk, bidclerk_Clerk_bid(clerk, n[0], n[1], bidclerk_Channel_ringside, n[2]));
   } else if (!strcmp(name, "online") && count == 3) {
@@ -153,6 +183,8 @@ static bool run_command(bidclerk_Clerk *clerk, const char *name, const int64_t *
     show(clerk, bidclerk_Clerk_reopen(clerk, n[0], n[1], n[2]));
   } else if (!strcmp(name, "allowance") && count == 1) {
     print_allowance(clerk, n[0]);
+  } else if (!strcmp(name, "bill") && count == 1) {
+    print_bill(clerk, n[0]);
   } else if (!strcmp(name, "purchases") && count == 0) {
     print_purchases(clerk);
   } else {
@@ -161,12 +193,16 @@ static bool run_command(bidclerk_Clerk *clerk, const char *name, const int64_t *
   return true;
 }
 
-// Reads a word that's one number and nothing else. Returns false if it isn't.
-static bool read_number(const char *word, int64_t *number) {
-  char *end;
-  errno = 0;
-  *number = strtoll(word, &end, 10);
-  return errno == 0 && end != word && *end == '\0';
+// Reads a word that's numbers joined by colons, and returns how many it has. Returns 0 if it isn't.
+static size_t read_numbers(const char *word, int64_t *numbers) {
+  for (size_t count = 1;; count++) {
+    char *end;
+    errno = 0;
+    *numbers++ = strtoll(word, &end, 10);
+    if (errno != 0 || end == word) return 0;
+    if (*end != ':') return *end == '\0' ? count : 0;
+    word = end + 1;
+  }
 }
 
 // Runs a line, which is a command and its numbers, a comment or blank. Returns false if it isn't.
@@ -175,23 +211,20 @@ static bool run_line(bidclerk_Clerk *clerk, char *line, size_t size) {
   if (strlen(line) != size) return false;  // A zero byte would hide the rest of the line.
 
   int64_t *numbers = allocate(size, sizeof *numbers), *next = numbers;
-  size_t count = 0, pairs = 0;
+  size_t count = 0, pairs = 0, triples = 0;
   bool is_valid = true;
 
   const char *name = strtok(line, blanks);
   if (name && name[0] != '#') {
     for (char *word; is_valid && (word = strtok(NULL, blanks));) {
-      char *colon = strchr(word, ':');
-      if (colon) {
-        *colon = '\0';
-        is_valid = read_number(word, next++) && read_number(colon + 1, next++);
-        pairs++;
-      } else {
-        is_valid = pairs == 0 && read_number(word, next++);
-        count++;
-      }
+      size_t width = read_numbers(word, next);
+      next += width;
+      if (width == 1 && pairs + triples == 0) count++;
+      else if (width == 2) pairs++;
+      else if (width == 3) triples++;
+      else is_valid = false;
     }
-    is_valid = is_valid && run_command(clerk, name, numbers, count, pairs);
+    is_valid = is_valid && run_command(clerk, name, numbers, count, pairs, triples);
   }
 
   free(numbers);

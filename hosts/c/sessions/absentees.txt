@@ -16,8 +16,8 @@ ringside 1 101 24700
   outbid buyer 101 (ringside) at 24700
   > round 1: ask 24900, pens 11 12 13
 hammer 1 24800
-  sold pen 11, 20 head, to buyer 201 (absentee) at 24800
-  sold pen 12, 30 head, to buyer 201 (absentee) at 24800
+  sold pen 11, 20 head, to buyer 201 (absentee) at 24800, cost 496000
+  sold pen 12, 30 head, to buyer 201 (absentee) at 24800, cost 744000
   offered to runner-up 101 (ringside) at 24800
   > round 1: choice of runner-up 101 (ringside) at 24800, pens 13
 allowance 201
@@ -27,7 +27,7 @@ choose 1 101
   accepted buyer 202 (absentee) at 24000
   > round 2: ask 24100, pens 13
 hammer 2 24000
-  sold pen 13, 40 head, to buyer 202 (absentee) at 24000
+  sold pen 13, 40 head, to buyer 202 (absentee) at 24000, cost 960000
   > next lot
 allowance 202
   60 head left

@@ -29,3 +29,17 @@ hammer 1 200
 choose 1 101
   refused: it isn't that buyer's turn to choose
   > round 1: ask 200, pens 11
+limit 101 -1
+  refused: a credit limit is out of range
+  > round 1: ask 200, pens 11
+online 1 101 4611686018427387903
+  refused: that buyer has only 4611686018427387903 of credit left
+  > round 1: ask 200, pens 11
+pass 1
+  > next lot
+open 1 200 5 11:20:0
+  refused: pen 11's weight is out of range
+  > next lot
+open 1 200 5 11:20:10000001
+  refused: pen 11's weight is out of range
+  > next lot

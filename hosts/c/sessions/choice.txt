@@ -27,11 +27,11 @@ hammer 1 24150
   offered to winner 101 (ringside) at 24150
   > round 1: choice of winner 101 (ringside) at 24150, pens 11 12 13
 choose 1 101 12
-  sold pen 12, 30 head, to buyer 101 (ringside) at 24150
+  sold pen 12, 30 head, to buyer 101 (ringside) at 24150, cost 724500
   offered to runner-up 102 (online) at 24150
   > round 1: choice of runner-up 102 (online) at 24150, pens 11 13
 choose 1 102 13
-  sold pen 13, 40 head, to buyer 102 (online) at 24150
+  sold pen 13, 40 head, to buyer 102 (online) at 24150, cost 966000
   opened round 2
   > round 2: ask 24000, pens 11
 # This bid was meant for the first choice.
@@ -45,5 +45,5 @@ pass 2
   canceled buyer 103 (online) at 24000
   > next lot
 purchases
-  sold pen 12, 30 head, to buyer 101 (ringside) at 24150
-  sold pen 13, 40 head, to buyer 102 (online) at 24150
+  sold pen 12, 30 head, to buyer 101 (ringside) at 24150, cost 724500
+  sold pen 13, 40 head, to buyer 102 (online) at 24150, cost 966000
