@@ -151,8 +151,8 @@ pub fn Instructions.new(order: Order) -> Instructions fails Refusal {
   Instructions { max_head, max_prices }
 }
 
-// Returns how many more head the clerk may buy. It's worked out from the ledger and never stored,
-// so that reversing a sale can't leave it wrong.
+// Returns how many more head the clerk may buy. It's worked out from the ledger and not stored with
+// the order, so that reversing a sale can't leave it wrong.
 pub fn Instructions.allowance(self, buyer: Int, ledger: Ledger) -> Int {
   claim result == max(@max_head - ledger.total_head(buyer), 0)
 
@@ -168,7 +168,7 @@ pub fn Instructions.ceiling(self, buyer: Int, pens: [Pen], ledger: Ledger) -> Pr
   claim (result else 0) == @limit(buyer, pens, ledger)
 
   wanted = pens.filter(pen => @max_prices.has(pen.number))
-  if wanted.is_empty() { return none }  // This spares most orders a pass over the ledger.
+  if wanted.is_empty() { return none }
 
   room = @allowance(buyer, ledger)
   credit = ledger.credit_left(buyer)

@@ -3,15 +3,26 @@
 import ./cost
 import ./terms { Amount, Bid, Bill, Credit, Pen, Purchase }
 
+// The sums of one buyer's purchases. The head count is wide enough for any number of pens of any
+// size.
+data Totals { head: i128 = 0, cost: Amount = 0 }
+
 pub type Ledger {
   pub readonly purchases: List<Purchase> = [],
   // The credit limit of each buyer who has one.
   pub readonly limits: Map<Int, Amount> = Map(),
+  // These spare each report a pass over the purchases for each absentee.
+  totals: Map<Int, Totals> = Map(),
 }
   // No pen is sold twice.
   claim every purchase in @purchases { @purchases.count(other => other.pen == purchase.pen) == 1 }
   claim every purchase in @purchases {
     purchase.cost == cost.exact(purchase.as_pen(), purchase.price)
+  }
+  // The totals are never out of date.
+  claim every buyer: Int {
+    totals = @totals.get(buyer) else Totals {}
+    totals.head == @total_head(buyer) and totals.cost == @total_cost(buyer)
   }
   // Nobody owes more than they may.
   claim every buyer: Int { @credit(buyer) >= 0 }
@@ -28,11 +39,10 @@ pub spec fn Ledger.total_head(self, buyer: Int) -> Int {
   @purchases.sum(purchase => if purchase.buyer == buyer { Int(purchase.head) } else { 0 })
 }
 
-// The total is wide enough for any number of pens of any size.
 pub fn Ledger.head_bought_by(self, buyer: Int) -> i128 {
   claim result == @total_head(buyer)
 
-  @purchases.sum(purchase => if purchase.buyer == buyer { i128(purchase.head) } else { 0 })
+  @totals.get(buyer)?.head else 0
 }
 
 pub spec fn Ledger.total_cost(self, buyer: Int) -> Int {
@@ -50,7 +60,7 @@ pub spec fn Ledger.can_pay(self, buyer: Int, pen: Pen, price: Int) -> Bool {
 pub fn Ledger.owed_by(self, buyer: Int) -> Amount {
   claim result == @total_cost(buyer)
 
-  @purchases.sum(purchase => if purchase.buyer == buyer { Int(purchase.cost) } else { 0 })
+  @totals.get(buyer)?.cost else 0
 }
 
 pub fn Ledger.credit_left(self, buyer: Int) -> Amount {
@@ -84,6 +94,9 @@ pub fn Ledger.record(edit self, purchase: Purchase) {
   proved require purchase.cost == cost.exact(purchase.as_pen(), purchase.price)
   proved require purchase.cost <= @credit(purchase.buyer)
 
+  edit totals = @totals.get_or_insert(purchase.buyer, Totals {})
+  totals.head += purchase.head
+  totals.cost += purchase.cost
   @purchases.push(purchase)
 }
 
@@ -135,5 +148,11 @@ pub spec fn Ledger.leaves(self, rest: [Pen], pens: [Pen]) -> Bool {
 }
 
 pub fn Ledger.reverse(edit self, round: Int) {
+  for purchase in @sold_in(round) {
+    edit totals = @totals.get_or_insert(purchase.buyer, Totals {})
+    totals.head -= purchase.head
+    totals.cost -= purchase.cost
+  }
+
   @purchases.retain(purchase => purchase.round != round)
 }

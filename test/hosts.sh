@@ -28,3 +28,4 @@ sh hosts/c/check_lines.sh
 # A large regional sale: 2,000 pens, and 200 absentees who each name 50 of them or all of them.
 dist/full_day 400 200 50
 dist/full_day 400 200 2000
+dist/full_day 400 200 2000 8000000  # By weight, with credit for about two pens each.

@@ -1,7 +1,8 @@
 // Runs a whole day's sale through the library, checks the result, and prints how long it took.
-// Each lot is a choice of five pens, and every tenth lot has a dispute.
+// Each lot is a choice of five pens, and every tenth lot has a dispute. If a credit limit is given,
+// every absentee has it, and the lots are sold by weight.
 //
-//     full_day LOTS ABSENTEES PENS_PER_ORDER
+//     full_day LOTS ABSENTEES PENS_PER_ORDER [CREDIT_LIMIT]
 #define _POSIX_C_SOURCE 200809L
 #include <stdio.h>
 #include <stdlib.h>
@@ -16,6 +17,7 @@ enum { FIRST_LIVE_BUYER = 1000000, MAX_HEAD = 120 };
   ((condition) ? (void)0 : (fprintf(stderr, "line %d: expected %s\n", __LINE__, #condition), exit(1)))
 
 static long reports;
+static bidclerk_IntOrNone credit_limit;
 
 static void accepted(bidclerk_NoticeListOrRefusal answer) {
   EXPECT(answer.kind == bidclerk_NoticeListOrRefusal_ok);
@@ -24,6 +26,12 @@ static void accepted(bidclerk_NoticeListOrRefusal answer) {
 }
 
 static int64_t head_in(int64_t pen) { return 5 + pen * 7 % 40; }
+
+static int64_t pounds_in(int64_t pen) { return head_in(pen) * (450 + pen % 301); }
+
+static int64_t cost_of(int64_t pen, int64_t price) {
+  return credit_limit.is_some ? (price * pounds_in(pen) + 50) / 100 : price * head_in(pen);
+}
 
 static int64_t max_price(int64_t buyer, int64_t pen) { return OPENING + (buyer * 131 + pen * 17) % 2000; }
 
@@ -37,6 +45,7 @@ static void leave_orders(bidclerk_Clerk *clerk, int absentees, int pens_per_orde
     }
     bidclerk_Order order = {.buyer = buyer, .max_head = MAX_HEAD, .limits = {limits, pens_per_order, 0}};
     accepted(bidclerk_Clerk_leave_order(clerk, &order));
+    if (credit_limit.is_some) accepted(bidclerk_Clerk_set_credit_limit(clerk, buyer, credit_limit));
   }
   free(limits);
 }
@@ -78,7 +87,7 @@ static void sell_lot(bidclerk_Clerk *clerk, int64_t number) {
   bidclerk_Pen pens[PENS_PER_LOT];
   for (int i = 0; i < PENS_PER_LOT; i++) {
     int64_t pen = number * PENS_PER_LOT + i;
-    pens[i] = (bidclerk_Pen){.number = pen, .head = head_in(pen)};
+    pens[i] = (bidclerk_Pen){.number = pen, .head = head_in(pen), .pounds = {credit_limit.is_some, pounds_in(pen)}};
   }
   bidclerk_Lot lot = {.number = number, .pens = {pens, PENS_PER_LOT, 0}};
   accepted(bidclerk_Clerk_open(clerk, &lot, OPENING, INCREMENT));
@@ -89,11 +98,13 @@ static void sell_lot(bidclerk_Clerk *clerk, int64_t number) {
   clear_ring(clerk);
 }
 
-// Checks that each pen was sold once, and that absentees got some, all within their orders.
+// Checks that each pen was sold once, and that absentees got some, all within their orders and
+// their credit.
 static void check_purchases(const bidclerk_Clerk *clerk, int absentees, int pens) {
   bool *is_sold = calloc(pens, sizeof *is_sold);
   int64_t *bought = calloc(absentees, sizeof *bought), all_bought = 0;
-  EXPECT(is_sold && bought);
+  int64_t *owed = calloc(absentees, sizeof *owed);
+  EXPECT(is_sold && bought && owed);
 
   bidclerk_PurchaseList purchases = bidclerk_Clerk_purchases(clerk);
   EXPECT(purchases.size == (size_t)pens);
@@ -101,23 +112,30 @@ static void check_purchases(const bidclerk_Clerk *clerk, int absentees, int pens
     bidclerk_Purchase purchase = purchases.data[i];
     EXPECT(!is_sold[purchase.pen]);
     is_sold[purchase.pen] = true;
+    EXPECT(purchase.cost == cost_of(purchase.pen, purchase.price));
     if (purchase.source != bidclerk_Source_absentee) continue;
     EXPECT(purchase.price <= max_price(purchase.buyer, purchase.pen));
     bought[purchase.buyer] += head_in(purchase.pen);
+    owed[purchase.buyer] += purchase.cost;
     all_bought += head_in(purchase.pen);
   }
 
   EXPECT(all_bought > 0);
   for (int buyer = 0; buyer < absentees; buyer++) {
     EXPECT(bidclerk_Clerk_allowance(clerk, buyer).value == MAX_HEAD - bought[buyer]);
+    bidclerk_Bill bill = bidclerk_Clerk_bill(clerk, buyer);
+    EXPECT(bill.owed == owed[buyer] && (!credit_limit.is_some || bill.owed <= credit_limit.value));
+    bidclerk_drop_Bill(&bill);
   }
   bidclerk_drop_PurchaseList(&purchases);
+  free(owed);
   free(bought);
   free(is_sold);
 }
 
 int main(int argc, char **argv) {
-  EXPECT(argc == 4);
+  EXPECT(argc == 4 || argc == 5);
+  if (argc == 5) credit_limit = (bidclerk_IntOrNone){.is_some = true, .value = atoll(argv[4])};
   int lots = atoi(argv[1]), absentees = atoi(argv[2]), pens_per_order = atoi(argv[3]);
   int pens = lots * PENS_PER_LOT;
   EXPECT(absentees > 0 && 0 < pens_per_order && pens_per_order <= pens);
