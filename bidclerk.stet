@@ -39,7 +39,7 @@ pub type Clerk {
   // An order stays as its buyer left it, and keeps its place, through every other kind of report.
   claim every pub method except [leave_order, withdraw_order] { identical(@book, old @book) }
   // A credit limit stays as the office left it.
-  claim every pub method except [set_credit_limit] { @ledger.limits == old @ledger.limits }
+  claim every pub method except [set_credit_limit] { identical(@ledger.limits, old @ledger.limits) }
   // Only a hammer or a choice adds to the purchases, and only a dispute takes from them.
   claim every pub method except [hammer, choose, reopen] {
     @ledger.purchases == old @ledger.purchases
@@ -85,7 +85,7 @@ pub type Clerk {
     }
   }
   // The leader, or a winner who has yet to choose, can pay for a pen at the price that they bid.
-  claim if @ring is some(round) and round.binding_bid() is some(bid) {
+  claim if @ring is some(round) and round.offer?.turn != :runner_up and round.leader is some(bid) {
     any pen in round.lot.pens { @ledger.can_pay(bid.buyer, pen, bid.price) }
   }
   // The clerk's leading bid for an absentee is within their price for a pen that they have the
@@ -300,7 +300,24 @@ export fn Clerk.leave_order(edit self, order: Order) -> List<Notice> fails Refus
 
   @book.retain((other, _) => other != buyer)
   @book[buyer] = instructions
-  @bid_for_absentees()
+  notices = @bid_for_absentees()
+  prove @is_caught_up()
+  prove if @ring is some(round) { old @ring is some(before) and round.continues(before) }
+  prove if @ring?.leader is some(leader) and leader.source is not :absentee {
+    leader == old @ring?.leader
+  }
+
+  prove if @ring is some(round) and round.leader?.source == :absentee {
+    round.leader == old @ring?.leader or absentee.is_forced_up(@book, round, @ledger)
+  }
+
+  prove if @ring?.runner_up is some(beaten) and beaten.source is not :absentee {
+    beaten
+      == (if @ring?.leader == old @ring?.leader { old @ring?.runner_up } else { old @ring?.leader })
+  }
+
+  prove @has_bid_by_rank(old @ring?.leader)
+  notices
 }
 
 // Stops bidding and buying for a buyer. It's refused while the clerk's bid for them is leading.
@@ -549,6 +566,9 @@ export fn Clerk.choose(edit self, round: Int, buyer: Int, pens: [Int]) -> List<N
       sold.pen == pens[done] and sold.buyer == buyer
     }
 
+    invariant old @ring is some(before)
+      and before.offer is some(offer)
+      and before.cost_of(pens[at..], offer.price) <= @ledger.credit(buyer)
     invariant current.offer == old @ring?.offer and current.leader == old @ring?.leader
     invariant current.is_unsold(@ledger) and current.number == round
     invariant old @ring is some(before)
@@ -561,6 +581,14 @@ export fn Clerk.choose(edit self, round: Int, buyer: Int, pens: [Int]) -> List<N
       (old @ledger.purchases).has(purchase) or purchase.source is not :absentee
     }
 
+    invariant identical(@ledger.limits, old @ledger.limits)
+
+    prove old @ring is some(before)
+      and before.offer is some(offer)
+      and before.cost_of(pens[at..], offer.price)
+        == before.cost_of([pen], offer.price) + before.cost_of(pens[at + 1..], offer.price)
+    prove old @ring is some(before)
+      and if current.pen(pen) is some(chosen) { before.pen(pen) == chosen }
     notices.push(current.sell(pen, edit @ledger))
   }
 
@@ -704,6 +732,7 @@ fn Clerk.end_turn(edit self, take round: Round) -> List<Notice> {
 
   claim if old round.leader is some(winner) {
     @ledger.total_head(winner.buyer) == (old @ledger).total_head(winner.buyer)
+      and @ledger.credit(winner.buyer) == (old @ledger).credit(winner.buyer)
   }
 
   var notices = List<Notice>()

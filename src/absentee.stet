@@ -19,21 +19,28 @@ pub spec fn Instructions.covers(self, buyer: Int, price: Int, pens: [Pen], ledge
     @max_prices.get(pen.number) is some(max_price)
       and price <= max_price
       and ledger.total_head(buyer) + pen.head <= @max_head
+      and pen.is_valid()
       and ledger.can_pay(buyer, pen, price)
   }
 }
 
 // Returns the highest price that the order covers, or 0 if it covers none.
 pub spec fn Instructions.limit(self, buyer: Int, pens: [Pen], ledger: Ledger) -> Int {
-  claim result >= 0
+  opaque
+
+  claim 0 <= result <= terms.max_price
   claim result == 0 or @covers(buyer, result, pens, ledger)
   claim not @covers(buyer, result + 1, pens, ledger)
 
   pen = pens.last() else return 0
-  fits = ledger.total_head(buyer) + pen.head <= @max_head
-  price = if fits and @max_prices.get(pen.number) is some(max_price) { Int(max_price) } else { 0 }
-  affordable = cost.highest_price(pen, ledger.credit_left(buyer))
-  max(min(price, affordable), @limit(buyer, pens[..pens.size - 1], ledger))
+  fits = pen.is_valid() and ledger.total_head(buyer) + pen.head <= @max_head
+  price = if fits and @max_prices.get(pen.number) is some(max_price) {
+    min(Int(max_price), cost.last_price_within(pen, ledger.credit(buyer)))
+  } else {
+    0
+  }
+
+  max(price, @limit(buyer, pens[..pens.size - 1], ledger))
 }
 
 // Says whether a buyer's order has the highest limit, and is the oldest of those that have it.
@@ -166,6 +173,9 @@ pub fn Instructions.ceiling(self, buyer: Int, pens: [Pen], ledger: Ledger) -> Pr
   proved require every pen in pens { pen.is_valid() }
   claim if result is some(ceiling) { @covers(buyer, ceiling, pens, ledger) }
   claim (result else 0) == @limit(buyer, pens, ledger)
+  claim every price: Price {
+    @covers(buyer, price, pens, ledger) == (price <= (result else 0))
+  }
 
   wanted = pens.filter(pen => @max_prices.has(pen.number))
   if wanted.is_empty() { return none }
@@ -259,7 +269,7 @@ pub fn choose(book: Book, edit round: Round, edit ledger: Ledger) -> List<Notice
     and round.leader == old round.leader
     and round.runner_up == old round.runner_up
 
-  claim round.number == old round.number
+  claim round.number == old round.number and identical(ledger.limits, old ledger.limits)
   claim ledger.apart_from(round.number) == (old ledger).apart_from(round.number)
 
   claim if round.offer is some(turn) { ledger.adds_only_at(turn.price, old ledger) }
@@ -271,7 +281,9 @@ pub fn choose(book: Book, edit round: Round, edit ledger: Ledger) -> List<Notice
   }
 
   claim every other: Int {
-    other == round.offer?.buyer or ledger.total_head(other) == (old ledger).total_head(other)
+    other == round.offer?.buyer
+      or ledger.total_head(other) == (old ledger).total_head(other)
+        and ledger.credit(other) == (old ledger).credit(other)
   }
 
   claim every at, purchase in ledger.purchases {

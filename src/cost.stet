@@ -4,9 +4,26 @@ import ./terms { Amount, Pen, Price }
 
 // Returns a pen's cost in cents. By weight, that's to the nearest cent, with a half going up.
 pub spec fn exact(pen: Pen, price: Int) -> Int {
+  opaque
+
+  claim if pen.is_valid() and price >= 0 { result >= 0 }
+
   pounds = pen.pounds else return price * pen.head
   hundredths = price * pounds
   hundredths / 100 + if hundredths % 100 >= 50 { 1 } else { 0 }
+}
+
+// Returns the price at which a pen's cost is about to pass some credit.
+pub spec fn last_price_within(pen: Pen, credit: Int) -> Int {
+  opaque
+
+  claim if pen.is_valid() and credit >= 0 {
+    result >= 0 and every price: Price { (price <= result) == (exact(pen, price) <= credit) }
+  }
+
+  if not pen.is_valid() { return 0 }
+  pounds = pen.pounds else return credit / pen.head
+  (credit * 100 + 49) / pounds
 }
 
 // Returns a pen's cost, which may be far more than anybody can pay.
@@ -33,6 +50,7 @@ pub fn pays_for_one(credit: Amount, pens: [Pen], price: Price) -> Bool {
 pub fn highest_price(pen: Pen, credit: Amount) -> Amount {
   proved require pen.is_valid()
   claim every price: Price { (price <= result) == (exact(pen, price) <= credit) }
+  claim result == min(last_price_within(pen, credit), terms.max_price)
 
   pounds = pen.pounds else return credit / pen.head
 

@@ -35,8 +35,12 @@ pub fn Ledger.has_sold(self, pen: Int) -> Bool {
   @purchases.any(purchase => purchase.pen == pen)
 }
 
-pub spec fn Ledger.total_head(self, buyer: Int) -> Int {
-  @purchases.sum(purchase => if purchase.buyer == buyer { Int(purchase.head) } else { 0 })
+pub spec fn Ledger.total_head(self, buyer: Int) -> Int { head_in(@purchases, buyer) }
+
+spec fn head_in(purchases: [Purchase], buyer: Int) -> Int {
+  claim result >= 0
+
+  purchases.sum(purchase => if purchase.buyer == buyer { Int(purchase.head) } else { 0 })
 }
 
 pub fn Ledger.head_bought_by(self, buyer: Int) -> i128 {
@@ -45,8 +49,12 @@ pub fn Ledger.head_bought_by(self, buyer: Int) -> i128 {
   @totals.get(buyer)?.head else 0
 }
 
-pub spec fn Ledger.total_cost(self, buyer: Int) -> Int {
-  @purchases.sum(purchase => if purchase.buyer == buyer { Int(purchase.cost) } else { 0 })
+pub spec fn Ledger.total_cost(self, buyer: Int) -> Int { cost_in(@purchases, buyer) }
+
+spec fn cost_in(purchases: [Purchase], buyer: Int) -> Int {
+  claim result >= 0
+
+  purchases.sum(purchase => if purchase.buyer == buyer { Int(purchase.cost) } else { 0 })
 }
 
 pub spec fn Ledger.credit(self, buyer: Int) -> Int {
@@ -148,11 +156,27 @@ pub spec fn Ledger.leaves(self, rest: [Pen], pens: [Pen]) -> Bool {
 }
 
 pub fn Ledger.reverse(edit self, round: Int) {
-  for purchase in @sold_in(round) {
+  claim @purchases == (old self).apart_from(round) and identical(@limits, old @limits)
+
+  undone = @sold_in(round)
+  prove every buyer: Int {
+    @total_head(buyer) == head_in(@apart_from(round), buyer) + head_in(undone, buyer)
+      and @total_cost(buyer) == cost_in(@apart_from(round), buyer) + cost_in(undone, buyer)
+  }
+
+  @purchases.retain(purchase => purchase.round != round)
+  for at, purchase in undone {
+    invariant every buyer: Int {
+      (@totals.get(buyer)?.head else 0) == head_in(@purchases, buyer) + head_in(undone[at..], buyer)
+    }
+
+    invariant every buyer: Int {
+      (@totals.get(buyer)?.cost else 0) == cost_in(@purchases, buyer) + cost_in(undone[at..], buyer)
+    }
+
+    prove cost_in(undone[at..], purchase.buyer) >= purchase.cost
     edit totals = @totals.get_or_insert(purchase.buyer, Totals {})
     totals.head -= purchase.head
     totals.cost -= purchase.cost
   }
-
-  @purchases.retain(purchase => purchase.round != round)
 }

@@ -156,6 +156,16 @@ pub fn Round.offer_rest(edit self) -> Offer? {
 // Refuses a choice of pens that the buyer can't make now.
 pub fn Round.check_choice(self, number: Int, buyer: Int, pens: [Int], ledger: Ledger)
     fails Refusal {
+  claim succeeds
+    == (number == @number
+      and @offer is some(offer)
+      and offer.buyer == buyer
+      and (offer.turn is :runner_up or pens.size >= 1)
+      and @cost_of(pens, offer.price) <= ledger.credit(buyer)
+      and every pen in pens {
+        pens.count_of(pen) == 1 and @lot.pens.any(other => other.number == pen)
+      })
+
   if number != @number { fail :wrong_round }
   offer = @offer else fail :not_your_turn
   if buyer != offer.buyer { fail :not_your_turn }
@@ -176,6 +186,8 @@ pub fn Round.check_choice(self, number: Int, buyer: Int, pens: [Int], ledger: Le
 
 // Returns what the pens in the ring that have these numbers cost together.
 pub spec fn Round.cost_of(self, pens: [Int], price: Int) -> Int {
+  claim if price >= 0 { result >= 0 }
+
   pens.sum(number => if @pen(number) is some(pen) { cost.exact(pen, price) } else { 0 })
 }
 
@@ -205,6 +217,11 @@ pub fn Round.sell(edit self, pen: Int, edit ledger: Ledger) -> Notice {
     and sold.source == @offer?.source
     and sold.buyer == @offer?.buyer
     and sold.price == @offer?.price
+  claim identical(ledger.limits, old ledger.limits)
+  claim if @offer is some(offer) and (old self).pen(pen) is some(chosen) {
+    ledger.credit(offer.buyer) == (old ledger).credit(offer.buyer) - cost.exact(chosen, offer.price)
+  }
+
   claim ledger.apart_from(@number) == (old ledger).apart_from(@number)
   claim @is_unsold(ledger) and ledger.leaves(@lot.pens, old @lot.pens)
 
