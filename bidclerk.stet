@@ -22,7 +22,9 @@ pub type Clerk {
   ledger: Ledger = Ledger(),
   book: Book = Map(),
 }
-  claim if @ring is some(round) { round.is_unsold(@ledger) }
+  claim if @ring is some(round) {
+    round.is_unsold(@ledger) and round.is_priced_as_sold(@ledger)
+  }
   claim if @ring is some(round) { not round.lot.pens.is_empty() }
   // Round numbers aren't used again, and a round has no purchases until its hammer falls.
   claim @ring is none or @ring?.number == @rounds_opened
@@ -221,6 +223,7 @@ export fn Clerk.prompt(self) -> Prompt {
 // Returns the pens that are for sale in the ring now.
 export fn Clerk.pens_in_ring(self) -> List<Pen> {
   claim if @ring is some(round) { result == round.lot.pens } else { result.is_empty() }
+  claim terms.are_priced_alike(result)
 
   if @ring is some(round) { round.lot.pens } else { [] }
 }
@@ -571,6 +574,7 @@ export fn Clerk.choose(edit self, round: Int, buyer: Int, pens: [Int]) -> List<N
       and before.cost_of(pens[at..], offer.price) <= @ledger.credit(buyer)
     invariant current.offer == old @ring?.offer and current.leader == old @ring?.leader
     invariant current.is_unsold(@ledger) and current.number == round
+    invariant current.is_priced_as_sold(@ledger)
     invariant old @ring is some(before)
       and @ledger.leaves(current.lot.pens, before.lot.pens)
       and current.runner_up == before.runner_up
@@ -666,6 +670,11 @@ export fn Clerk.reopen(edit self, round: Int, ask: Int, increment: Int) -> List<
       every sold in @ledger.purchases { sold.pen != pen.number or sold.round == round }
     }
 
+    invariant if disputed.first() is some(first) {
+      every pen in lot.pens { (pen.pounds is none) == (first.pounds is none) }
+    }
+
+    invariant terms.are_priced_alike(lot.pens)
     invariant every later in disputed[at..] { not lot.pens.any(pen => pen.number == later.pen) }
     invariant every done in disputed[..at] { lot.pens.has(done.as_pen()) }
 
@@ -689,7 +698,7 @@ fn Clerk.lot_to_reopen(self, round: Int, disputed: [Purchase]) -> Lot fails Refu
 }
 
 fn Clerk.start_round(edit self, lot: Lot, opening: Price, increment: Price) -> List<Notice> {
-  proved require not lot.pens.is_empty()
+  proved require not lot.pens.is_empty() and terms.are_priced_alike(lot.pens)
   proved require every pen in lot.pens { lot.pens.count(other => other.number == pen.number) == 1 }
   proved require every pen in lot.pens { pen.is_valid() and not @ledger.has_sold(pen.number) }
   claim identical(@book, old @book) and @ledger == old @ledger and @ring?.lot == lot
@@ -709,6 +718,7 @@ fn Clerk.bid_for_absentees(edit self) -> List<Notice> {
 // has been taken out of the ring, and goes back only if there's an answer to wait for.
 fn Clerk.end_turn(edit self, take round: Round) -> List<Notice> {
   proved require @ring is none and round.is_unsold(@ledger) and round.number == @rounds_opened
+  proved require round.is_priced_as_sold(@ledger)
   claim @ledger.apart_from(old round.number) == (old @ledger).apart_from(old round.number)
   claim identical(@book, old @book)
   claim @ring?.leader is none

@@ -262,7 +262,8 @@ fn bidders_for(book: Book, pens: [Pen], ledger: Ledger) -> List<Bidder> {
 // Takes an absentee's turn to choose, and buys each pen that's within their price, and within the
 // head count and the credit that are left by then.
 pub fn choose(book: Book, edit round: Round, edit ledger: Ledger) -> List<Notice> {
-  proved require round.is_unsold(ledger)
+  proved require round.is_unsold(ledger) and round.is_priced_as_sold(ledger)
+  claim round.is_priced_as_sold(ledger)
   claim round.is_unsold(ledger) and ledger.leaves(round.lot.pens, old round.lot.pens)
   claim (old ledger.purchases).is_prefix_of(ledger.purchases)
   claim round.offer == old round.offer

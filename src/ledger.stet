@@ -19,6 +19,8 @@ pub type Ledger {
   claim every purchase in @purchases {
     purchase.cost == cost.exact(purchase.as_pen(), purchase.price)
   }
+  // A round's pens were all sold by weight, or all by the head.
+  claim every purchase in @purchases { @is_priced_like(purchase) }
   // The totals are never out of date.
   claim every buyer: Int {
     totals = @totals.get(buyer) else Totals {}
@@ -33,6 +35,12 @@ pub fn Ledger.has_sold(self, pen: Int) -> Bool {
   claim result == any purchase in @purchases { purchase.pen == pen }
 
   @purchases.any(purchase => purchase.pen == pen)
+}
+
+spec fn Ledger.is_priced_like(self, purchase: Purchase) -> Bool {
+  every other in @purchases {
+    other.round != purchase.round or (other.pounds is none) == (purchase.pounds is none)
+  }
 }
 
 pub spec fn Ledger.total_head(self, buyer: Int) -> Int { head_in(@purchases, buyer) }
@@ -98,7 +106,7 @@ pub fn Ledger.set_limit(edit self, buyer: Int, limit: Amount?) {
 }
 
 pub fn Ledger.record(edit self, purchase: Purchase) {
-  proved require not @has_sold(purchase.pen)
+  proved require not @has_sold(purchase.pen) and @is_priced_like(purchase)
   proved require purchase.cost == cost.exact(purchase.as_pen(), purchase.price)
   proved require purchase.cost <= @credit(purchase.buyer)
 

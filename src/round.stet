@@ -17,6 +17,8 @@ pub type Round {
   pub readonly offer: Offer? = none,
 }
   claim every pen in @lot.pens { pen.is_valid() }
+  // One price never stands for both a head and a hundredweight.
+  claim terms.are_priced_alike(@lot.pens)
   // No pen is in the ring twice.
   claim every pen in @lot.pens { @lot.pens.count(other => other.number == pen.number) == 1 }
   // Nobody has outbid themselves.
@@ -34,7 +36,7 @@ pub type Round {
   }
 
 pub fn Round.new(number: Int, take lot: Lot, opening: Price, increment: Price) -> Round {
-  proved require every pen in lot.pens { pen.is_valid() }
+  proved require terms.are_priced_alike(lot.pens) and every pen in lot.pens { pen.is_valid() }
   proved require every pen in lot.pens { lot.pens.count(other => other.number == pen.number) == 1 }
 
   Round { number, lot, opening, increment }
@@ -202,9 +204,18 @@ pub spec fn Round.is_unsold(self, ledger: Ledger) -> Bool {
   every pen in @lot.pens { not ledger.has_sold(pen.number) }
 }
 
+// Says whether the pens that this round has sold were priced in the same way as those that are
+// left.
+pub spec fn Round.is_priced_as_sold(self, ledger: Ledger) -> Bool {
+  every purchase in ledger.purchases {
+    purchase.round != @number
+      or every pen in @lot.pens { (pen.pounds is none) == (purchase.pounds is none) }
+  }
+}
+
 // Moves a pen from the ring to the ledger, as bought by the buyer whose turn it is.
 pub fn Round.sell(edit self, pen: Int, edit ledger: Ledger) -> Notice {
-  proved require @is_unsold(ledger)
+  proved require @is_unsold(ledger) and @is_priced_as_sold(ledger)
   proved require if @offer is some(offer) and @pen(pen) is some(chosen) {
     ledger.can_pay(offer.buyer, chosen, offer.price)
   }
@@ -222,6 +233,7 @@ pub fn Round.sell(edit self, pen: Int, edit ledger: Ledger) -> Notice {
     ledger.credit(offer.buyer) == (old ledger).credit(offer.buyer) - cost.exact(chosen, offer.price)
   }
 
+  claim @is_priced_as_sold(ledger)
   claim ledger.apart_from(@number) == (old ledger).apart_from(@number)
   claim @is_unsold(ledger) and ledger.leaves(@lot.pens, old @lot.pens)
 
