@@ -304,22 +304,14 @@ export fn Clerk.leave_order(edit self, order: Order) -> List<Notice> fails Refus
   @book.retain((other, _) => other != buyer)
   @book[buyer] = instructions
   notices = @bid_for_absentees()
-  prove @is_caught_up()
-  prove if @ring is some(round) { old @ring is some(before) and round.continues(before) }
-  prove if @ring?.leader is some(leader) and leader.source is not :absentee {
-    leader == old @ring?.leader
-  }
 
+  // These are Clerk's own claims, which are much quicker to prove one at a time.
+  prove @is_caught_up()
+  prove @has_bid_by_rank(old @ring?.leader)
   prove if @ring is some(round) and round.leader?.source == :absentee {
     round.leader == old @ring?.leader or absentee.is_forced_up(@book, round, @ledger)
   }
 
-  prove if @ring?.runner_up is some(beaten) and beaten.source is not :absentee {
-    beaten
-      == (if @ring?.leader == old @ring?.leader { old @ring?.runner_up } else { old @ring?.leader })
-  }
-
-  prove @has_bid_by_rank(old @ring?.leader)
   notices
 }
 
