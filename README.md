@@ -1,13 +1,13 @@
 # bidclerk
 
-The bid clerk of a live livestock auction, as a library for a sale program in C. Your program keeps the screens and connections, and reports bids, increments and the hammer. The clerk merges ringside, online and absentee bids, says what to ask next and whom to tell, runs the choice of pens, and reopens disputed sales.
+The bid clerk of a live livestock auction, as a library for a sale program in C. Your program keeps the screens and connections, and reports bids, increments and the hammer. The clerk merges ringside, online and absentee bids, says what to ask next and whom to tell, runs the choice of pens, and reopens disputed sales. It works out what each pen costs, by the head or by the hundredweight, and holds buyers to their credit limits.
 
 ## Try it
 Build the library and the small caller, hosts/c/sale.c:
 ```sh
 stet build --lib c bidclerk.stet -o dist/c
 cc -O2 -iquote dist/c hosts/c/sale.c dist/c/bidclerk_rt.c dist/c/libbidclerk.a -pthread -o dist/sale
-printf '%s\n' 'order 201 50 11:24200' 'open 1 24000 100 11:40' 'online 1 102 24000' 'hammer 1 24000' | dist/sale
+printf '%s\n' 'order 201 50 11:24200' 'open 1 24000 100 11:40:22150' 'online 1 102 24000' 'hammer 1 24000' | dist/sale
 ```
 ```text
   > next lot
@@ -16,7 +16,7 @@ printf '%s\n' 'order 201 50 11:24200' 'open 1 24000 100 11:40' 'online 1 102 240
   > round 1: ask 24100, pens 11
   refused: the ask is 24100
   > round 1: ask 24100, pens 11
-  sold pen 11, 40 head, to buyer 201 (absentee) at 24000
+  sold pen 11, 40 head, 22150 lb, to buyer 201 (absentee) at 24000, cost 5316000
   > next lot
 ```
 `sale` reports and skips a line that it can't read, and then ends with status 1. hosts/c/sessions/ has longer examples. `sh test/hosts.sh` runs them, and the other tests in C. To ship the library, build it with `release` in place of `build`.
@@ -28,7 +28,8 @@ dist/c/bidclerk.h documents each function. Their names begin with `bidclerk_Cler
 |-|-|-|
 | `leave_order` | `order BUYER MAX_HEAD PEN:MAX_PRICE...` | an absentee's order, new or changed |
 | `withdraw_order` | `withdraw BUYER` | the end of an order |
-| `open` | `open LOT ASK INCREMENT PEN:HEAD...` | a lot in the ring. Several pens are sold by choice |
+| `set_credit_limit` | `limit BUYER CENTS`, `unlimit BUYER` | a buyer's credit limit, or that they have none |
+| `open` | `open LOT ASK INCREMENT PEN:HEAD...`, `open LOT ASK INCREMENT PEN:HEAD:POUNDS...` | a lot in the ring, by the head or by weight. Several pens are sold by choice |
 | `bid` | `ringside ROUND BUYER PRICE`, `online ROUND BUYER PRICE` | a bid |
 | `set_increment` | `increment ROUND INCREMENT` | a new increment |
 | `set_ask` | `ask ROUND ASK` | a new opening price, before any bid |
@@ -38,39 +39,50 @@ dist/c/bidclerk.h documents each function. Their names begin with `bidclerk_Cler
 | `reopen` | `reopen ROUND ASK INCREMENT` | a dispute |
 | `prompt`, `pens_in_ring` | printed after each report | what the auctioneer should do now |
 | `allowance` | `allowance BUYER` | the head count that's left in an order |
-| `purchases` | `purchases` | every pen that's been sold |
+| `purchases` | `purchases` | every pen that's been sold, with its weight and cost |
+| `bill` | `bill BUYER` | a buyer's pens, what they owe, and any limit and credit left |
 
 - Make a clerk with `bidclerk_Clerk_new`, and free it with `bidclerk_drop_Clerk`. It runs one ring, and takes one call at a time, so put reports from several threads through one queue or lock.
 - A report returns either notices to send, which you free with `bidclerk_drop_NoticeList`, or a refusal, which `bidclerk_Refusal_explain` puts in words.
-- Prices are in cents. A *round* is one run of bidding up to a hammer, and gets a new number each time that bidding opens. **Report a bid with the round and the price that the bidder saw,** since that's how the clerk knows that it's late.
+- Free a bill with `bidclerk_drop_Bill`.
+- Money is in cents. To open a lot by weight, set `pounds` on each of its pens. Every price for it, absentees' too, is then for a hundred pounds. Otherwise leave `pounds` zeroed, and prices are for one head.
+- A *round* is one run of bidding up to a hammer, and gets a new number each time that bidding opens. **Report a bid with the round and the price that the bidder saw,** since that's how the clerk knows that it's late.
 - The clerk saves nothing and reads no clock. To survive a crash, log your reports, and replay them into a new clerk of the same version. Leave out a last one that was cut short, since part of a number is still a number.
 
-In a sale of 2,000 pens, with 200 absentees who name 50 pens each, a report takes about 10 µs. With 5,000 pens, and 500 absentees who each name them all, it takes about 1.3 ms.
+In a sale of 2,000 pens, with 200 absentees who name 50 pens each, a report takes about 3 µs. With 5,000 pens, and 500 absentees who each name them all, it takes about 60 µs.
 
 ## What's proved
-These hold for any reports in any order. The proofs are about the clerk's state, as `prompt`, `pens_in_ring`, `allowance` and `purchases` return it. They stop short of the lists of notices, except that an accepted bid's first notice is that bid.
+These hold for any reports in any order. The proofs are about the clerk's state, as `prompt`, `pens_in_ring`, `allowance`, `purchases` and `bill` return it. They stop short of the lists of notices, except that an accepted bid's first notice is that bid.
 
 **Bids**
 - The ask is the opening price until somebody bids, and then the leading bid plus the increment. The opening price and the increment are the last that the auctioneer named.
-- A ringside or online bid is accepted just when it's for the round being bid on, meets the ask, is at most `max_price` and isn't from the leader. It's taken at the price offered, and no other report raises it.
+- A ringside or online bid is accepted just when it's for the round being bid on, meets the ask, is at most `max_price`, isn't from the leader, and is at a price at which the buyer can pay for a pen in the ring. It's taken at the price offered, and no other report raises it.
 - A round's pens don't change before its hammer, and its number isn't used again, so a late bid can't land on other cattle.
 - Nobody's leading bid is followed by another of their own, whether they or the clerk made it.
 
 **Absentees**
 - An order that makes sense is taken, unless it would go back on the clerk's leading bid. It's filed under its buyer, just as they wrote it, and as the newest. It stays that way until they replace or withdraw it, and nobody else's order is touched.
-- The clerk's bids for an absentee are within their price for a pen in the ring that they have room for. What it buys is within their price for that pen and their total head count.
+- The clerk's bids for an absentee are within their price for a pen in the ring that they have the room and the credit for. What it buys is within their price for that pen and their total head count.
 - Only a rival takes an absentee's price up. The clerk gives them the lead at the opening price, or one increment past the runner-up's bid. It goes higher only if the runner-up's order would have answered that, and then at most one increment past their limit.
-- While bidding is open, no absentee but the leader would pay the ask.
-- The clerk gives the lead to the highest limit, and among equal limits to the oldest order. The one exception is in NOTES.md: when that buyer already leads and nobody can afford more than the ask, the next in rank gets it. Whenever the clerk goes above the ask, the runner-up is the next in rank.
-- An absentee's turn to choose leaves no pen that's within their price and still fits.
+- While bidding is open, no absentee but the leader would pay the ask, even just after their credit limit is raised.
+- The clerk gives the lead to the highest limit, and among equal limits to the oldest order. That limit is the highest price at which one pen is within their price, head count and credit. The one exception is in NOTES.md: when that buyer already leads and nobody can afford more than the ask, the next in rank gets it. Whenever the clerk goes above the ask, the runner-up is the next in rank.
+- An absentee's turn to choose leaves no pen that's within their price and still fits their head count and credit.
 
 **Turns**
 - The hammer falls just on the leading bid. The winner chooses first, and takes at least one pen. What's left is offered to the runner-up, if there is one, and only then does bidding reopen. No pen leaves the ring on the way, except by being sold.
 - A buyer who chooses gets just the pens that they name, and every pen sells at the winning bid's price.
 
+**Costs and credit**
+- A purchase costs its price times its head, or its price times its pounds over 100, to the nearest cent with a half going up.
+- A bill has just that buyer's purchases, in the order bought. What they owe is exactly the sum of those costs, and is never above their credit limit, or above `max_price` if they have none. Credit left is the limit less what they owe.
+- The leader, or a winner who has yet to choose, can pay for a pen in the ring at their bid. So the hammer either sells a pen, or gives the winner a turn in which there's one that they can take.
+- A choice that's otherwise valid is accepted just when its pens together are within the credit left.
+- A limit is accepted just when it's in range, covers what's owed and leaves such a leader or winner a pen, which their order has to allow if the clerk made the bid. It stays until it's changed or removed, and changes no order or other limit.
+- The pens in the ring are all sold by weight or all by the head, and keep their weights when bidding reopens.
+
 **Purchases and disputes**
 - Only a hammer or a choice adds to the purchases, and only a dispute removes any. No pen is in two purchases at once.
-- Reopening a round removes that round's purchases and no others, puts just their pens back in the ring, and changes no order. After a hammer, any choices and a reopening, every allowance is just what it was before.
+- Reopening a round removes that round's purchases and no others, puts just their pens back in the ring, and changes no order or credit limit. After a hammer, any choices and a reopening, every allowance and bill is just what it was before.
 
 **Refusals**
 - Each kind of report has a claim that says exactly when it's accepted, so a valid one is never refused.
@@ -78,13 +90,13 @@ These hold for any reports in any order. The proofs are about the clerk's state,
 
 ## What's only tested
 - That the notices match what happened, and come in that order.
-- Which reason a refusal gives, and its words.
+- Which reason a refusal gives, its words, and its figure, such as the credit left.
 - That an absentee takes pens in the order that they listed them.
 - That the clerk's bids fall on whole increments, and that any last bid that it makes for a losing absentee is one increment behind.
 - That pens keep their lot's number when bidding reopens.
 - The C programs.
 
-Examples cover these, along with random sales that an independent auditor follows notice by notice. Those have 2, 5 or 40 buyers, and half of them have garbled reports, with numbers at and past their limits, repeated pens and empty lists. The auditor works out whom the clerk should bid for, and which reasons for a refusal would be true.
+Examples cover these, along with random sales that an independent auditor follows notice by notice. Those have 2, 5 or 40 buyers, and lots of both kinds. Half of them have credit limits, and half have garbled reports, with numbers at and past their limits, repeated pens and empty lists. The auditor works out whom the clerk should bid for, and which reasons for a refusal would be true.
 
 ## What's checked at run time
 A few assumptions, such as that a chosen pen is still in the ring, are checked at run time. Breaking one would abort the process, as would running out of memory or passing a `bidclerk_Channel` that isn't one of its two constants. C lets you pass a `bidclerk_Source` there by mistake, and `absentee` then aborts.
