@@ -3,7 +3,7 @@
 ## Open questions
 Each has the answer that the library gives today.
 
-- **Does the ring wait for an absent runner-up who can't pay?** No. The clerk takes their turn at once, and skips the pens that they can't pay for, so the office has no time to raise their limit. They can still bid when those pens reopen. The alternative is to hold the ring until somebody declines for them.
+- **Should a true weight be recorded even when its buyer can't pay for it?** No. The ticket on corrections lists no refusal for credit, but rules 10 and 11 outrank it. So a heavier weight is refused if it would take the buyer past their limit, or leave them unable to take a pen at a bid that they hold. The old weight stays on the bill until the office raises the limit and sends the correction again. The alternative is to give up those two rules for corrections.
 
 ## Rules that must always hold
 1. My bid is taken at the price that I offered, for the pens that I offered it on, or not at all.
@@ -17,6 +17,8 @@ Each has the answer that the library gives today.
 9. What I've bought stays mine, unless that sale is reopened.
 10. What I owe is exactly the cost of my pens, and is never above my credit limit.
 11. Whoever holds the leading bid can pay for a pen at that price, so the hammer always sells one.
+12. A corrected pen costs just what it would have if it had been sold at that weight.
+13. Correcting one pen changes no other purchase.
 
 ## Other rules
 **Bids and turns**
@@ -47,12 +49,19 @@ Each has the answer that the library gives today.
 - A lot is sold by weight if its pens have weights, in whole pounds from 1 to 10,000,000, and by the head if none has. One in which only some have is refused.
 - Every price for a lot that's sold by weight is in cents per hundred pounds. That includes absentees' prices, since an order doesn't name a unit.
 - A pen costs price × head, or price × pounds ÷ 100, rounded pen by pen to the nearest cent, with a half going up.
-- A pen keeps its weight whenever bidding reopens.
+- A pen keeps its latest weight whenever bidding reopens, and a reversal gives that weight and its cost.
 
 **Credit**
 - A credit limit is from 0 to the largest price, and can be set, changed or removed during the sale. A buyer with none is held to the largest price. Removing a limit that isn't there is accepted, and changes nothing.
 - Credit left is the limit less the cost of all that the buyer has bought, however they bid. They may spend the last cent.
 - A ringside or online bid is refused if, at its price, the buyer can't pay for even one pen in the ring. A choice that costs more than the credit left is refused whole, and it's still their turn. Both refusals give the credit left.
-- A ringside or online runner-up who can't pay is still offered the rest, since the office may raise their limit.
+- A ringside or online runner-up who can't pay is still offered the rest, since the office may raise their limit. The ring doesn't wait for an absent one: the clerk takes their turn at once, and skips the pens that they can't pay for.
 - A limit below what the buyer owes is refused. So is one that would leave the leader, or a winner who has yet to choose, unable to take any pen at their bid. Where the clerk made that bid, only pens that their order allows count.
 - When a limit is raised or removed, the clerk bids at once if it now can. The order keeps its age.
+
+**Corrections**
+- A pen that's sold now, and by weight, can be given a new weight from 1 to 10,000,000 pounds, any number of times. Only its weight and cost change, and it keeps its place in the purchases and the bill.
+- The answer gives the purchase as it was and as it is now, even if the cost rounds to the same. Giving the weight that it already has is accepted, and reports nothing.
+- The ring needn't be empty, and a correction doesn't end a round or a turn.
+- A correction that adds more to the cost than the buyer's credit left is refused, and the refusal gives that credit. As with a lower limit, so is one that would leave the leader, or a winner who has yet to choose, unable to take any pen at their bid.
+- When a lighter weight gives an absentee credit back, the clerk bids at once if it now can. Those bids come after the correction in the answer.
