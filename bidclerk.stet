@@ -346,17 +346,7 @@ export fn Clerk.set_credit_limit(edit self, buyer: Int, limit: Int?) -> List<Not
 
   checked: Amount? = if limit is some(cents) { Amount.of(cents) else fail :bad_limit } else { none }
   credit = @ledger.credit_under(checked, buyer) else fail :below_owed(@ledger.owed_by(buyer))
-  if @ring is some(current) and current.binding_bid() is some(bid) and bid.buyer == buyer {
-    pens = if bid.source is :absentee {
-      instructions = @book.get(buyer) else panic("an order stays while its bid leads")
-      instructions.allowed(buyer, bid.price, current.lot.pens, @ledger)
-    } else {
-      current.lot.pens
-    }
-
-    if not cost.pays_for_one(credit, pens, bid.price) { fail :bid_stands }
-  }
-
+  @check_bid_is_kept(buyer, credit)
   @ledger.set_limit(buyer, checked)
   @bid_for_absentees()
 }
@@ -677,6 +667,24 @@ export fn Clerk.reopen(edit self, round: Int, ask: Int, increment: Int) -> List<
   @ring = none
   @ledger.reverse(round)
   notices + @start_round(lot, opening, step)
+}
+
+// Refuses to leave a buyer with this much credit, if they then couldn't take a pen at a bid that
+// binds them.
+fn Clerk.check_bid_is_kept(self, buyer: Int, credit: Amount) fails Refusal {
+  claim succeeds == @can_keep_bid(buyer, credit)
+
+  current = @ring else return
+  bid = current.binding_bid() else return
+  if bid.buyer != buyer { return }
+  pens = if bid.source is :absentee {
+    instructions = @book.get(buyer) else panic("an order stays while its bid leads")
+    instructions.allowed(buyer, bid.price, current.lot.pens, @ledger)
+  } else {
+    current.lot.pens
+  }
+
+  if not cost.pays_for_one(credit, pens, bid.price) { fail :bid_stands }
 }
 
 // Returns the lot that a disputed round's pens go back to, with the pens that it has in the ring.
