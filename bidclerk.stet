@@ -11,8 +11,8 @@ import ./src/cost
 import ./src/ledger { Ledger }
 import ./src/round { Round }
 import ./src/terms {
-  Amount, Bid, Bill, Channel, Lot, Notice, Order, Pen, Price, Prompt, Purchase, Refusal, Source,
-  Turn, checked_price,
+  Amount, Bid, Bill, Channel, Correction, Lot, Notice, Order, Pen, Pounds, Price, Prompt, Purchase,
+  Refusal, Source, Turn, checked_price,
 }
 
 // The state of one sale, in one ring.
@@ -42,11 +42,14 @@ pub type Clerk {
   claim every pub method except [leave_order, withdraw_order] { identical(@book, old @book) }
   // A credit limit stays as the office left it.
   claim every pub method except [set_credit_limit] { identical(@ledger.limits, old @ledger.limits) }
-  // Only a hammer or a choice adds to the purchases, and only a dispute takes from them.
-  claim every pub method except [hammer, choose, reopen] {
+  // Only a hammer or a choice adds to the purchases, and only a dispute takes from them. Only a
+  // correction alters one.
+  claim every pub method except [hammer, choose, reopen, correct_weight] {
     @ledger.purchases == old @ledger.purchases
   }
-  claim every pub method except [reopen] { (old @ledger.purchases).is_prefix_of(@ledger.purchases) }
+  claim every pub method except [reopen, correct_weight] {
+    (old @ledger.purchases).is_prefix_of(@ledger.purchases)
+  }
   // The opening price and the increment are the last that the auctioneer named, even when bidding
   // reopens for the rest of a lot.
   claim every pub method except [open, set_ask, reopen] {
@@ -63,7 +66,7 @@ pub type Clerk {
         old @ring is some(before) and round.continues(before)
       }
   }
-  // An order, a limit, a bid or a new ask or increment never ends a round or a turn.
+  // An order, a limit, a correction, a bid or a new ask or increment never ends a round or a turn.
   claim every pub method except [open, hammer, choose, pass, reopen] {
     @ring?.number == old @ring?.number
       and @ring?.offer == old @ring?.offer
@@ -111,8 +114,9 @@ pub type Clerk {
       round.leader == old @ring?.leader or absentee.is_forced_up(@book, round, @ledger)
     }
   }
-  // Whatever the clerk buys for an absentee is within their price and their total head count.
-  claim every pub method {
+  // Whatever the clerk buys for an absentee is within their price and their total head count. A
+  // correction buys nothing.
+  claim every pub method except [correct_weight] {
     every purchase in @ledger.purchases {
       if purchase.source is :absentee and not (old @ledger.purchases).has(purchase) {
         absentee.is_within_order(@book, purchase, @ledger)
@@ -667,6 +671,44 @@ export fn Clerk.reopen(edit self, round: Int, ask: Int, increment: Int) -> List<
   @ring = none
   @ledger.reverse(round)
   notices + @start_round(lot, opening, step)
+}
+
+// Gives a sold pen a new weight, and works out its cost again at the price that it sold for. The
+// ring needn't be empty. If the pen has that weight already, there are no notices.
+//
+// The buyer's credit has to cover the new cost, and also a pen at their bid if they lead, or have
+// won and not yet chosen. If an absentee gets credit back, the clerk bids at once if it now can.
+export fn Clerk.correct_weight(edit self, pen: Int, pounds: Int) -> List<Notice> fails Refusal {
+  // That pen has the new weight, and costs what a sale at that weight does. Nothing else about it
+  // changes, and nor does any other purchase.
+  claim @ledger.purchases.size == old @ledger.purchases.size
+  claim if succeeds {
+    every at, was in old @ledger.purchases {
+      now = @ledger.purchases[at]
+      if was.pen == pen {
+        now == Purchase { ..was, pounds: now.pounds, cost: now.cost }
+          and now.pounds == pounds
+          and now.cost == cost.exact(Pen { ..was.as_pen(), pounds }, was.price)
+      } else {
+        now == was
+      }
+    }
+  }
+
+  at = @ledger.purchases.find_where(purchase => purchase.pen == pen) else fail :not_sold(pen)
+  before = @ledger.purchases[at]
+  if before.pounds is none { fail :sold_by_head(pen) }
+  weight = Pounds.of(pounds) else fail :bad_weight(pen)
+  if before.pounds == weight { return [] }
+
+  new_cost = cost.of(Pen { number: pen, head: before.head, pounds }, before.price)
+  credit = @ledger.credit_left(before.buyer)
+  left = i128(credit) + before.cost - new_cost
+  if left < 0 { fail :over_credit(credit) }
+  @check_bid_is_kept(before.buyer, Amount(left))
+
+  @ledger.reweigh(at, weight, Amount(new_cost))
+  [:corrected(Correction { before, after: @ledger.purchases[at] })] + @bid_for_absentees()
 }
 
 // Refuses to leave a buyer with this much credit, if they then couldn't take a pen at a bid that

@@ -1,7 +1,7 @@
 // The record of who bought each pen, what they owe, and how much they may owe.
 
 import ./cost
-import ./terms { Amount, Bid, Bill, Credit, Pen, Purchase }
+import ./terms { Amount, Bid, Bill, Credit, Pen, Pounds, Purchase }
 
 // The sums of one buyer's purchases. The head count is wide enough for any number of pens of any
 // size.
@@ -114,6 +114,20 @@ pub fn Ledger.record(edit self, purchase: Purchase) {
   totals.head += purchase.head
   totals.cost += purchase.cost
   @purchases.push(purchase)
+}
+
+// Gives the purchase at a position a new weight, and what it costs at that weight.
+pub fn Ledger.reweigh(edit self, at: Size, pounds: Pounds, new_cost: Amount) {
+  proved require at < @purchases.size and @purchases[at].pounds is not none
+  spec before = old @purchases[at]
+  proved require new_cost == cost.exact(Pen { ..before.as_pen(), pounds }, before.price)
+  proved require new_cost - before.cost <= @credit(before.buyer)
+
+  edit purchase = @purchases[at]
+  edit totals = @totals.get_or_insert(purchase.buyer, Totals {})
+  totals.cost += new_cost - purchase.cost
+  purchase.pounds = pounds
+  purchase.cost = new_cost
 }
 
 pub fn Ledger.sold_in(self, round: Int) -> List<Purchase> {

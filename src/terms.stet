@@ -60,6 +60,9 @@ pub data Purchase {
   cost: Amount,
 }
 
+// One purchase, as it was before its weight was corrected and as it is now.
+pub data Correction { before: Purchase, after: Purchase }
+
 // A buyer's credit limit, and how much of it they haven't spent.
 pub data Credit { limit: Amount, left: Amount }
 
@@ -85,6 +88,8 @@ pub type Notice =
   | sold(Purchase)
   // This purchase has been undone, because of a dispute.
   | reversed(Purchase)
+  // This purchase has a new weight, and its cost has been worked out again.
+  | corrected(Correction)
 
 // The price that the auctioneer should call, and the bid that it would beat.
 pub data Ask { round: Int, price: Int, leader: Bid? }
@@ -142,12 +147,16 @@ pub type Refusal =
   | bad_weight(Int)
   // The pen with this number has no weight, and another in its lot has.
   | no_weight(Int)
-  // The buyer can't pay for the bid or the choice, and has this much credit left.
+  // The buyer can't pay for the bid, the choice or the added weight, and has this much credit left.
   | over_credit(Int)
   // A credit limit is below 0 or above max_price.
   | bad_limit
   // The credit limit is less than this, which the buyer owes.
   | below_owed(Int)
+  // The pen with this number isn't sold now.
+  | not_sold(Int)
+  // The pen with this number was sold by the head, so it has no weight to correct.
+  | sold_by_head(Int)
 
 // Returns a refusal in words, for a screen.
 export fn Refusal.explain(self) -> Text {
@@ -176,6 +185,8 @@ export fn Refusal.explain(self) -> Text {
     :over_credit(left) => "that buyer has only {left} of credit left"
     :bad_limit => "a credit limit is out of range"
     :below_owed(owed) => "that buyer already owes {owed}"
+    :not_sold(pen) => "pen {pen} isn't sold"
+    :sold_by_head(pen) => "pen {pen} was sold by the head"
   }
 }
 

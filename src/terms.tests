@@ -24,4 +24,6 @@ test Refusal.explain {
   :over_credit(900)   => "that buyer has only 900 of credit left"
   :bad_limit          => "a credit limit is out of range"
   :below_owed(800)    => "that buyer already owes 800"
+  :not_sold(17)       => "pen 17 isn't sold"
+  :sold_by_head(18)   => "pen 18 was sold by the head"
 }

@@ -46,6 +46,10 @@ static void print_notice(bidclerk_Notice notice) {
     case bidclerk_Notice_withdrawn: print_offer("  withdrawn from", notice.withdrawn); break;
     case bidclerk_Notice_sold: print_purchase("  sold", notice.sold); break;
     case bidclerk_Notice_reversed: print_purchase("  reversed", notice.reversed); break;
+    case bidclerk_Notice_corrected:
+      print_purchase("  corrected", notice.corrected.after);
+      printf(", was %" PRId64 " lb, cost %" PRId64, notice.corrected.before.pounds.value, notice.corrected.before.cost);
+      break;
   }
   putchar('\n');
 }

@@ -1,0 +1,164 @@
+import /bidclerk { Clerk }
+import /src/terms { Correction, Credit, Lot, Pen, Purchase, max_price }
+import ./helpers { asking, bid_of, costs, leader, order_of, sales, weighed_lot }
+
+// Buyer 7 has bought pen 11, of 20,000 pounds, in round 1.
+fn seven_bought(price: Int = 25_000, limit: Int? = none) -> Clerk {
+  var clerk = Clerk()
+  _ = clerk.set_credit_limit(7, limit)
+  _ = clerk.open(weighed_lot(1, [20_000]), price, 100)
+  _ = clerk.bid(1, 7, :ringside, price)
+  _ = clerk.hammer(1, price)
+  clerk
+}
+
+fn pen_12() -> Lot {
+  Lot { number: 2, pens: [Pen { number: 12, head: 40, pounds: 20_000 }] }
+}
+
+test "a correction changes one pen's weight and cost, and gives the purchase before and after" {
+  var clerk = Clerk()
+  _ = clerk.open(weighed_lot(1, [22_150, 20_950]), 28_725, 100)
+  _ = clerk.bid(1, 7, :ringside, 28_725)
+  _ = clerk.hammer(1, 28_725)
+  _ = clerk.choose(1, 7, [11, 12])
+  [before, other] = clerk.purchases() else panic("two pens were sold")
+  expect (before.pen, before.pounds, before.cost) == (11, 22_150, 6_362_588)
+
+  after = Purchase { ..before, pounds: 21_250, cost: 6_104_063 }
+  expect clerk.correct_weight(11, 21_250) == [:corrected(Correction { before, after })]
+  expect clerk.purchases() == [after, other]
+  expect clerk.bill(7).purchases == [after, other] and clerk.bill(7).owed == 12_121_951
+}
+
+test "a pen can be corrected again, and the weight that it has reports nothing" {
+  var clerk = seven_bought(limit: 20_000_000)
+  _ = clerk.correct_weight(11, 20_400)
+  expect clerk.bill(7).owed == 5_100_000 and clerk.bill(7).credit?.left == 14_900_000
+  expect clerk.correct_weight(11, 19_900) is [:corrected(change)] and change.before.pounds == 20_400
+  expect clerk.correct_weight(11, 19_900).is_empty()
+  expect clerk.bill(7).owed == 4_975_000 and clerk.bill(7).credit?.left == 15_025_000
+}
+
+test "a new weight is reported even if the cost rounds to the same" {
+  var clerk = seven_bought(price: 1)
+  expect clerk.correct_weight(11, 20_049) is [:corrected(change)]
+    and (change.after.pounds, change.after.cost) == (20_049, change.before.cost)
+}
+
+test "a correction doesn't end the round in the ring" {
+  var clerk = seven_bought()
+  _ = clerk.open(pen_12(), 26_000, 100)
+  _ = clerk.bid(2, 8, :online, 26_000)
+  expect clerk.correct_weight(11, 20_500) is [:corrected(change)] and change.after.cost == 5_125_000
+  expect asking(clerk) == 26_100 and leader(clerk) == bid_of(8, :online, 26_000, 2)
+  expect clerk.hammer(2, 26_000) is [:sold(sale)]
+    and (sale.pen, sale.buyer, sale.cost) == (12, 8, 5_200_000)
+}
+
+test "a correction doesn't end the runner-up's turn" {
+  var clerk = Clerk()
+  _ = clerk.open(weighed_lot(1, [20_000, 20_000]), 25_000, 100)
+  _ = clerk.bid(1, 8, :ringside, 25_000)
+  _ = clerk.bid(1, 7, :online, 25_100)
+  _ = clerk.hammer(1, 25_100)
+  _ = clerk.choose(1, 7, [11])
+  expect clerk.correct_weight(11, 19_000) is [:corrected(_)]
+  expect clerk.prompt() is :choice(offer) and offer.buyer == 8
+  _ = clerk.choose(1, 8, [12])
+  expect sales(clerk) == [(11, 7, 25_100), (12, 8, 25_100)]
+  expect costs(clerk) == [4_769_000, 5_020_000]
+}
+
+test "a corrected pen is reversed, and sold again, at its latest weight" {
+  var clerk = Clerk()
+  _ = clerk.leave_order(order_of(1, 100, [(11, 25_000)]))
+  _ = clerk.open(weighed_lot(1, [20_000]), 25_000, 100)
+  _ = clerk.hammer(1, 25_000)
+  _ = clerk.correct_weight(11, 21_000)
+  expect clerk.bill(1).owed == 5_250_000 and clerk.allowance(1) == 60
+
+  expect clerk.reopen(1, 26_000, 100) is [:reversed(undone), :opened(2)]
+    and (undone.pounds, undone.cost) == (21_000, 5_250_000)
+  expect clerk.bill(1).owed == 0 and clerk.allowance(1) == 100
+  expect clerk.correct_weight(11, each(20_000, 21_000)) fails :not_sold(11)
+  _ = clerk.bid(2, 7, :ringside, 26_000)
+  _ = clerk.hammer(2, 26_000)
+  expect sales(clerk) == [(11, 7, 26_000)] and costs(clerk) == [5_460_000]
+}
+
+test "a correction is for a pen that was sold by weight, and from 1 to 10,000,000 pounds" {
+  var clerk = seven_bought()
+  _ = clerk.open(Lot { number: 2, pens: [Pen { number: 13, head: 3 }] }, 210_000, 100)
+  _ = clerk.bid(2, 7, :ringside, 210_000)
+  _ = clerk.hammer(2, 210_000)
+  expect clerk.correct_weight(13, 20_000) fails :sold_by_head(13)
+  expect clerk.correct_weight(99, 20_000) fails :not_sold(99)
+  expect clerk.correct_weight(11, each(Int.min_value(), 0, 10_000_001)) fails :bad_weight(11)
+  expect clerk.bill(7).owed == 5_630_000
+  _ = clerk.correct_weight(11, 1)
+  expect costs(clerk) == [250, 630_000]
+  _ = clerk.correct_weight(11, 10_000_000)
+  expect costs(clerk) == [2_500_000_000, 630_000]
+}
+
+test "a heavier weight can't take a buyer past their limit, until the office raises it" {
+  var clerk = seven_bought(limit: 5_100_000)
+  expect clerk.correct_weight(11, 20_401) fails :over_credit(100_000)
+  _ = clerk.correct_weight(11, 20_400)
+  expect clerk.bill(7).credit == Credit { limit: 5_100_000, left: 0 }
+  expect clerk.correct_weight(11, 20_400).is_empty()
+  _ = clerk.set_credit_limit(7, 5_100_250)
+  expect clerk.correct_weight(11, 20_401) is [:corrected(_)]
+}
+
+test "a buyer with no limit is still held to the largest price" {
+  var clerk = Clerk()
+  _ = clerk.open(weighed_lot(1, [1]), max_price, 100)
+  _ = clerk.bid(1, 7, :ringside, max_price)
+  _ = clerk.hammer(1, max_price)
+  _ = clerk.correct_weight(11, 100)
+  expect clerk.bill(7).owed == max_price
+  expect clerk.correct_weight(11, each(101, 10_000_000)) fails :over_credit(0)
+}
+
+test "a heavier weight has to leave a pen for the leader, or a winner who has yet to choose" {
+  var clerk = seven_bought(limit: 10_100_000)
+  _ = clerk.open(weighed_lot(2, [20_000, 30_000]), 25_000, 100)
+  _ = clerk.bid(2, 7, :online, 25_000)
+  if each(false, true) { _ = clerk.hammer(2, 25_000) }
+  expect clerk.correct_weight(11, 20_401) fails :bid_stands
+  expect clerk.correct_weight(11, 20_400) is [:corrected(_)]
+}
+
+test "a heavier weight needn't leave a pen for a runner-up" {
+  var clerk = seven_bought(limit: 10_100_000)
+  _ = clerk.open(weighed_lot(2, [20_000, 20_000]), 25_000, 100)
+  _ = clerk.bid(2, 7, :ringside, 25_000)
+  _ = clerk.bid(2, 8, :online, 25_100)
+  _ = clerk.hammer(2, 25_100)
+  _ = clerk.choose(2, 8, [21])
+  _ = clerk.correct_weight(11, 21_000)
+  expect clerk.choose(2, 7, [22]) fails :over_credit(4_850_000)
+}
+
+test "a heavier weight has to leave the clerk's bid a pen that the order allows" {
+  var clerk = seven_bought(limit: 10_100_000)
+  _ = clerk.leave_order(order_of(7, 100, [(21, 25_000)]))
+  _ = clerk.open(weighed_lot(2, [20_000, 1_000]), 25_000, 100)
+  expect clerk.correct_weight(11, 20_401) fails :bid_stands
+  _ = clerk.correct_weight(11, 20_400)
+  _ = clerk.hammer(2, 25_000)
+  expect costs(clerk) == [5_100_000, 5_000_000]
+}
+
+test "the clerk bids at once for an absentee whom a lighter weight gives the credit" {
+  var clerk = seven_bought(limit: 10_000_000)
+  _ = clerk.leave_order(order_of(7, 100, [(12, 30_000)]))
+  _ = clerk.open(pen_12(), 26_000, 100)
+  _ = clerk.bid(2, 8, :online, 26_000)
+  expect clerk.correct_weight(11, 19_121) is [:corrected(_)]
+  expect clerk.correct_weight(11, 19_120) is [:corrected(_), :accepted(bid), :outbid(beaten)]
+    and bid == bid_of(7, :absentee, 26_100, 2)
+    and beaten == bid_of(8, :online, 26_000, 2)
+}
