@@ -2,7 +2,7 @@
 // rules in NOTES.md. It shares no logic with the library.
 
 import /bidclerk { Clerk }
-import /src/terms { Ask, Bid, Notice, Offer, Order, Pen, Purchase, Turn }
+import /src/terms { Ask, Bid, Correction, Notice, Offer, Order, Pen, Purchase, Turn }
 
 // This is max_price, written out so that it doesn't come from the library.
 pub const highest_price = (1 << 62) - 1
@@ -136,6 +136,17 @@ pub fn Auditor.hear_cancellation(self, edit notices: List<Notice>) {
   } else if not @pens.is_empty() and @bids.last() is some(bid) {
     expect notices.remove(0) == :canceled(bid)
   }
+}
+
+// Expects to hear of a sold pen's new weight and cost, unless it had that weight already.
+pub fn Auditor.hear_correction(edit self, pen: Int, pounds: Int, edit notices: List<Notice>) {
+  at = @purchases.find_where(sale => sale.pen == pen) else panic("expected pen {pen} to be sold")
+  before = @purchases[at]
+  if before.pounds == pounds { return }
+  cost = Int(cost_of(Pen { ..pen_in(before), pounds }, before.price))
+  after = Purchase { ..before, pounds, cost }
+  expect notices.remove(0) == :corrected(Correction { before, after })
+  @purchases[at] = after
 }
 
 pub fn Auditor.hear_bid(edit self, edit notices: List<Notice>) -> Bid {

@@ -1,8 +1,8 @@
 // What's wrong with a report, by the auditor's own record of the sale. Each function returns every
 // refusal that would be true, so a report with none has to be accepted.
 
-import /src/terms { Lot, Order, Refusal }
-import ./auditor { Auditor, cost_of, highest_price }
+import /src/terms { Lot, Order, Pen, Refusal }
+import ./auditor { Auditor, cost_of, highest_price, pen_in }
 
 pub const heaviest_pen = 10_000_000
 
@@ -48,12 +48,28 @@ pub fn of_credit_limit(buyer: Int, limit: Int?, audit: Auditor) -> List<Refusal>
   cents = limit else return []
   if cents < 0 or cents > highest_price { return [:bad_limit] }
   if cents < audit.owed(buyer) { return [:below_owed(audit.owed(buyer))] }
+  of_credit_left(buyer, cents - audit.owed(buyer), audit)
+}
 
+pub fn of_correction(pen: Int, pounds: Int, audit: Auditor) -> List<Refusal> {
+  found = given(pounds < 1 or pounds > heaviest_pen, :bad_weight(pen))
+  sale = audit.purchases.first_where(sale => sale.pen == pen) else return found + [:not_sold(pen)]
+  if sale.pounds is none { return found + [:sold_by_head(pen)] }
+  if not found.is_empty() { return found }
+
+  added = cost_of(Pen { ..pen_in(sale), pounds }, sale.price) - sale.cost
+  credit = audit.credit(sale.buyer)
+  if added > credit { return [:over_credit(credit)] }
+  of_credit_left(sale.buyer, credit - Int(added), audit)
+}
+
+// This applies to every report that would leave a buyer with a new amount of credit.
+fn of_credit_left(buyer: Int, left: Int, audit: Auditor) -> List<Refusal> {
   bid = audit.bids.last() else return []
   has_yet_to_buy = audit.is_bidding(bid.round) or audit.turns.first()?.turn == :winner
   if bid.buyer != buyer or not has_yet_to_buy { return [] }
 
-  after = Auditor { ..audit, credit_limits: Map.of_pairs([(buyer, cents)]) }
+  after = Auditor { ..audit, credit_limits: Map.of_pairs([(buyer, audit.owed(buyer) + left)]) }
   can_buy = if bid.source is :absentee {
     after.would_pay(buyer, bid.price)
   } else {

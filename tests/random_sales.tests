@@ -19,6 +19,7 @@ type Report =
   | choose(Int, Int, List<Int>)
   | pass(Int)
   | reopen(Int, Int, Int)
+  | correct_weight(Int, Int)
 
 // A pen costs about the same, whichever way it's sold.
 fn draw_pen(number: Int, is_by_weight: Bool, edit rng: Rng) -> Pen {
@@ -27,6 +28,15 @@ fn draw_pen(number: Int, is_by_weight: Bool, edit rng: Rng) -> Pen {
     head: 1 + rng.below(5),
     pounds: if is_by_weight { 1 + rng.below(500) } else { none },
   }
+}
+
+// Half of the corrections are for the leader's pens, if they have any. A few repeat the weight.
+fn draw_correction(audit: Auditor, edit rng: Rng) -> Report {
+  leaders = audit.purchases.filter(sale => audit.leads(sale.buyer))
+  sales = if not leaders.is_empty() and rng.below(2) == 0 { leaders } else { audit.purchases }
+  pounds = 1 + rng.below(1_000)
+  sale = rng.choice(sales) else return :correct_weight(0, pounds)
+  :correct_weight(sale.pen, if rng.below(8) == 0 { sale.pounds else pounds } else { pounds })
 }
 
 // Lot n has up to four pens, numbered from 10 * n. Prices are close together, so that they tie.
@@ -151,6 +161,7 @@ fn garble_report(report: Report, edit rng: Rng) -> Report {
     :pass(round) => :pass(garble(round, edit rng))
     :reopen(round, ask, increment) =>
       :reopen(garble(round, edit rng), garble(ask, edit rng), garble(increment, edit rng))
+    :correct_weight(pen, pounds) => :correct_weight(garble(pen, edit rng), garble(pounds, edit rng))
   }
 }
 
@@ -167,6 +178,7 @@ fn send(report: Report, edit clerk: Clerk) -> List<Notice> {
     :choose(round, buyer, pens) => clerk.choose(round, buyer, pens)
     :pass(round) => clerk.pass(round)
     :reopen(round, ask, increment) => clerk.reopen(round, ask, increment)
+    :correct_weight(pen, pounds) => clerk.correct_weight(pen, pounds)
   }
 }
 
@@ -187,6 +199,7 @@ fn faults_in(report: Report, audit: Auditor) -> List<Refusal> {
     :pass(round) => faults.of_round(round, audit)
     :reopen(round, ask, increment) =>
       faults.of_prices([ask, increment]) + faults.of_dispute(round, audit)
+    :correct_weight(pen, pounds) => faults.of_correction(pen, pounds, audit)
   }
 }
 
@@ -237,6 +250,7 @@ fn follow(report: Report, take answer: List<Notice>, edit audit: Auditor) {
       (audit.opening, audit.increment) = (ask, increment)
       audit.hear_opening(edit notices)
     }
+    :correct_weight(pen, pounds) => audit.hear_correction(pen, pounds, edit notices)
   }
 
   audit.hear_absentees(notices)
@@ -251,13 +265,22 @@ data Record {
   ties_for_second: Int = 0,
   // The times that a change of credit limit made the clerk bid.
   bids_on_new_credit: Int = 0,
+  // The times that a corrected weight did.
+  bids_on_new_weight: Int = 0,
+  refused_corrections: List<Refusal> = [],
 }
 
 // In a careless sale, one report in four is garbled. Sales with an odd seed have credit limits.
+// Every fifth report is a correction.
 fn audit_sale(seed: Int, buyers: Int, is_careless: Bool, edit record: Record) {
   var rng = random.new(seed), clerk = Clerk(), audit = Auditor {}
-  for _ in 0..300 {
-    var report = draw_report(audit, buyers, has_limits: seed % 2 != 0, edit rng)
+  for step in 1..=375 {
+    var report = if step % 5 == 0 {
+      draw_correction(audit, edit rng)
+    } else {
+      draw_report(audit, buyers, has_limits: seed % 2 != 0, edit rng)
+    }
+
     if is_careless and rng.below(4) == 0 { report = garble_report(report, edit rng) }
 
     reasons = faults_in(report, audit)
@@ -268,10 +291,12 @@ fn audit_sale(seed: Int, buyers: Int, is_careless: Bool, edit record: Record) {
         record.bids_on_new_credit += 1
       }
 
+      if report is :correct_weight(_, _) and notices.size > 1 { record.bids_on_new_weight += 1 }
       follow(report, notices, edit audit)
     } else {
       expect send(report, edit clerk) fails reason and reasons.has(reason)
       if reasons.all(other => other == reasons[0]) { record.refusals.push(reasons[0]) }
+      if report is :correct_weight(_, _) { record.refused_corrections.extend(reasons) }
     }
 
     audit.compare(clerk)
@@ -313,6 +338,14 @@ test "random sales reach refusals for want of credit, and bids that a new limit 
   expect record.bids_on_new_credit > 10
 }
 
+test "random sales reach corrections that credit refuses, and ones that make the clerk bid" {
+  record = audit_sales(400, buyers: 2, is_careless: false)
+  expect record.notices.count(notice => notice is :corrected(_)) > 1_000
+  expect record.refused_corrections.count(refusal => refusal is :over_credit(_)) > 100
+  expect record.refused_corrections.count(refusal => refusal is :bid_stands) > 20
+  expect record.bids_on_new_weight > 10
+}
+
 test "crowded sales reach long lists of orders, and ties for second place" {
   record = audit_sales(100, buyers: 40, is_careless: false)
   expect record.most_orders > 25 and record.ties_for_second > 50
@@ -323,5 +356,5 @@ test "careless sales reach the highest price, and each refusal as a report's onl
   expect record.notices.any(notice => notice is :sold(sale) and sale.price == highest_price)
   printed = record.refusals.map(refusal => "{refusal}")
   kinds = Set.of(printed.map(text => text.cut('(').0))
-  expect kinds.size == 24  // That's every case of Refusal.
+  expect kinds.size == 26  // That's every case of Refusal.
 }
