@@ -38,6 +38,7 @@ ringside 1 101 200
 online 1 102 210
 hammer 1 210
 choose 1 102 11 12
+correct 11 9500
 allowance 201
 bill 102
 purchases
@@ -53,7 +54,7 @@ digits='[-+]?[0-9]+'
 number="$blank+$digits"
 pair="$number:$digits"
 triple="$pair:$digits"
-readable="$blank*(|#[^@]*|purchases|(withdraw|unlimit|pass|allowance|bill)$number|(limit|ask|increment|hammer)($number){2}"
+readable="$blank*(|#[^@]*|purchases|(withdraw|unlimit|pass|allowance|bill)$number|(limit|ask|increment|hammer|correct)($number){2}"
 readable="$readable|(ringside|online|reopen)($number){3}|choose($number){2,}"
 readable="$readable|order($number){2}($pair)*|open($number){3}(($pair)*|($triple)*))$blank*"
 

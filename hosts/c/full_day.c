@@ -1,6 +1,6 @@
 // Runs a whole day's sale through the library, checks the result, and prints how long it took.
 // Each lot is a choice of five pens, and every tenth lot has a dispute. If a credit limit is given,
-// every absentee has it, and the lots are sold by weight.
+// every absentee has it, and the lots are sold by weight. Every pen's weight is then corrected.
 //
 //     full_day LOTS ABSENTEES PENS_PER_ORDER [CREDIT_LIMIT]
 #define _POSIX_C_SOURCE 200809L
@@ -28,6 +28,9 @@ static void accepted(bidclerk_NoticeListOrRefusal answer) {
 static int64_t head_in(int64_t pen) { return 5 + pen * 7 % 40; }
 
 static int64_t pounds_in(int64_t pen) { return head_in(pen) * (450 + pen % 301); }
+
+// The scale reads heavy, so no correction is refused for want of credit.
+static int64_t misread_pounds_in(int64_t pen) { return pounds_in(pen) + 1 + pen % 90; }
 
 static int64_t cost_of(int64_t pen, int64_t price) {
   return credit_limit.is_some ? (price * pounds_in(pen) + 50) / 100 : price * head_in(pen);
@@ -87,7 +90,8 @@ static void sell_lot(bidclerk_Clerk *clerk, int64_t number) {
   bidclerk_Pen pens[PENS_PER_LOT];
   for (int i = 0; i < PENS_PER_LOT; i++) {
     int64_t pen = number * PENS_PER_LOT + i;
-    pens[i] = (bidclerk_Pen){.number = pen, .head = head_in(pen), .pounds = {credit_limit.is_some, pounds_in(pen)}};
+    pens[i] = (bidclerk_Pen){.number = pen, .head = head_in(pen)};
+    if (credit_limit.is_some) pens[i].pounds = (bidclerk_IntOrNone){true, misread_pounds_in(pen)};
   }
   bidclerk_Lot lot = {.number = number, .pens = {pens, PENS_PER_LOT, 0}};
   accepted(bidclerk_Clerk_open(clerk, &lot, OPENING, INCREMENT));
@@ -144,6 +148,9 @@ int main(int argc, char **argv) {
   bidclerk_Clerk_new(&clerk);
   leave_orders(&clerk, absentees, pens_per_order, pens);
   for (int lot = 0; lot < lots; lot++) sell_lot(&clerk, lot);
+  if (credit_limit.is_some) {
+    for (int pen = 0; pen < pens; pen++) accepted(bidclerk_Clerk_correct_weight(&clerk, pen, pounds_in(pen)));
+  }
   check_purchases(&clerk, absentees, pens);
   bidclerk_drop_Clerk(&clerk);
 

@@ -185,6 +185,8 @@ static bool run_command(bidclerk_Clerk *clerk, const char *name, const int64_t *
     show(clerk, bidclerk_Clerk_pass(clerk, n[0]));
   } else if (!strcmp(name, "reopen") && count == 3) {
     show(clerk, bidclerk_Clerk_reopen(clerk, n[0], n[1], n[2]));
+  } else if (!strcmp(name, "correct") && count == 2) {
+    show(clerk, bidclerk_Clerk_correct_weight(clerk, n[0], n[1]));
   } else if (!strcmp(name, "allowance") && count == 1) {
     print_allowance(clerk, n[0]);
   } else if (!strcmp(name, "bill") && count == 1) {
