@@ -695,6 +695,38 @@ export fn Clerk.correct_weight(edit self, pen: Int, pounds: Int) -> List<Notice>
     }
   }
 
+  // It's accepted just when the pen was sold by weight, the weight is in range, and the buyer's
+  // credit covers both the new cost and any bid that binds them.
+  claim succeeds == any was in old @ledger.purchases {
+    left = (old @ledger).credit(was.buyer)
+      + was.cost
+      - cost.exact(Pen { ..was.as_pen(), pounds }, was.price)
+    was.pen == pen
+      and was.pounds is not none
+      and 1 <= pounds <= 10_000_000
+      and left >= 0
+      and (old self).can_keep_bid(was.buyer, left)
+  }
+
+  // Nobody is left paying for weight that isn't there, whatever their credit or their bids.
+  claim every was in old @ledger.purchases {
+    if was.pen == pen and was.pounds is some(recorded) and 1 <= pounds <= recorded { succeeds }
+  }
+
+  // The first notice has the purchase as it was and as it is. The same weight again does nothing.
+  claim if succeeds {
+    every at, was in old @ledger.purchases {
+      was.pen != pen
+        or if was.pounds == pounds {
+          result.is_empty() and identical(self, old self)
+        } else {
+          result.first() is some(:corrected(change))
+            and change.before == was
+            and change.after == @ledger.purchases[at]
+        }
+    }
+  }
+
   at = @ledger.purchases.find_where(purchase => purchase.pen == pen) else fail :not_sold(pen)
   before = @ledger.purchases[at]
   if before.pounds is none { fail :sold_by_head(pen) }
