@@ -695,6 +695,10 @@ export fn Clerk.correct_weight(edit self, pen: Int, pounds: Int) -> List<Notice>
     }
   }
 
+  claim every was in old @ledger.purchases {
+    was.pen != pen or @ledger.apart_from(was.round) == (old @ledger).apart_from(was.round)
+  }
+
   // It's accepted just when the pen was sold by weight, the weight is in range, and the buyer's
   // credit covers both the new cost and any bid that binds them.
   claim succeeds == any was in old @ledger.purchases {

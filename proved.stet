@@ -5,13 +5,18 @@ import ./bidclerk { Clerk }
 // A buyer's answer, when it's their turn to choose.
 pub data Choice { buyer: Int, pens: List<Int> }
 
-// If a round is hammered down, any choices are made and the sale is then reopened, the purchases
-// and every buyer's allowance and bill are just what they were before the hammer.
+// A new weight for a pen.
+pub data Reweigh { pen: Int, pounds: Int }
+
+// If a round is hammered down, any choices are made, any of its pens are corrected and the sale is
+// then reopened, the purchases and every buyer's allowance and bill are just what they were before
+// the hammer.
 pub fn reopening_restores(
   before: Clerk,
   round: Int,
   price: Int,
   choices: [Choice],
+  reweighs: [Reweigh],
   ask: Int,
   increment: Int,
   buyer: Int,
@@ -21,8 +26,22 @@ pub fn reopening_restores(
   var clerk = copy before
   _ = clerk.hammer(round, price)
   for choice in choices { _ = clerk.choose(round, choice.buyer, choice.pens) }
+  for reweigh in reweighs {
+    invariant clerk.purchases().filter(sale => sale.round != round) == before.purchases()
+
+    correct_if_sold_in(round, reweigh, edit clerk)
+  }
+
   _ = clerk.reopen(round, ask, increment)
   clerk.purchases() == before.purchases()
     and clerk.allowance(buyer) == before.allowance(buyer)
     and clerk.bill(buyer) == before.bill(buyer)
+}
+
+fn correct_if_sold_in(round: Int, reweigh: Reweigh, edit clerk: Clerk) {
+  claim clerk.purchases().filter(sale => sale.round != round)
+    == (old clerk).purchases().filter(sale => sale.round != round)
+
+  sold = clerk.purchases().first_where(sale => sale.pen == reweigh.pen) else return
+  if sold.round == round { _ = clerk.correct_weight(reweigh.pen, reweigh.pounds) }
 }
