@@ -1,6 +1,6 @@
 # bidclerk
 
-The bid clerk of a live livestock auction, as a library for a sale program in C. Your program keeps the screens and connections, and reports bids, increments and the hammer. The clerk merges ringside, online and absentee bids, says what to ask next and whom to tell, runs the choice of pens, and reopens disputed sales. It works out what each pen costs, by the head or by the hundredweight, and holds buyers to their credit limits.
+The bid clerk of a live livestock auction, as a library for a sale program in C. Your program keeps the screens and connections, and reports bids, increments and the hammer. The clerk merges ringside, online and absentee bids, says what to ask next and whom to tell, runs the choice of pens, and reopens disputed sales. It works out what each pen costs, by the head or by the hundredweight, corrects a sold pen's weight, and holds buyers to their credit limits.
 
 ## Try it
 Build the library and the small caller, hosts/c/sale.c:
@@ -37,6 +37,7 @@ dist/c/bidclerk.h documents each function. Their names begin with `bidclerk_Cler
 | `choose` | `choose ROUND BUYER PEN...` | the winner's or the runner-up's choice |
 | `pass` | `pass ROUND` | no sale |
 | `reopen` | `reopen ROUND ASK INCREMENT` | a dispute |
+| `correct_weight` | `correct PEN POUNDS` | a sold pen's new weight, even while other cattle are selling |
 | `prompt`, `pens_in_ring` | printed after each report | what the auctioneer should do now |
 | `allowance` | `allowance BUYER` | the head count that's left in an order |
 | `purchases` | `purchases` | every pen that's been sold, with its weight and cost |
@@ -46,13 +47,14 @@ dist/c/bidclerk.h documents each function. Their names begin with `bidclerk_Cler
 - A report returns either notices to send, which you free with `bidclerk_drop_NoticeList`, or a refusal, which `bidclerk_Refusal_explain` puts in words.
 - Free a bill with `bidclerk_drop_Bill`.
 - Money is in cents. To open a lot by weight, set `pounds` on each of its pens. Every price for it, absentees' too, is then for a hundred pounds. Otherwise leave `pounds` zeroed, and prices are for one head.
+- A correction's `corrected` notice has the purchase `before` and `after`. Bids may follow it, if an absentee got credit back. A heavier weight is refused if the buyer's credit won't cover it, or would no longer cover a bid that they hold. Raise their limit, and report it again.
 - A *round* is one run of bidding up to a hammer, and gets a new number each time that bidding opens. **Report a bid with the round and the price that the bidder saw,** since that's how the clerk knows that it's late.
 - The clerk saves nothing and reads no clock. To survive a crash, log your reports, and replay them into a new clerk of the same version. Leave out a last one that was cut short, since part of a number is still a number.
 
 In a sale of 2,000 pens, with 200 absentees who name 50 pens each, a report takes about 3 µs. With 5,000 pens, and 500 absentees who each name them all, it takes about 60 µs.
 
 ## What's proved
-These hold for any reports in any order. The proofs are about the clerk's state, as `prompt`, `pens_in_ring`, `allowance`, `purchases` and `bill` return it. They stop short of the lists of notices, except that an accepted bid's first notice is that bid.
+These hold for any reports in any order. The proofs are about the clerk's state, as `prompt`, `pens_in_ring`, `allowance`, `purchases` and `bill` return it. They stop short of the lists of notices, except that an accepted bid's first notice is that bid, and a correction's is that correction.
 
 **Bids**
 - The ask is the opening price until somebody bids, and then the leading bid plus the increment. The opening price and the increment are the last that the auctioneer named.
@@ -64,7 +66,7 @@ These hold for any reports in any order. The proofs are about the clerk's state,
 - An order that makes sense is taken, unless it would go back on the clerk's leading bid. It's filed under its buyer, just as they wrote it, and as the newest. It stays that way until they replace or withdraw it, and nobody else's order is touched.
 - The clerk's bids for an absentee are within their price for a pen in the ring that they have the room and the credit for. What it buys is within their price for that pen and their total head count.
 - Only a rival takes an absentee's price up. The clerk gives them the lead at the opening price, or one increment past the runner-up's bid. It goes higher only if the runner-up's order would have answered that, and then at most one increment past their limit.
-- While bidding is open, no absentee but the leader would pay the ask, even just after their credit limit is raised.
+- While bidding is open, no absentee but the leader would pay the ask, even just after their credit limit is raised or a lighter weight gives them credit back.
 - The clerk gives the lead to the highest limit, and among equal limits to the oldest order. That limit is the highest price at which one pen is within their price, head count and credit. The one exception is in NOTES.md: when that buyer already leads and nobody can afford more than the ask, the next in rank gets it. Whenever the clerk goes above the ask, the runner-up is the next in rank.
 - An absentee's turn to choose leaves no pen that's within their price and still fits their head count and credit.
 
@@ -78,11 +80,17 @@ These hold for any reports in any order. The proofs are about the clerk's state,
 - The leader, or a winner who has yet to choose, can pay for a pen in the ring at their bid. So the hammer either sells a pen, or gives the winner a turn in which there's one that they can take.
 - A choice that's otherwise valid is accepted just when its pens together are within the credit left.
 - A limit is accepted just when it's in range, covers what's owed and leaves such a leader or winner a pen, which their order has to allow if the clerk made the bid. It stays until it's changed or removed, and changes no order or other limit.
-- The pens in the ring are all sold by weight or all by the head, and keep their weights when bidding reopens.
+- The pens in the ring are all sold by weight or all by the head, and keep their latest weights when bidding reopens.
+
+**Corrections**
+- A corrected pen has the new weight, and costs just what it would have if it had been sold at that weight. Nothing else about its purchase changes, nor its place in the list, nor any other purchase.
+- A correction is accepted just when the pen is sold now, by weight, the weight is in range, and the buyer's credit covers the new cost and still leaves a leader or winner a pen, as a limit has to. So a lighter weight that's in range is never refused.
+- Its first notice has the purchase as it was and as it is now. Giving the weight that a pen already has changes nothing, and has no notices.
+- It ends no round or turn, and changes no order or limit.
 
 **Purchases and disputes**
-- Only a hammer or a choice adds to the purchases, and only a dispute removes any. No pen is in two purchases at once.
-- Reopening a round removes that round's purchases and no others, puts just their pens back in the ring, and changes no order or credit limit. After a hammer, any choices and a reopening, every allowance and bill is just what it was before.
+- Only a hammer or a choice adds to the purchases, only a dispute removes any, and only a correction alters one. No pen is in two purchases at once.
+- Reopening a round removes that round's purchases and no others, puts just their pens back in the ring, and changes no order or credit limit. After a hammer, any choices, any corrections of that round's pens and a reopening, every allowance and bill is just what it was before.
 
 **Refusals**
 - Each kind of report has a claim that says exactly when it's accepted, so a valid one is never refused.
@@ -96,7 +104,7 @@ These hold for any reports in any order. The proofs are about the clerk's state,
 - That pens keep their lot's number when bidding reopens.
 - The C programs.
 
-Examples cover these, along with random sales that an independent auditor follows notice by notice. Those have 2, 5 or 40 buyers, and lots of both kinds. Half of them have credit limits, and half have garbled reports, with numbers at and past their limits, repeated pens and empty lists. The auditor works out whom the clerk should bid for, and which reasons for a refusal would be true.
+Examples cover these, along with random sales that an independent auditor follows notice by notice. Those have 2, 5 or 40 buyers, lots of both kinds, and corrected weights. Half of them have credit limits, and half have garbled reports, with numbers at and past their limits, repeated pens and empty lists. The auditor works out whom the clerk should bid for, and which reasons for a refusal would be true.
 
 ## What's checked at run time
 A few assumptions, such as that a chosen pen is still in the ring, are checked at run time. Breaking one would abort the process, as would running out of memory or passing a `bidclerk_Channel` that isn't one of its two constants. C lets you pass a `bidclerk_Source` there by mistake, and `absentee` then aborts.
