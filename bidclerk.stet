@@ -695,6 +695,7 @@ export fn Clerk.correct_weight(edit self, pen: Int, pounds: Int) -> List<Notice>
     }
   }
 
+  // So reopening its round leaves the same purchases as it would have before.
   claim every was in old @ledger.purchases {
     was.pen != pen or @ledger.apart_from(was.round) == (old @ledger).apart_from(was.round)
   }
