@@ -54,7 +54,7 @@ dist/c/bidclerk.h documents each function. Their names begin with `bidclerk_Cler
 In a sale of 2,000 pens, with 200 absentees who name 50 pens each, a report takes about 3 µs. With 5,000 pens, and 500 absentees who each name them all, it takes about 60 µs.
 
 ## What's proved
-These hold for any reports in any order. The proofs are about the clerk's state, as `prompt`, `pens_in_ring`, `allowance`, `purchases` and `bill` return it. They stop short of the lists of notices, except that an accepted bid's first notice is that bid, and a correction's is that correction.
+These hold for any reports in any order, unless the process aborts (see the last section). The proofs are about the clerk's state, as `prompt`, `pens_in_ring`, `allowance`, `purchases` and `bill` return it. The notices are only tested, except that an accepted bid's first notice is that bid, and a correction's is that correction.
 
 **Bids**
 - The ask is the opening price until somebody bids, and then the leading bid plus the increment. The opening price and the increment are the last that the auctioneer named.
@@ -63,12 +63,16 @@ These hold for any reports in any order. The proofs are about the clerk's state,
 - Nobody's leading bid is followed by another of their own, whether they or the clerk made it.
 
 **Absentees**
-- An order that makes sense is taken, unless it would go back on the clerk's leading bid. It's filed under its buyer, just as they wrote it, and as the newest. It stays that way until they replace or withdraw it, and nobody else's order is touched.
-- The clerk's bids for an absentee are within their price for a pen in the ring that they have the room and the credit for. What it buys is within their price for that pen and their total head count.
-- Only a rival takes an absentee's price up. The clerk gives them the lead at the opening price, or one increment past the runner-up's bid. It goes higher only if the runner-up's order would have answered that, and then at most one increment past their limit.
-- While bidding is open, no absentee but the leader would pay the ask, even just after their credit limit is raised or a lighter weight gives them credit back.
-- The clerk gives the lead to the highest limit, and among equal limits to the oldest order. That limit is the highest price at which one pen is within their price, head count and credit. The one exception is in NOTES.md: when that buyer already leads and nobody can afford more than the ask, the next in rank gets it. Whenever the clerk goes above the ask, the runner-up is the next in rank.
-- An absentee's turn to choose leaves no pen that's within their price and still fits their head count and credit.
+
+An absentee's *bidding limit* is the highest price at which one pen in the ring is within their price, head count and credit. Absentees rank by that limit, and in a tie the older order comes first.
+- An order is accepted just when it's for at least one head and one pen, and gives each pen one price that's in range. If the clerk's bid for that buyer leads, the new order also has to cover that bid.
+- An order is filed just as it was written, and as the newest. It stays that way until its buyer replaces or withdraws it, and nobody else's order is touched.
+- The clerk never bids above an absentee's bidding limit. What it buys is within their price for that pen and their total head count. Bids that they make themselves aren't held to their order.
+- Only a rival takes an absentee's price up. The clerk gives them the lead at the opening price, or one increment past the runner-up's bid. It goes higher only if the runner-up's order would have bid again, and then at most one increment past the runner-up's bidding limit.
+- While bidding is open, no absentee who would pay the ask is kept waiting, unless they lead already. That holds even just after a raised credit limit or a lighter weight gives them more credit.
+- When the clerk bids, it gives the lead to the first in rank. The one exception is when that buyer leads already, and no absentee can afford a whole increment above the ask. Then the next in rank gets the lead, at the ask.
+- Whenever the clerk goes above the ask, the runner-up is the next in rank.
+- When the clerk chooses for an absentee, it leaves no pen that's within their price and still fits their head count and credit.
 
 **Turns**
 - The hammer falls just on the leading bid. The winner chooses first, and takes at least one pen. What's left is offered to the runner-up, if there is one, and only then does bidding reopen. No pen leaves the ring on the way, except by being sold.
@@ -77,23 +81,24 @@ These hold for any reports in any order. The proofs are about the clerk's state,
 **Costs and credit**
 - A purchase costs its price times its head, or its price times its pounds over 100, to the nearest cent with a half going up.
 - A bill has just that buyer's purchases, in the order bought. What they owe is exactly the sum of those costs, and is never above their credit limit, or above `max_price` if they have none. Credit left is the limit less what they owe.
-- The leader, or a winner who has yet to choose, can pay for a pen in the ring at their bid. So the hammer either sells a pen, or gives the winner a turn in which there's one that they can take.
+- The leader, or a winner who has yet to choose, can always *honor their bid*: they can pay for a pen in the ring at that price, and if the clerk made the bid, their order allows that pen. So the hammer either sells a pen, or gives the winner a turn in which there's one that they can take.
 - A choice that's otherwise valid is accepted just when its pens together are within the credit left.
-- A limit is accepted just when it's in range, covers what's owed and leaves such a leader or winner a pen, which their order has to allow if the clerk made the bid. It stays until it's changed or removed, and changes no order or other limit.
+- A credit limit is accepted just when it's in range, covers what the buyer owes, and still lets them honor their bid. It stays until it's changed or removed, and changes no order and nobody else's limit.
 - The pens in the ring are all sold by weight or all by the head, and keep their latest weights when bidding reopens.
 
 **Corrections**
 - A corrected pen has the new weight, and costs just what it would have if it had been sold at that weight. Nothing else about its purchase changes, nor its place in the list, nor any other purchase.
-- A correction is accepted just when the pen is sold now, by weight, the weight is in range, and the buyer's credit covers the new cost and still leaves a leader or winner a pen, as a limit has to. So a lighter weight that's in range is never refused.
+- A correction is accepted just when the pen is sold now, by weight, the weight is in range, and the buyer can pay the new cost and still honor their bid. So a lighter weight that's in range is never refused. A heavier one may be, even if it only undoes an earlier correction, and the bill then keeps the lighter weight.
 - Its first notice has the purchase as it was and as it is now. Giving the weight that a pen already has changes nothing, and has no notices.
-- It ends no round or turn, and changes no order or limit.
+- It ends no round or turn, and changes no order or credit limit.
 
 **Purchases and disputes**
 - Only a hammer or a choice adds to the purchases, only a dispute removes any, and only a correction alters one. No pen is in two purchases at once.
-- Reopening a round removes that round's purchases and no others, puts just their pens back in the ring, and changes no order or credit limit. After a hammer, any choices, any corrections of that round's pens and a reopening, every allowance and bill is just what it was before.
+- With an ask and an increment that are in range, the round in the ring can always be reopened. An earlier sale can be reopened just when the ring is empty, or is taking bids on a lot with the same number that's priced in the same way.
+- Reopening a round removes that round's purchases and no others, puts just their pens back in the ring, and changes no order or credit limit. So every allowance and bill is then as if that round had sold nothing, even if its pens were corrected.
 
 **Refusals**
-- Each kind of report has a claim that says exactly when it's accepted, so a valid one is never refused.
+- For each kind of report, it's proved exactly when it's accepted and when it's refused.
 - A refused report changes nothing, and no number in a report can cause an overflow.
 
 ## What's only tested
