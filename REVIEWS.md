@@ -29,3 +29,29 @@ Each of these is what README.md or NOTES.md says, but could hurt somebody. The i
 5. **A log line that's cut short is taken as whole.** Replaying `correct 11 21`, from `correct 11 21250` and with no newline, bills the pen at 21 pounds. README.md warns of this, but `sale` doesn't.
 
 The owner has already settled three others, which behave as written: a reused lot number joins unrelated pens in a dispute, a wrong channel aborts, and an older order can lose a tie when it leads and can afford only the ask.
+
+## 2027-01-09, at 54f27b2
+**No bug was found.** This review looked where the one above didn't.
+
+### What was tried
+- 1,200 random sales of 1,500 reports, with up to 300 buyers. Books kept from the notices alone matched every closing bill and allowance, and the figure in each refusal for a price, credit or a debt was true. The answers stayed the same with buyers, pens and lots renumbered to negative and huge values, with the refused reports left out, and with 30 more orders that were too low to bid.
+- 14,175 contests of two or three absentees, with orders left before and after the opening, against every way of bidding them out one increment at a time. The clerk's price was never more than one increment from such an ending. See 3 below.
+- A C caller under Valgrind's memory and race checkers: four clerks on four threads with small stacks, four threads reading one clerk, a clerk moved by `memcpy`, an unset or junk `pounds.value` on pens sold by the head, and a list from `pens_in_ring` passed back to `open`. The header also compiles cleanly as C99 and as C++.
+- Time and memory. Spacing buyer and pen numbers by powers of two or ten doesn't slow a sale. With 500 absentees, 2,000 pens take 0.2 s as single lots, and 3 s as one lot. Two million rounds of new orders, limits, sales, corrections and disputes take 4 s, and stay under 2 MB.
+
+### For the owner to decide
+None of these goes against README.md or NOTES.md, but each could hurt somebody. The inputs are lines for `sale`.
+
+1. **One cent over the ask shuts out an absentee who'd pay more.**
+   ```text
+   order 1 40 11:25100
+   open 1 24900 100 11:40:20000
+   online 1 8 25001
+   hammer 1 25001
+   ```
+   The ask becomes 25,101, so the clerk stops, and buyer 8 gets the pen at 25,001 against an order for 25,100. Had they bid the ask of 25,000, buyer 1 would have led at 25,100, which is 19,800 more for the seller. Any bidder can do this to orders in round figures, and nothing tells the auctioneer that a smaller increment would bring a bid.
+2. **After a crash, a late bid can land on other cattle.** Say that `open 1 200 5 11:5`, `pass 1` and `open 2 900 5 12:5` are reported, the screens show round 2, and a crash loses that last line of the log. After the replay, `open 3 200 5 13:5` is round 2 as well. Buyer 8's bid for pen 12, `online 2 8 900`, is then accepted for pen 13, and `hammer 2 900` sells it to them. README.md's advice on crashes doesn't say that a report has to be safely in the log *before* its notices go out.
+3. **Skipping to the end can cost the winner an increment.** After `order 1 40 11:30000` and `open 1 25000 100 11:40:20000`, buyer 1 leads, and the ask is 25,100. On `order 2 40 11:25200`, the clerk bids 25,200 for buyer 2 and 25,300 for buyer 1. Bid out in turn, it would go 25,100 and 25,200, and stop. Buyer 1 pays 20,000 more.
+4. **An order follows a pen's number onto other cattle.** After `order 1 50 11:30000`, `open 1 31000 100 11:40:20000` and `pass 1`, the 40 calves have left unsold. If the yard's pen 11 then holds five cows, `open 9 12000 100 11:5:7000` is accepted, and `hammer 2 12000` sells them to buyer 1. A comment on `Pen` says that its number is for the whole sale, but README.md and NOTES.md warn only about lot numbers.
+5. **An absentee who disputes a purchase is bound to it again at once.** After `order 1 40 11:300`, `open 1 200 5 11:40` and `hammer 1 200`, buyer 1 says that they'd canceled. `reopen 1 200 5` has the clerk bid for them again, and `withdraw 1` is then refused. Withdrawing first works, but nothing tells the office so.
+6. **An order that's sent twice loses its tie.** After `order 1 40 11:300`, `order 2 40 11:300` and the first line again, as a retry would send it, `open 1 200 5 11:40` gives buyer 2 the lead at 300. Buyer 1 was first, and changed nothing.
