@@ -23,8 +23,13 @@ pub data Pen { number: Int, head: Int, pounds: Int? = none }
 // Either all of them have a weight, or none has.
 pub data Lot { number: Int, pens: List<Pen> }
 
-// The most that an absent buyer will pay for one pen.
-pub data Limit { pen: Int, max_price: Int }
+// What a price in an order is for. An unstated one is taken to be for whichever its pen is sold by.
+// That case comes first, so that it's what C gets by leaving the field zeroed.
+pub type Unit = unstated | per_head | per_hundredweight
+
+// The most that an absent buyer will pay for one pen. While the pen is being sold by another unit,
+// the order counts as not naming it.
+pub data Limit { pen: Int, max_price: Int, unit: Unit = :unstated }
 
 // What an absent buyer wants. `max_head` is their total for the whole sale, including what they've
 // bought already. When they have the choice, the pens are taken in the order of `limits`.

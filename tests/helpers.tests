@@ -1,5 +1,5 @@
 import /bidclerk { Clerk }
-import /src/terms { Bid, Limit, Lot, Order, Pen, Price, Source }
+import /src/terms { Bid, Limit, Lot, Order, Pen, Price, Source, Unit }
 
 pub const ann = 101
 pub const bob = 102
@@ -35,6 +35,15 @@ pub fn selling(heads: [Int]) -> Clerk {
 // Each limit is a pen and a price.
 pub fn order_of(buyer: Int, max_head: Int, limits: [(Int, Int)]) -> Order {
   Order { buyer, max_head, limits: limits.map(((pen, max_price)) => Limit { pen, max_price }) }
+}
+
+// Each limit is a pen, a price and its unit.
+pub fn order_in_units(buyer: Int, max_head: Int, limits: [(Int, Int, Unit)]) -> Order {
+  Order {
+    buyer,
+    max_head,
+    limits: limits.map(((pen, max_price, unit)) => Limit { pen, max_price, unit }),
+  }
 }
 
 pub fn bid_of(buyer: Int, source: Source, price: Price, round: Int = 1) -> Bid {
