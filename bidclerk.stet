@@ -93,8 +93,8 @@ pub type Clerk {
   claim if @ring is some(round) and round.offer?.turn != :runner_up and round.leader is some(bid) {
     any pen in round.lot.pens { @ledger.can_pay(bid.buyer, pen, bid.price) }
   }
-  // The clerk's leading bid for an absentee is within their price for a pen that they have the
-  // room and the credit for.
+  // The clerk's leading bid for an absentee is in their unit and within their price, for a pen that
+  // they have the room and the credit for.
   claim if @ring is some(round)
       and round.offer is none
       and round.leader is some(leader)
@@ -114,8 +114,8 @@ pub type Clerk {
       round.leader == old @ring?.leader or absentee.is_forced_up(@book, round, @ledger)
     }
   }
-  // Whatever the clerk buys for an absentee is within their price and their total head count. A
-  // correction buys nothing.
+  // Whatever the clerk buys for an absentee is in their unit, and within their price and their
+  // total head count. A correction buys nothing.
   claim every pub method except [correct_weight] {
     every purchase in @ledger.purchases {
       if purchase.source is :absentee and not (old @ledger.purchases).has(purchase) {
@@ -162,8 +162,7 @@ spec fn Clerk.can_keep_bid(self, buyer: Int, credit: Int) -> Bool {
     cost.exact(pen, bid.price) <= credit
       and if bid.source is :absentee {
         @book.get(buyer) is some(instructions)
-          and instructions.max_prices.get(pen.number) is some(max_price)
-          and bid.price <= max_price
+          and instructions.agrees_to(pen, bid.price)
           and @ledger.total_head(buyer) + pen.head <= instructions.max_head
       }
   }
@@ -292,6 +291,7 @@ export fn Clerk.leave_order(edit self, order: Order) -> List<Notice> fails Refus
         any limit in order.limits {
           price <= limit.max_price and any pen in (old self).pens_in_ring() {
             pen.number == limit.pen
+              and limit.unit != (if pen.pounds is none { :per_hundredweight } else { :per_head })
               and (old @ledger).total_head(order.buyer) + pen.head <= order.max_head
               and (old @ledger).can_pay(order.buyer, pen, price)
           }

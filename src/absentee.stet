@@ -4,20 +4,33 @@ import ./cost
 import ./ledger { Ledger }
 import ./proxy { Bidder }
 import ./round { Round }
-import ./terms { Bid, Head, Notice, Order, Pen, Price, Purchase, Refusal, checked_price }
+import ./terms { Bid, Head, Notice, Order, Pen, Price, Purchase, Refusal, Unit, checked_price }
+
+pub data MaxPrice { cents: Price, unit: Unit }
 
 // An order whose numbers have been checked. Its pens are in the buyer's order of preference.
-pub data Instructions { max_head: Head, max_prices: Map<Int, Price> }
+pub data Instructions { max_head: Head, max_prices: Map<Int, MaxPrice> }
 
 // Each absentee's instructions, by buyer, oldest first.
 pub type Book = Map<Int, Instructions>
+
+// Says whether a price for a pen, as it's being sold, is within what the buyer wrote. A price for
+// one head never stands for a hundred pounds, nor the other way around.
+pub spec fn Instructions.agrees_to(self, pen: Pen, price: Int) -> Bool {
+  @max_prices.get(pen.number) is some(max_price)
+    and price <= max_price.cents
+    and match max_price.unit {
+      :unstated => true
+      :per_head => pen.pounds is none
+      :per_hundredweight => pen.pounds is not none
+    }
+}
 
 // Says whether the buyer would pay a price for one of these pens, and has the room and the credit
 // for that pen.
 pub spec fn Instructions.covers(self, buyer: Int, price: Int, pens: [Pen], ledger: Ledger) -> Bool {
   any pen in pens {
-    @max_prices.get(pen.number) is some(max_price)
-      and price <= max_price
+    @agrees_to(pen, price)
       and ledger.total_head(buyer) + pen.head <= @max_head
       and pen.is_valid()
       and ledger.can_pay(buyer, pen, price)
@@ -34,8 +47,9 @@ pub spec fn Instructions.limit(self, buyer: Int, pens: [Pen], ledger: Ledger) ->
 
   pen = pens.last() else return 0
   fits = pen.is_valid() and ledger.total_head(buyer) + pen.head <= @max_head
-  price = if fits and @max_prices.get(pen.number) is some(max_price) {
-    min(Int(max_price), cost.last_price_within(pen, ledger.credit(buyer)))
+  most = @max_prices.get(pen.number)?.cents else 0
+  price = if fits and @agrees_to(pen, most) {
+    min(Int(most), cost.last_price_within(pen, ledger.credit(buyer)))
   } else {
     0
   }
@@ -110,11 +124,11 @@ pub spec fn wants_none(book: Book, buyer: Int, price: Int, pens: [Pen], ledger: 
   not (book.get(buyer) is some(instructions) and instructions.covers(buyer, price, pens, ledger))
 }
 
-// Says whether a purchase was within its buyer's price, and left them within their head count.
+// Says whether a purchase was in its buyer's unit and within their price, and left them within
+// their head count.
 pub spec fn is_within_order(book: Book, purchase: Purchase, ledger: Ledger) -> Bool {
   book.get(purchase.buyer) is some(instructions)
-    and instructions.max_prices.get(purchase.pen) is some(max_price)
-    and purchase.price <= max_price
+    and instructions.agrees_to(purchase.as_pen(), purchase.price)
     and ledger.total_head(purchase.buyer) <= instructions.max_head
 }
 
@@ -124,7 +138,9 @@ pub spec fn Instructions.are_as_written(self, order: Order) -> Bool {
   @max_head == order.max_head
     and entries.size == order.limits.size
     and every at, limit in order.limits {
-      entries[at].key == limit.pen and entries[at].value == limit.max_price
+      entries[at].key == limit.pen
+        and entries[at].value.cents == limit.max_price
+        and entries[at].value.unit == limit.unit
     }
 }
 
@@ -149,10 +165,10 @@ pub fn Instructions.new(order: Order) -> Instructions fails Refusal {
   max_head = Head.of(order.max_head) else fail :bad_head_count
   if order.limits.is_empty() { fail :no_pens }
 
-  var max_prices = Map<Int, Price>()
+  var max_prices = Map<Int, MaxPrice>()
   for limit in order.limits {
     if max_prices.has(limit.pen) { fail :repeated_pen(limit.pen) }
-    max_prices[limit.pen] = checked_price(limit.max_price)
+    max_prices[limit.pen] = MaxPrice { cents: checked_price(limit.max_price), unit: limit.unit }
   }
 
   Instructions { max_head, max_prices }
@@ -184,7 +200,7 @@ pub fn Instructions.ceiling(self, buyer: Int, pens: [Pen], ledger: Ledger) -> Pr
   credit = ledger.credit_left(buyer)
   prices = wanted
     .filter(pen => pen.head <= room)
-    .map(pen => min(@max_prices[pen.number], cost.highest_price(pen, credit)))
+    .map(pen => min(@max_prices[pen.number].cents, cost.highest_price(pen, credit)))
   Price.of(try prices.max())
 }
 
@@ -199,7 +215,7 @@ pub fn Instructions.allowed(
   room = @allowance(buyer, ledger)
   pens.filter(
     pen => @max_prices.get(pen.number) is some(max_price)
-      and price <= max_price
+      and price <= max_price.cents
       and pen.head <= room
   )
 }
@@ -304,14 +320,13 @@ pub fn choose(book: Book, edit round: Round, edit ledger: Ledger) -> List<Notice
   for number, max_price in instructions.max_prices {
     invariant every left in round.lot.pens {
       _rest.has(left.number)
-        or not (instructions.max_prices.get(left.number) is some(limit)
-          and offer.price <= limit
+        or not (instructions.agrees_to(left, offer.price)
           and ledger.total_head(offer.buyer) + left.head <= instructions.max_head
           and ledger.can_pay(offer.buyer, left, offer.price))
     }
 
     pen = round.pen(number) else continue
-    if offer.price <= max_price
+    if offer.price <= max_price.cents
         and pen.head <= instructions.allowance(offer.buyer, ledger)
         and cost.of(pen, offer.price) <= ledger.credit_left(offer.buyer) {
       notices.push(round.sell(number, edit ledger))

@@ -2,7 +2,7 @@
 // rules in NOTES.md. It shares no logic with the library.
 
 import /bidclerk { Clerk }
-import /src/terms { Ask, Bid, Correction, Notice, Offer, Order, Pen, Purchase, Turn }
+import /src/terms { Ask, Bid, Correction, Notice, Offer, Order, Pen, Purchase, Turn, Unit }
 
 // This is max_price, written out so that it doesn't come from the library.
 pub const highest_price = (1 << 62) - 1
@@ -66,7 +66,9 @@ pub fn Auditor.wanted(self, buyer: Int, price: Int) -> List<Int> {
   var room = @room(order), credit = i128(@credit(buyer)), wanted = List<Int>()
   for limit in order.limits {
     for pen in @pens {
+      wrong_unit: Unit = if pen.pounds is none { :per_hundredweight } else { :per_head }
       if pen.number == limit.pen
+          and limit.unit != wrong_unit
           and price <= limit.max_price
           and pen.head <= room
           and cost_of(pen, price) <= credit {

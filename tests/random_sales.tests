@@ -2,10 +2,9 @@
 
 import random { Rng }
 import /bidclerk { Clerk }
-import /src/terms { Channel, Limit, Lot, Notice, Order, Pen, Refusal }
+import /src/terms { Channel, Limit, Lot, Notice, Order, Pen, Refusal, Unit }
 import ./auditor { Auditor, highest_price, pen_in }
 import ./faults { heaviest_pen }
-import ./helpers { order_of }
 
 type Report =
   | leave_order(Order)
@@ -30,6 +29,21 @@ fn draw_pen(number: Int, is_by_weight: Bool, edit rng: Rng) -> Pen {
   }
 }
 
+// One price in four names a unit, which is as likely to be the wrong one for its pen.
+fn draw_order(buyer: Int, pens: [Int], edit rng: Rng) -> Order {
+  limits = pens.map(pen => {
+    unit: Unit = match rng.below(8) {
+      0 => :per_head
+      1 => :per_hundredweight
+      else => :unstated
+    }
+
+    Limit { pen, max_price: 10 + rng.below(15), unit }
+  })
+
+  Order { buyer, max_head: 1 + rng.below(30), limits }
+}
+
 // Half of the corrections are for the leader's pens, if they have any. A few repeat the weight.
 fn draw_correction(audit: Auditor, edit rng: Rng) -> Report {
   leaders = audit.purchases.filter(sale => audit.leads(sale.buyer))
@@ -51,8 +65,7 @@ fn draw_report(audit: Auditor, buyers: Int, has_limits: Bool, edit rng: Rng) -> 
   rng.shuffle(edit pens)
 
   match rng.below(if has_limits { 24 } else { 20 }) {
-    0..=2 =>
-      :leave_order(order_of(buyer, 1 + rng.below(30), pens.map(pen => (pen, 10 + rng.below(15)))))
+    0..=2 => :leave_order(draw_order(buyer, pens, edit rng))
     3 => :withdraw_order(buyer)
     4..=5 => {
       pens.truncate(1 + rng.below(4))
@@ -124,7 +137,7 @@ fn garble_list<T: Copy>(items: [T], edit rng: Rng, garble_item: fn(T, edit Rng) 
 }
 
 fn garble_limit(limit: Limit, edit rng: Rng) -> Limit {
-  Limit { pen: garble(limit.pen, edit rng), max_price: garble(limit.max_price, edit rng) }
+  Limit { ..limit, pen: garble(limit.pen, edit rng), max_price: garble(limit.max_price, edit rng) }
 }
 
 fn garble_pen(pen: Pen, edit rng: Rng) -> Pen {
