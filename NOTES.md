@@ -19,6 +19,7 @@ Each has the answer that the library gives today.
 11. Whoever holds the leading bid can pay for a pen at that price, so the hammer always sells one.
 12. A corrected pen costs just what it would have if it had been sold at that weight.
 13. Correcting one pen changes no other purchase.
+14. The clerk never bids or buys for me in a unit other than the one that I gave.
 
 ## Other rules
 **Bids and turns**
@@ -33,6 +34,7 @@ Each has the answer that the library gives today.
 
 **Absentees**
 - A buyer has one order. One that's replaced counts as the newest.
+- Each price in an order may say that it's per head, or per hundred pounds. While its pen is being sold the other way, the order counts as not naming that pen. A price that says neither is for whichever way its pen is sold.
 - An absentee's limit in a round is the highest price at which a single pen in the ring is within their price, head count and credit all at once. The clerk bids no higher, and ranks them by it.
 - The clerk bids for an absentee at once, at the ask. Between absentees it skips to the end: the higher limit wins, one increment past the other if it can afford that, and the older order wins a tie. The loser gets a last bid one increment behind, unless they led already or there's room for only one bid. So if Ann leads at 200 with a limit of 300, and Bob leaves an order for 400, the one bid announced is Bob's 305. Among three or more, it bids only for the first two, so the older order wins a tie for runner-up too.
 - A leader's bid is never raised to keep a rival out. So if a leading absentee can afford only the ask, another who can afford it gets it at that price, whatever their limit.
@@ -47,7 +49,7 @@ Each has the answer that the library gives today.
 
 **Costs**
 - A lot is sold by weight if its pens have weights, in whole pounds from 1 to 10,000,000, and by the head if none has. One in which only some have is refused.
-- Every price for a lot that's sold by weight is in cents per hundred pounds. That includes absentees' prices, since an order doesn't name a unit.
+- Every price for a lot that's sold by weight is in cents per hundred pounds.
 - A pen costs price × head, or price × pounds ÷ 100, rounded pen by pen to the nearest cent, with a half going up.
 - A pen keeps its latest weight whenever bidding reopens, and a reversal gives that weight and its cost.
 

@@ -46,7 +46,8 @@ dist/c/bidclerk.h documents each function. Their names begin with `bidclerk_Cler
 - Make a clerk with `bidclerk_Clerk_new`, and free it with `bidclerk_drop_Clerk`. It runs one ring, and takes one call at a time, so put reports from several threads through one queue or lock.
 - A report returns either notices to send, which you free with `bidclerk_drop_NoticeList`, or a refusal, which `bidclerk_Refusal_explain` puts in words.
 - Free a bill with `bidclerk_drop_Bill`.
-- Money is in cents. To open a lot by weight, set `pounds` on each of its pens. Every price for it, absentees' too, is then for a hundred pounds. Otherwise leave `pounds` zeroed, and prices are for one head.
+- Money is in cents. To open a lot by weight, set `pounds` on each of its pens. Every price for it is then for a hundred pounds. Otherwise leave `pounds` zeroed, and prices are for one head.
+- **Give each price in an order its `unit`,** `bidclerk_Unit_per_head` or `bidclerk_Unit_per_hundredweight`. While its pen is being sold the other way, the order counts as not naming that pen. A price whose `unit` is left zeroed is bid whichever way the pen is sold. So 210,000 that was meant for one head may be bid for every hundred pounds, and three head that weigh 3,600 pounds could then cost 7,560,000 and not 630,000.
 - A correction's `corrected` notice has the purchase `before` and `after`. Bids may follow it, if an absentee got credit back. A heavier weight is refused if the buyer's credit won't cover it, or would no longer cover a bid that they hold. Raise their limit, and report it again.
 - A *round* is one run of bidding up to a hammer, and gets a new number each time that bidding opens. **Report a bid with the round and the price that the bidder saw,** since that's how the clerk knows that it's late.
 - The clerk saves nothing and reads no clock. To survive a crash, log your reports, and replay them into a new clerk of the same version. Leave out a last one that was cut short, since part of a number is still a number.
@@ -64,9 +65,10 @@ These hold for any reports in any order, unless the process aborts (see the last
 
 **Absentees**
 
-An absentee's *bidding limit* is the highest price at which one pen in the ring is within their price, head count and credit. Absentees rank by that limit, and in a tie the older order comes first.
+An absentee's *bidding limit* is the highest price at which one pen in the ring is within their price, head count and credit. Here and below, a pen that's being sold by another unit than they gave is never within their price. Absentees rank by that limit, and in a tie the older order comes first.
 - An order is accepted just when it's for at least one head and one pen, and gives each pen one price that's in range. If the clerk's bid for that buyer leads, the new order also has to cover that bid.
 - An order is filed just as it was written, and as the newest. It stays that way until its buyer replaces or withdraws it, and nobody else's order is touched.
+- The clerk never bids or buys for an absentee in a unit other than the one that they gave.
 - The clerk never bids above an absentee's bidding limit. What it buys is within their price for that pen and their total head count. Bids that they make themselves aren't held to their order.
 - Only a rival takes an absentee's price up. The clerk gives them the lead at the opening price, or one increment past the runner-up's bid. It goes higher only if the runner-up's order would have bid again, and then at most one increment past the runner-up's bidding limit.
 - While bidding is open, no absentee who would pay the ask is kept waiting, unless they lead already. That holds even just after a raised credit limit or a lighter weight gives them more credit.
@@ -109,7 +111,7 @@ An absentee's *bidding limit* is the highest price at which one pen in the ring 
 - That pens keep their lot's number when bidding reopens.
 - The C programs.
 
-Examples cover these, along with random sales that an independent auditor follows notice by notice. Those have 2, 5 or 40 buyers, lots of both kinds, and corrected weights. Half of them have credit limits, and half have garbled reports, with numbers at and past their limits, repeated pens and empty lists. The auditor works out whom the clerk should bid for, and which reasons for a refusal would be true.
+Examples cover these, along with random sales that an independent auditor follows notice by notice. Those have 2, 5 or 40 buyers, lots of both kinds, prices with and without units, and corrected weights. Half of them have credit limits, and half have garbled reports, with numbers at and past their limits, repeated pens and empty lists. The auditor works out whom the clerk should bid for, and which reasons for a refusal would be true.
 
 ## What's checked at run time
-A few assumptions, such as that a chosen pen is still in the ring, are checked at run time. Breaking one would abort the process, as would running out of memory or passing a `bidclerk_Channel` that isn't one of its two constants. C lets you pass a `bidclerk_Source` there by mistake, and `absentee` then aborts.
+A few assumptions, such as that a chosen pen is still in the ring, are checked at run time. Breaking one would abort the process, as would running out of memory, or passing a `bidclerk_Unit` or a `bidclerk_Channel` that isn't one of its constants. So zero any field that you don't set. C lets you pass a `bidclerk_Source` for a channel by mistake, and `absentee` then aborts.

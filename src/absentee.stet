@@ -174,6 +174,13 @@ pub fn Instructions.new(order: Order) -> Instructions fails Refusal {
   Instructions { max_head, max_prices }
 }
 
+// Returns the most that the buyer would pay for a pen, or none if the order doesn't name it in the
+// unit that it's being sold by.
+fn Instructions.price_for(self, pen: Pen) -> Price? {
+  max_price = try @max_prices.get(pen.number)
+  if max_price.unit is :unstated or max_price.unit == pen.unit() { max_price.cents } else { none }
+}
+
 // Returns how many more head the clerk may buy. It's worked out from the ledger and not stored with
 // the order, so that reversing a sale can't leave it wrong.
 pub fn Instructions.allowance(self, buyer: Int, ledger: Ledger) -> Int {
@@ -193,7 +200,7 @@ pub fn Instructions.ceiling(self, buyer: Int, pens: [Pen], ledger: Ledger) -> Pr
     @covers(buyer, price, pens, ledger) == (price <= (result else 0))
   }
 
-  wanted = pens.filter(pen => @max_prices.has(pen.number))
+  wanted = pens.filter(pen => @price_for(pen) is not none)
   if wanted.is_empty() { return none }
 
   room = @allowance(buyer, ledger)
@@ -213,11 +220,7 @@ pub fn Instructions.allowed(
   ledger: Ledger,
 ) -> List<Pen> {
   room = @allowance(buyer, ledger)
-  pens.filter(
-    pen => @max_prices.get(pen.number) is some(max_price)
-      and price <= max_price.cents
-      and pen.head <= room
-  )
+  pens.filter(pen => @price_for(pen) is some(max_price) and price <= max_price and pen.head <= room)
 }
 
 // Makes the bids that the orders call for now.
@@ -317,7 +320,7 @@ pub fn choose(book: Book, edit round: Round, edit ledger: Ledger) -> List<Notice
   instructions = book.get(offer.buyer) else return []
 
   var notices = List<Notice>()
-  for number, max_price in instructions.max_prices {
+  for number, _ in instructions.max_prices {
     invariant every left in round.lot.pens {
       _rest.has(left.number)
         or not (instructions.agrees_to(left, offer.price)
@@ -326,7 +329,8 @@ pub fn choose(book: Book, edit round: Round, edit ledger: Ledger) -> List<Notice
     }
 
     pen = round.pen(number) else continue
-    if offer.price <= max_price.cents
+    max_price = instructions.price_for(pen) else continue
+    if offer.price <= max_price
         and pen.head <= instructions.allowance(offer.buyer, ledger)
         and cost.of(pen, offer.price) <= ledger.credit_left(offer.buyer) {
       notices.push(round.sell(number, edit ledger))

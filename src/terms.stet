@@ -209,6 +209,10 @@ pub spec fn are_priced_alike(pens: [Pen]) -> Bool {
 // Returns the pen that was bought, as it stood in the ring.
 pub spec fn Purchase.as_pen(self) -> Pen { Pen { number: @pen, head: @head, pounds: @pounds } }
 
+pub fn Pen.unit(self) -> Unit {
+  if @pounds is none { :per_head } else { :per_hundredweight }
+}
+
 pub fn Lot.is_by_weight(self) -> Bool { @pens.any(pen => pen.pounds is not none) }
 
 // Refuses a lot that's sold by weight, unless each of its pens has a weight that's in range.
