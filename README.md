@@ -26,7 +26,7 @@ dist/c/bidclerk.h documents each function. Their names begin with `bidclerk_Cler
 
 | Function | Command in `sale` | It reports or returns |
 |-|-|-|
-| `leave_order` | `order BUYER MAX_HEAD PEN:MAX_PRICE...` | an absentee's order, new or changed |
+| `leave_order` | `order BUYER MAX_HEAD PEN:MAX_PRICE...` | an absentee's order, new or changed. In `sale`, end a price with `/head` or `/cwt` to say that it's per head or per hundred pounds, as in `13:210000/head` |
 | `withdraw_order` | `withdraw BUYER` | the end of an order |
 | `set_credit_limit` | `limit BUYER CENTS`, `unlimit BUYER` | a buyer's credit limit, or that they have none |
 | `open` | `open LOT ASK INCREMENT PEN:HEAD...`, `open LOT ASK INCREMENT PEN:HEAD:POUNDS...` | a lot in the ring, by the head or by weight. Several pens are sold by choice |
@@ -50,7 +50,7 @@ dist/c/bidclerk.h documents each function. Their names begin with `bidclerk_Cler
 - **Give each price in an order its `unit`,** `bidclerk_Unit_per_head` or `bidclerk_Unit_per_hundredweight`. While its pen is being sold the other way, the order counts as not naming that pen. A price whose `unit` is left zeroed is bid whichever way the pen is sold. So 210,000 that was meant for one head may be bid for every hundred pounds, and three head that weigh 3,600 pounds could then cost 7,560,000 and not 630,000.
 - A correction's `corrected` notice has the purchase `before` and `after`. Bids may follow it, if an absentee got credit back. A heavier weight is refused if the buyer's credit won't cover it, or would no longer cover a bid that they hold. Raise their limit, and report it again.
 - A *round* is one run of bidding up to a hammer, and gets a new number each time that bidding opens. **Report a bid with the round and the price that the bidder saw,** since that's how the clerk knows that it's late.
-- The clerk saves nothing and reads no clock. To survive a crash, log your reports, and replay them into a new clerk of the same version. Leave out a last one that was cut short, since part of a number is still a number.
+- The clerk saves nothing and reads no clock. To survive a crash, log your reports, and replay them into a new clerk of the same version. Leave out a last one that was cut short, since part of a number is still a number, and a price that has lost its unit is still a price.
 
 In a sale of 2,000 pens, with 200 absentees who name 50 pens each, a report takes about 3 µs. With 5,000 pens, and 500 absentees who each name them all, it takes about 60 µs.
 

@@ -5,8 +5,8 @@ set -eu
 export LC_ALL=C
 
 # Prints each command with up to seven numbers, joined by spaces and colons in every way. Then it
-# prints good lines with each character in turn dropped, replaced or preceded by another.
-# An @ stands for a zero byte.
+# prints good lines with each character in turn dropped, replaced or preceded by another,
+# or by a unit. An @ stands for a zero byte.
 draw_lines() {
   awk '
     function extend(line, count) {
@@ -15,7 +15,7 @@ draw_lines() {
       extend(line " " count + 1, count + 1)
       extend(line ":" count + 1, count + 1)
     }
-    BEGIN { count = split(" ,\t,\r,:,-,+,#,.,x,0,@", odd, ",") }
+    BEGIN { count = split(" ,\t,\r,:,-,+,#,.,x,0,@,/,/head,/cwt", odd, ",") }
     {
       extend($1, 0)
       for (at = 1; at <= length($0) + 1; at++) {
@@ -28,6 +28,7 @@ draw_lines() {
       }
     }' <<END
 order 201 50 11:250 12:250
+order 202 50 11:240/head 12:900/cwt
 withdraw 201
 limit 102 20000
 unlimit 101
@@ -56,7 +57,7 @@ pair="$number:$digits"
 triple="$pair:$digits"
 readable="$blank*(|#[^@]*|purchases|(withdraw|unlimit|pass|allowance|bill)$number|(limit|ask|increment|hammer|correct)($number){2}"
 readable="$readable|(ringside|online|reopen)($number){3}|choose($number){2,}"
-readable="$readable|order($number){2}($pair)*|open($number){3}(($pair)*|($triple)*))$blank*"
+readable="$readable|order($number){2}($pair(/head|/cwt)?)*|open($number){3}(($pair)*|($triple)*))$blank*"
 
 draw_lines > dist/lines.txt
 grep -nvxE "$readable" dist/lines.txt | sed "s/:.*//; s/^/sale: can't read line /" > dist/unreadable.txt

@@ -141,10 +141,12 @@ static void open_lot(bidclerk_Clerk *clerk, const int64_t *n, size_t size, bool 
   free(pens);
 }
 
-// Runs `order BUYER MAX_HEAD PEN:MAX_PRICE...`, for `size` pens.
-static void leave_order(bidclerk_Clerk *clerk, const int64_t *n, size_t size) {
+// Runs `order BUYER MAX_HEAD PEN:MAX_PRICE...`, for `size` pens and the units of their prices.
+static void leave_order(bidclerk_Clerk *clerk, const int64_t *n, const bidclerk_Unit *units, size_t size) {
   bidclerk_Limit *limits = allocate(size, sizeof *limits);
-  for (size_t i = 0; i < size; i++) limits[i] = (bidclerk_Limit){.pen = n[2 + 2 * i], .max_price = n[3 + 2 * i]};
+  for (size_t i = 0; i < size; i++) {
+    limits[i] = (bidclerk_Limit){.pen = n[2 + 2 * i], .max_price = n[3 + 2 * i], .unit = units[i]};
+  }
 
   bidclerk_Order order = {.buyer = n[0], .max_head = n[1], .limits = {.data = limits, .size = size, .capacity = 0}};
   show(clerk, bidclerk_Clerk_leave_order(clerk, &order));
@@ -152,15 +154,15 @@ static void leave_order(bidclerk_Clerk *clerk, const int64_t *n, size_t size) {
 }
 
 // Runs a command on its numbers, which are `count` single ones and then some pairs or triples.
-// Returns false if there's no such command for that many of each.
+// Each pair has a unit. Returns false if there's no such command for that many of each.
 static bool run_command(bidclerk_Clerk *clerk, const char *name, const int64_t *n, size_t count, size_t pairs,
-                        size_t triples) {
+                        size_t triples, const bidclerk_Unit *units) {
   if (!strcmp(name, "open") && count == 3 && (pairs == 0 || triples == 0)) {
     open_lot(clerk, n, pairs + triples, triples > 0);
   } else if (triples > 0) {
     return false;
   } else if (!strcmp(name, "order") && count == 2) {
-    leave_order(clerk, n, pairs);
+    leave_order(clerk, n, units, pairs);
   } else if (pairs > 0) {
     return false;
   } else if (!strcmp(name, "withdraw") && count == 1) {
@@ -211,28 +213,44 @@ static size_t read_numbers(const char *word, int64_t *numbers) {
   }
 }
 
+// Returns the unit that a word ends with, if it has one, and cuts that off.
+static bidclerk_Unit cut_unit(char *word) {
+  char *suffix = word + strcspn(word, "/");
+  bidclerk_Unit unit;
+  if (!strcmp(suffix, "/head")) unit = bidclerk_Unit_per_head;
+  else if (!strcmp(suffix, "/cwt")) unit = bidclerk_Unit_per_hundredweight;
+  else return bidclerk_Unit_unstated;
+  *suffix = '\0';
+  return unit;
+}
+
 // Runs a line, which is a command and its numbers, a comment or blank. Returns false if it isn't.
 static bool run_line(bidclerk_Clerk *clerk, char *line, size_t size) {
   static const char blanks[] = " \t\r\n";
   if (strlen(line) != size) return false;  // A zero byte would hide the rest of the line.
 
   int64_t *numbers = allocate(size, sizeof *numbers), *next = numbers;
+  bidclerk_Unit *units = allocate(size, sizeof *units);
   size_t count = 0, pairs = 0, triples = 0;
   bool is_valid = true;
 
   const char *name = strtok(line, blanks);
   if (name && name[0] != '#') {
     for (char *word; is_valid && (word = strtok(NULL, blanks));) {
+      bidclerk_Unit unit = cut_unit(word);
       size_t width = read_numbers(word, next);
       next += width;
-      if (width == 1 && pairs + triples == 0) count++;
-      else if (width == 2) pairs++;
+      bool is_price_in_order = width == 2 && !strcmp(name, "order");
+      if (unit != bidclerk_Unit_unstated && !is_price_in_order) is_valid = false;
+      else if (width == 1 && pairs + triples == 0) count++;
+      else if (width == 2) units[pairs++] = unit;
       else if (width == 3) triples++;
       else is_valid = false;
     }
-    is_valid = is_valid && run_command(clerk, name, numbers, count, pairs, triples);
+    is_valid = is_valid && run_command(clerk, name, numbers, count, pairs, triples, units);
   }
 
+  free(units);
   free(numbers);
   return is_valid;
 }
