@@ -162,3 +162,51 @@ test "the clerk bids at once for an absentee whom a lighter weight gives the cre
     and bid == bid_of(7, :absentee, 26_100, 2)
     and beaten == bid_of(8, :online, 26_000, 2)
 }
+
+// The clerk has bought pen 11 for buyer 1 at 25,000, and their order has pen 12 at that price too.
+fn clerk_bought(limit: Int) -> Clerk {
+  var clerk = Clerk()
+  _ = clerk.set_credit_limit(1, limit)
+  _ = clerk.leave_order(order_of(1, 100, [(11, 25_000), (12, 25_000)]))
+  _ = clerk.open(weighed_lot(1, [20_000]), 25_000, 100)
+  _ = clerk.hammer(1, 25_000)
+  clerk
+}
+
+test "a mistyped weight can be put right, which calls off the bid that it let the clerk make" {
+  var clerk = clerk_bought(limit: 6_000_000)
+  bid = bid_of(1, :absentee, 25_000, 2)
+  expect clerk.open(pen_12(), 25_000, 100) == [:opened(2)]
+  expect clerk.correct_weight(11, 2_100) is [:corrected(_), :accepted(placed)] and placed == bid
+  expect clerk.correct_weight(11, 4_000) is [:corrected(_)] and leader(clerk) == bid
+
+  expect clerk.correct_weight(11, 21_000) is [:corrected(change), :canceled(off), :opened(3)]
+    and (change.before.pounds, change.after.pounds, off) == (4_000, 21_000, bid)
+  expect asking(clerk) == 25_000 and leader(clerk) is none and clerk.pens_in_ring() == pen_12().pens
+  expect clerk.bill(1).owed == 5_250_000 and clerk.bill(1).credit?.left == 750_000
+  expect clerk.bid(2, 8, :online, 25_100) fails :wrong_round
+}
+
+test "after a correction calls off its bid, the clerk bids afresh if the buyer can pay for that" {
+  var clerk = clerk_bought(limit: 10_000_000)
+  _ = clerk.open(pen_12(), 24_000, 100)
+  _ = clerk.bid(2, 8, :ringside, 24_900)
+  notices = clerk.correct_weight(11, 20_400)
+  expect notices[0] is :corrected(change) and change.after.cost == 5_100_000
+  expect notices[1..] == [
+    :canceled(bid_of(1, :absentee, 25_000, 2)),
+    :opened(3),
+    :accepted(bid_of(1, :absentee, 24_000, 3)),
+  ]
+  expect asking(clerk) == 24_100
+}
+
+test "bidding starts afresh at the last opening price and increment that the auctioneer named" {
+  var clerk = clerk_bought(limit: 10_000_000)
+  _ = clerk.open(pen_12(), 26_000, 100)
+  _ = clerk.set_ask(2, 24_000)
+  _ = clerk.bid(2, 8, :ringside, 24_900)
+  _ = clerk.set_increment(2, 25)
+  _ = clerk.correct_weight(11, 20_400)
+  expect leader(clerk) == bid_of(1, :absentee, 24_000, 3) and asking(clerk) == 24_025
+}
