@@ -66,11 +66,10 @@ pub type Clerk {
         old @ring is some(before) and round.continues(before)
       }
   }
-  // An order, a limit, a correction, a bid or a new ask or increment never ends a round or a turn.
-  claim every pub method except [open, hammer, choose, pass, reopen] {
-    @ring?.number == old @ring?.number
-      and @ring?.offer == old @ring?.offer
-      and @ring?.lot == old @ring?.lot
+  // An order, a limit, a bid or a new ask or increment never ends a round or a turn.
+  // `correct_weight` says when a correction does.
+  claim every pub method except [open, hammer, choose, pass, reopen, correct_weight] {
+    @is_in_same_turn(old self)
   }
   // A buyer's own bid is never made or altered by any other report.
   claim every pub method except [bid] {
@@ -170,6 +169,12 @@ spec fn Clerk.can_keep_bid(self, buyer: Int, credit: Int) -> Bool {
 
 spec fn Clerk.is_bidding(self, round: Int) -> Bool {
   @ring?.number == round and @ring?.offer is none
+}
+
+spec fn Clerk.is_in_same_turn(self, before: Clerk) -> Bool {
+  @ring?.number == before.ring?.number
+    and @ring?.offer == before.ring?.offer
+    and @ring?.lot == before.ring?.lot
 }
 
 // Says whether the right thing has followed a turn in a round. The pens that are left go from the
@@ -701,7 +706,7 @@ export fn Clerk.correct_weight(edit self, pen: Int, pounds: Int) -> List<Notice>
   }
 
   // It's accepted just when the pen was sold by weight, the weight is in range, and the buyer's
-  // credit covers both the new cost and any bid that binds them.
+  // credit covers both the new cost and any bid of their own that binds them.
   claim succeeds == any was in old @ledger.purchases {
     left = (old @ledger).credit(was.buyer)
       + was.cost
@@ -710,7 +715,29 @@ export fn Clerk.correct_weight(edit self, pen: Int, pounds: Int) -> List<Notice>
       and was.pounds is not none
       and 1 <= pounds <= 10_000_000
       and left >= 0
-      and (old self).can_keep_bid(was.buyer, left)
+      and ((old self).can_keep_bid(was.buyer, left)
+        or (old self).standing_price(was.buyer) is not none)
+  }
+
+  // It ends a round just when the buyer can no longer pay for the clerk's bid. That bid is called
+  // off, and bidding on the same pens starts afresh, on the same terms.
+  claim if succeeds {
+    every was in old @ledger.purchases {
+      was.pen != pen
+        or if (old self).can_keep_bid(was.buyer, @ledger.credit(was.buyer)) {
+          @is_in_same_turn(old self)
+        } else {
+          old @ring is some(before)
+            and @ring is some(again)
+            and again.number > before.number
+            and again.lot == before.lot
+            and again.opens_at(before.opening, before.increment)
+            and result.get(1) is some(:canceled(bid))
+            and bid == before.leader
+            and result.get(2) is some(:opened(number))
+            and number == again.number
+        }
+    }
   }
 
   // Nobody is left paying for weight that isn't there, whatever their credit or their bids.

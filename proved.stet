@@ -1,4 +1,4 @@
-// A rule that takes several calls to state.
+// Rules that take several calls to state.
 
 import ./bidclerk { Clerk }
 
@@ -44,4 +44,17 @@ fn correct_if_sold_in(round: Int, reweigh: Reweigh, edit clerk: Clerk) {
 
   sold = clerk.purchases().first_where(sale => sale.pen == reweigh.pen) else return
   if sold.round == round { _ = clerk.correct_weight(reweigh.pen, reweigh.pounds) }
+}
+
+// Whatever weight is reported for a pen, the one that it had can be put back straight away, and
+// the purchases are then just what they were.
+pub fn correction_can_be_undone(before: Clerk, pen: Int, mistyped: Int) -> Bool {
+  claim result
+
+  sold = before.purchases().first_where(sale => sale.pen == pen) else return true
+  pounds = sold.pounds else return true
+  var clerk = copy before
+  _ = clerk.correct_weight(pen, mistyped) catch _ { return true }
+  _ = clerk.correct_weight(pen, pounds) catch _ { return false }
+  clerk.purchases() == before.purchases()
 }

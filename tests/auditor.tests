@@ -140,7 +140,8 @@ pub fn Auditor.hear_cancellation(self, edit notices: List<Notice>) {
   }
 }
 
-// Expects to hear of a sold pen's new weight and cost, unless it had that weight already.
+// Expects to hear of a sold pen's new weight and cost, unless it had that weight already. If that
+// leaves the clerk with a bid that it wouldn't make now, the round has to start again.
 pub fn Auditor.hear_correction(edit self, pen: Int, pounds: Int, edit notices: List<Notice>) {
   at = @purchases.find_where(sale => sale.pen == pen) else panic("expected pen {pen} to be sold")
   before = @purchases[at]
@@ -149,6 +150,12 @@ pub fn Auditor.hear_correction(edit self, pen: Int, pounds: Int, edit notices: L
   after = Purchase { ..before, pounds, cost }
   expect notices.remove(0) == :corrected(Correction { before, after })
   @purchases[at] = after
+
+  bid = @bids.last() else return
+  if @is_bidding(bid.round) and bid.source is :absentee and not @would_pay(bid.buyer, bid.price) {
+    @hear_cancellation(edit notices)
+    @hear_opening(edit notices)
+  }
 }
 
 pub fn Auditor.hear_bid(edit self, edit notices: List<Notice>) -> Bid {

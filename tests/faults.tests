@@ -60,6 +60,7 @@ pub fn of_correction(pen: Int, pounds: Int, audit: Auditor) -> List<Refusal> {
   added = cost_of(Pen { ..pen_in(sale), pounds }, sale.price) - sale.cost
   credit = audit.credit(sale.buyer)
   if added > credit { return [:over_credit(credit)] }
+  if standing_price(sale.buyer, audit) is not none { return [] }
   of_credit_left(sale.buyer, credit - Int(added), audit)
 }
 

@@ -280,6 +280,8 @@ data Record {
   bids_on_new_credit: Int = 0,
   // The times that a corrected weight did.
   bids_on_new_weight: Int = 0,
+  // The times that a corrected weight called off the clerk's bid.
+  restarts_on_new_weight: Int = 0,
   refused_corrections: List<Refusal> = [],
 }
 
@@ -304,7 +306,8 @@ fn audit_sale(seed: Int, buyers: Int, is_careless: Bool, edit record: Record) {
         record.bids_on_new_credit += 1
       }
 
-      if report is :correct_weight(_, _) and notices.size > 1 { record.bids_on_new_weight += 1 }
+      if notices is [:corrected(_), :accepted(_), ..] { record.bids_on_new_weight += 1 }
+      if notices is [:corrected(_), :canceled(_), ..] { record.restarts_on_new_weight += 1 }
       follow(report, notices, edit audit)
     } else {
       expect send(report, edit clerk) fails reason and reasons.has(reason)
@@ -351,12 +354,12 @@ test "random sales reach refusals for want of credit, and bids that a new limit 
   expect record.bids_on_new_credit > 10
 }
 
-test "random sales reach corrections that credit refuses, and ones that make the clerk bid" {
+test "random sales reach corrections that credit refuses, and ones that start or end a bid" {
   record = audit_sales(400, buyers: 2, is_careless: false)
   expect record.notices.count(notice => notice is :corrected(_)) > 1_000
   expect record.refused_corrections.count(refusal => refusal is :over_credit(_)) > 100
   expect record.refused_corrections.count(refusal => refusal is :bid_stands) > 20
-  expect record.bids_on_new_weight > 10
+  expect record.bids_on_new_weight > 10 and record.restarts_on_new_weight > 10
 }
 
 test "crowded sales reach long lists of orders, and ties for second place" {
