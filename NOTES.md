@@ -3,7 +3,7 @@
 ## Open questions
 Each has the answer that the library gives today.
 
-- **Should a true weight be recorded even when its buyer can't pay for it?** No. The ticket on corrections lists no refusal for credit, but rules 10 and 11 outrank it. So a heavier weight is refused if it would take the buyer past their limit, or leave them unable to take a pen at a bid that they hold. The old weight stays on the bill until the office raises the limit and sends the correction again. The alternative is to give up those two rules for corrections.
+- **Should a true weight be recorded even when its buyer can't pay for it?** No. The ticket on corrections lists no refusal for credit, but rules 10 and 11 outrank it. So a heavier weight is refused if it would take the buyer past their limit, or leave them unable to take a pen at a bid of their own. The old weight stays on the bill until the office raises the limit and sends the correction again. The alternative is to give up those two rules for corrections.
 
 ## Rules that must always hold
 1. My bid is taken at the price that I offered, for the pens that I offered it on, or not at all.
@@ -20,6 +20,7 @@ Each has the answer that the library gives today.
 12. A corrected pen costs just what it would have if it had been sold at that weight.
 13. Correcting one pen changes no other purchase.
 14. The clerk never bids or buys for me in a unit other than the one that I gave.
+15. No correction leaves me owing more than my limit, or leading with a bid that I can't pay for.
 
 ## Other rules
 **Bids and turns**
@@ -64,6 +65,6 @@ Each has the answer that the library gives today.
 **Corrections**
 - A pen that's sold now, and by weight, can be given a new weight from 1 to 10,000,000 pounds, any number of times. Only its weight and cost change, and it keeps its place in the purchases and the bill.
 - The answer gives the purchase as it was and as it is now, even if the cost rounds to the same. Giving the weight that it already has is accepted, and reports nothing.
-- The ring needn't be empty, and a correction doesn't end a round or a turn.
-- A correction that adds more to the cost than the buyer's credit left is refused, and the refusal gives that credit. As with a lower limit, so is one that would leave the leader, or a winner who has yet to choose, unable to take any pen at their bid.
+- The ring needn't be empty. If the buyer can pay the new cost, but then couldn't take a pen at the clerk's leading bid for them, the correction is accepted and that bid is called off. Bidding on the same pens starts afresh in a new round, at the old round's opening price and latest increment, so nobody's earlier bid stands. The answer gives the correction, and then what a reopening would. No other correction ends a round or a turn.
+- A correction that adds more to the cost than the buyer's credit left is refused, and the refusal gives that credit. As with a lower limit, so is one that would leave the leader, or a winner who has yet to choose, unable to take any pen at a bid of their own.
 - When a lighter weight gives an absentee credit back, the clerk bids at once if it now can. Those bids come after the correction in the answer.

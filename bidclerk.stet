@@ -167,6 +167,15 @@ spec fn Clerk.can_keep_bid(self, buyer: Int, credit: Int) -> Bool {
   }
 }
 
+// Says whether a purchase could be given a weight, if its buyer had this much credit beforehand.
+spec fn Clerk.can_reweigh(self, purchase: Purchase, pounds: Int, credit: Int) -> Bool {
+  left = credit + purchase.cost - cost.exact(Pen { ..purchase.as_pen(), pounds }, purchase.price)
+  purchase.pounds is not none
+    and 1 <= pounds <= 10_000_000
+    and left >= 0
+    and (@can_keep_bid(purchase.buyer, left) or @standing_price(purchase.buyer) is not none)
+}
+
 spec fn Clerk.is_bidding(self, round: Int) -> Bool {
   @ring?.number == round and @ring?.offer is none
 }
@@ -355,7 +364,7 @@ export fn Clerk.set_credit_limit(edit self, buyer: Int, limit: Int?) -> List<Not
 
   checked: Amount? = if limit is some(cents) { Amount.of(cents) else fail :bad_limit } else { none }
   credit = @ledger.credit_under(checked, buyer) else fail :below_owed(@ledger.owed_by(buyer))
-  @check_bid_is_kept(buyer, credit)
+  if not @backs_bid(buyer, credit) { fail :bid_stands }
   @ledger.set_limit(buyer, checked)
   @bid_for_absentees()
 }
@@ -681,8 +690,10 @@ export fn Clerk.reopen(edit self, round: Int, ask: Int, increment: Int) -> List<
 // Gives a sold pen a new weight, and works out its cost again at the price that it sold for. The
 // ring needn't be empty. If the pen has that weight already, there are no notices.
 //
-// The buyer's credit has to cover the new cost, and also a pen at their bid if they lead, or have
-// won and not yet chosen. If an absentee gets credit back, the clerk bids at once if it now can.
+// The buyer's credit has to cover the new cost, and also a pen at a bid of their own if they lead,
+// or have won and not yet chosen. If it no longer covers the clerk's leading bid for them, that's
+// called off, and bidding on the same pens starts afresh in a new round. If an absentee gets credit
+// back, the clerk bids at once if it now can.
 export fn Clerk.correct_weight(edit self, pen: Int, pounds: Int) -> List<Notice> fails Refusal {
   // That pen has the new weight, and costs what a sale at that weight does. Nothing else about it
   // changes, and nor does any other purchase.
@@ -708,15 +719,16 @@ export fn Clerk.correct_weight(edit self, pen: Int, pounds: Int) -> List<Notice>
   // It's accepted just when the pen was sold by weight, the weight is in range, and the buyer's
   // credit covers both the new cost and any bid of their own that binds them.
   claim succeeds == any was in old @ledger.purchases {
-    left = (old @ledger).credit(was.buyer)
-      + was.cost
-      - cost.exact(Pen { ..was.as_pen(), pounds }, was.price)
-    was.pen == pen
-      and was.pounds is not none
-      and 1 <= pounds <= 10_000_000
-      and left >= 0
-      and ((old self).can_keep_bid(was.buyer, left)
-        or (old self).standing_price(was.buyer) is not none)
+    was.pen == pen and (old self).can_reweigh(was, pounds, (old @ledger).credit(was.buyer))
+  }
+
+  // Whatever it sets off, the weight that the pen had would be accepted next.
+  claim if succeeds {
+    every at, was in old @ledger.purchases {
+      if was.pen == pen and was.pounds is some(recorded) {
+        @can_reweigh(@ledger.purchases[at], recorded, @ledger.credit(was.buyer))
+      }
+    }
   }
 
   // It ends a round just when the buyer can no longer pay for the clerk's bid. That bid is called
@@ -769,20 +781,23 @@ export fn Clerk.correct_weight(edit self, pen: Int, pounds: Int) -> List<Notice>
   credit = @ledger.credit_left(before.buyer)
   left = i128(credit) + before.cost - new_cost
   if left < 0 { fail :over_credit(credit) }
-  @check_bid_is_kept(before.buyer, Amount(left))
+  is_bid_backed = @backs_bid(before.buyer, Amount(left))
+  if not is_bid_backed and @ring?.absentee_bid_by(before.buyer) is none { fail :bid_stands }
 
+  called_off = if is_bid_backed { none } else { @ring.take() }
   @ledger.reweigh(at, weight, Amount(new_cost))
-  [:corrected(Correction { before, after: @ledger.purchases[at] })] + @bid_for_absentees()
+  corrected: Notice = :corrected(Correction { before, after: @ledger.purchases[at] })
+  round = called_off else return [corrected] + @bid_for_absentees()
+  [corrected] + round.cancellation() + @start_round(round.lot, round.opening, round.increment)
 }
 
-// Refuses to leave a buyer with this much credit, if they then couldn't take a pen at a bid that
-// binds them.
-fn Clerk.check_bid_is_kept(self, buyer: Int, credit: Amount) fails Refusal {
-  claim succeeds == @can_keep_bid(buyer, credit)
+// Says whether this much credit would let a buyer take a pen at any bid that binds them.
+fn Clerk.backs_bid(self, buyer: Int, credit: Amount) -> Bool {
+  claim result == @can_keep_bid(buyer, credit)
 
-  current = @ring else return
-  bid = current.binding_bid() else return
-  if bid.buyer != buyer { return }
+  current = @ring else return true
+  bid = current.binding_bid() else return true
+  if bid.buyer != buyer { return true }
   pens = if bid.source is :absentee {
     instructions = @book.get(buyer) else panic("an order stays while its bid leads")
     instructions.allowed(buyer, bid.price, current.lot.pens, @ledger)
@@ -790,7 +805,7 @@ fn Clerk.check_bid_is_kept(self, buyer: Int, credit: Amount) fails Refusal {
     current.lot.pens
   }
 
-  if not cost.pays_for_one(credit, pens, bid.price) { fail :bid_stands }
+  cost.pays_for_one(credit, pens, bid.price)
 }
 
 // Returns the lot that a disputed round's pens go back to, with the pens that it has in the ring.

@@ -142,11 +142,12 @@ test "a heavier weight needn't leave a pen for a runner-up" {
   expect clerk.choose(2, 7, [22]) fails :over_credit(4_850_000)
 }
 
-test "a heavier weight has to leave the clerk's bid a pen that the order allows" {
+test "the clerk's bid is called off unless a heavier weight leaves it a pen that the order allows" {
   var clerk = seven_bought(limit: 10_100_000)
   _ = clerk.leave_order(order_of(7, 100, [(21, 25_000)]))
   _ = clerk.open(weighed_lot(2, [20_000, 1_000]), 25_000, 100)
-  expect clerk.correct_weight(11, 20_401) fails :bid_stands
+  var heavier = copy clerk
+  expect heavier.correct_weight(11, 20_401) is [:corrected(_), :canceled(_), :opened(3)]
   _ = clerk.correct_weight(11, 20_400)
   _ = clerk.hammer(2, 25_000)
   expect costs(clerk) == [5_100_000, 5_000_000]
