@@ -58,6 +58,12 @@ pub type Clerk {
   claim every pub method except [open, set_increment, reopen] {
     @ring is none or @ring?.increment == old @ring?.increment
   }
+  // No bid moves the ask off the increments that the auctioneer is counting in.
+  claim every pub method except [set_increment, set_ask] {
+    if @ring is some(round) and old @ring is some(before) and round.number == before.number {
+      round.is_in_step_with(before.ask())
+    }
+  }
   // A round's number stands for one run of bidding on one set of pens, so a late bid can't land on
   // other cattle.
   claim every pub method {
@@ -138,7 +144,7 @@ spec fn Clerk.has_bid_by_rank(self, led_before: Bid?) -> Bool {
       or round.runner_up is none and leader.price == round.opening
       or round.runner_up is some(beaten)
         and beaten == led_before
-        and leader.price == beaten.price + round.increment)
+        and leader.price <= beaten.price + round.increment)
 }
 
 // Returns the price of the clerk's bid for a buyer, if that's what the hammer would fall on.
@@ -225,13 +231,14 @@ export fn Clerk.prompt(self) -> Prompt {
     :ask(ask) => @is_bidding(ask.round) and ask.leader == @ring?.leader
   }
 
-  // The ask is the opening price until somebody bids, and then one increment above the leader.
+  // The ask is the opening price until somebody bids, and then up to an increment above the leader.
   claim if result is :ask(ask) and @ring is some(round) {
-    if ask.leader is some(leader) {
-      ask.price == leader.price + round.increment
-    } else {
-      ask.price == round.opening
-    }
+    ask.price == round.ask()
+      and if ask.leader is some(leader) {
+        leader.price < ask.price <= leader.price + round.increment
+      } else {
+        ask.price == round.opening
+      }
   }
 
   @ring?.prompt() else :next_lot
@@ -417,6 +424,14 @@ export fn Clerk.bid(edit self, round: Int, buyer: Int, channel: Channel, price: 
   // However late it is, it never takes the lead from a bid that's as high.
   claim if succeeds and old @ring?.leader is some(beaten) { price > beaten.price }
 
+  // Part of an increment over the ask doesn't shut out an absentee who would pay a whole one.
+  claim if succeeds and old @ring is some(before) and @ring?.leader?.source != :absentee {
+    next = before.ask() + before.increment
+    price >= next or every other, instructions in @book {
+      other == buyer or instructions.limit(other, before.lot.pens, @ledger) < next
+    }
+  }
+
   // It's taken at the price that was offered, and any other bid that follows is an absentee's.
   claim if succeeds {
     result.first() is some(:accepted(taken))
@@ -448,6 +463,11 @@ export fn Clerk.set_increment(edit self, round: Int, increment: Int) -> List<Not
   claim succeeds == ((old self).is_bidding(round) and terms.is_price(increment))
   claim if succeeds { @is_bidding(round) and @ring?.increment == increment }
 
+  // Increments are then counted from the leading bid, or from the opening price if there's none.
+  claim if succeeds and @ring is some(current) {
+    current.is_in_step_with((old @ring?.leader?.price) else current.opening)
+  }
+
   edit current = @ring else fail :wrong_round
   current.check_bidding(round)
   current.set_increment(checked_price(increment))
@@ -459,6 +479,7 @@ export fn Clerk.set_ask(edit self, round: Int, ask: Int) -> List<Notice> fails R
   claim succeeds
     == ((old self).is_bidding(round) and old @ring?.leader is none and terms.is_price(ask))
   claim if succeeds { @is_bidding(round) and @ring?.opening == ask }
+  claim if succeeds and @ring is some(current) { current.is_in_step_with(ask) }
 
   edit current = @ring else fail :wrong_round
   current.check_bidding(round)

@@ -75,13 +75,13 @@ pub spec fn ranks_first(
 }
 
 // Says whether a round's new leader is the first in rank. They may instead be the second, if the
-// first led before, and one increment more is a price that no order can beat.
+// first led before, and the ask was a price that no order can beat.
 pub spec fn leads_by_rank(book: Book, round: Round, ledger: Ledger, led_before: Bid?) -> Bool {
   pens = round.lot.pens
   leader = round.leader else return false
   ranks_first(leader.buyer, book, pens, ledger, apart_from: none)
     or led_before is some(beaten)
-      and leader.price == beaten.price + round.increment
+      and leader.price <= beaten.price + round.increment
       and ranks_first(beaten.buyer, book, pens, ledger, apart_from: none)
       and ranks_first(leader.buyer, book, pens, ledger, apart_from: beaten.buyer)
       and every buyer, instructions in book {
@@ -95,14 +95,14 @@ pub spec fn follows_by_rank(book: Book, round: Round, ledger: Ledger) -> Bool {
     and ranks_first(beaten.buyer, book, round.lot.pens, ledger, apart_from: round.leader?.buyer)
 }
 
-// Says whether only the runner-up has taken the lead above the opening price. It's one increment
-// past their bid, or else their order would have answered that, and come within an increment.
+// Says whether only the runner-up has taken the lead above the opening price. It's the ask that
+// followed their bid, or else their order would have answered that, and come within an increment.
 pub spec fn is_forced_up(book: Book, round: Round, ledger: Ledger) -> Bool {
   leader = round.leader else return false
   beaten = round.runner_up else return leader.price == round.opening
-  lowest = beaten.price + round.increment
-  answer = max(lowest + round.increment, leader.price - round.increment)
-  leader.price == lowest
+  margin = leader.price - beaten.price
+  answer = if margin <= 2 * round.increment { leader.price } else { leader.price - round.increment }
+  margin <= round.increment
     or book.get(beaten.buyer) is some(instructions)
       and instructions.limit(beaten.buyer, round.lot.pens, ledger) >= answer
 }
@@ -234,6 +234,7 @@ pub fn bid(book: Book, edit round: Round, ledger: Ledger) -> List<Notice> {
     or round.leader is some(placed) and may_bid(book, placed, round.lot.pens, ledger)
 
   claim round.continues(old round) and is_caught_up(book, round, ledger)
+  claim round.is_in_step_with((old round).ask())
   claim round.leader == old round.leader or leads_by_rank(book, round, ledger, old round.leader)
   claim round.leader == old round.leader or is_forced_up(book, round, ledger)
   claim if round.leader is some(placed) and round.leader != old round.leader {

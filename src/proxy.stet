@@ -21,6 +21,8 @@ pub fn bid_for(bidders: [Bidder], edit round: Round) -> List<Notice> {
   claim round.leader == old round.leader
     or round.leader is some(bid) and is_authorized(bid, bidders)
 
+  claim round.is_in_step_with((old round).ask())
+
   // Nobody is left behind who would pay the next price.
   claim every bidder in bidders {
     round.is_led_by(bidder.buyer) or bidder.ceiling < round.ask()
@@ -130,6 +132,7 @@ fn strongest(bidders: [Bidder], ask: Int, apart_from: Int?) -> Bidder? {
 fn place(bidder: Bidder, price: Int, edit round: Round) -> List<Notice> {
   proved require round.offer is none
   proved require round.ask() <= price <= bidder.ceiling and not round.is_led_by(bidder.buyer)
+  proved require round.is_in_step_with(price)
 
   round.accept(Bid { round: round.number, buyer: bidder.buyer, source: :absentee, price })
 }

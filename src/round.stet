@@ -25,6 +25,11 @@ pub type Round {
   claim if @runner_up is some(beaten) {
     @leader is some(leader) and leader.buyer != beaten.buyer and leader.price > beaten.price
   }
+  // The ask is within an increment of the leading bid, and the clerk never bids between increments.
+  claim if @leader is some(leader) {
+    leader.price < @ask() <= leader.price + @increment
+      and if leader.source is :absentee { @ask() == leader.price + @increment }
+  }
   // Only the winner and the runner-up get a turn, and both at the price that the winner bid.
   claim if @offer is some(offer) {
     @leader is some(leader)
@@ -47,10 +52,16 @@ pub fn Round.ask(self) -> Int {
   if @leader is some(leader) { leader.price + @increment } else { @opening }
 }
 
+// Says whether the ask is a whole number of increments from a price.
+pub spec fn Round.is_in_step_with(self, price: Int) -> Bool {
+  @ask() % @increment == price % @increment
+}
+
 // Says whether bidding is open on these terms, and nobody but the clerk has bid yet.
 pub spec fn Round.opens_at(self, opening: Int, increment: Int) -> Bool {
   @opening == opening
     and @increment == increment
+    and @is_in_step_with(opening)
     and @offer is none
     and (@leader is none or @leader?.source == :absentee)
     and (@runner_up is none or @runner_up?.source == :absentee)
@@ -114,7 +125,9 @@ pub fn Round.refusal(self, buyer: Int, price: Price, ledger: Ledger) -> Refusal?
 pub fn Round.accept(edit self, bid: Bid) -> List<Notice> {
   proved require @offer is none and bid.round == @number
   proved require bid.price >= @ask() and not @is_led_by(bid.buyer)
+  proved require if bid.source is :absentee { @is_in_step_with(bid.price) }
   claim @leader == bid and @runner_up == old @leader
+  claim @is_in_step_with((old self).ask())
 
   var notices: List<Notice> = [:accepted(bid)]
   if @leader is some(beaten) { notices.push(:outbid(beaten)) }

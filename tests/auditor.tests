@@ -17,6 +17,8 @@ pub data Auditor {
   opening: Int = 0,
   increment: Int = 0,
   bids: List<Bid> = [],
+  // The ask that the last bid met, or that bid's price if an increment has been named since.
+  counted_from: Int = 0,
   // The turns that are still to come, after the hammer.
   turns: List<Offer> = [],
   // The times that a runner-up had to be picked from absentees with the same limit.
@@ -46,7 +48,8 @@ pub fn Auditor.can_pay_for_one(self, buyer: Int, price: Int) -> Bool {
 }
 
 pub fn Auditor.ask(self) -> Int {
-  if @bids.last() is some(bid) { bid.price + @increment } else { @opening }
+  bid = @bids.last() else return @opening
+  @counted_from + ((bid.price - @counted_from) / @increment + 1) * @increment
 }
 
 pub fn Auditor.leads(self, buyer: Int) -> Bool { @bids.last()?.buyer == buyer }
@@ -163,8 +166,14 @@ pub fn Auditor.hear_bid(edit self, edit notices: List<Notice>) -> Bid {
   expect @is_bidding(bid.round) and bid.price >= @ask() and not @leads(bid.buyer)
   expect @can_pay_for_one(bid.buyer, bid.price)
   if @bids.last() is some(beaten) { expect notices.remove(0) == :outbid(beaten) }
+  @counted_from = @ask()
   @bids.push(bid)
   bid
+}
+
+pub fn Auditor.hear_increment(edit self, increment: Int) {
+  @increment = increment
+  if @bids.last() is some(bid) { @counted_from = bid.price }
 }
 
 pub fn Auditor.would_pay(self, buyer: Int, price: Int) -> Bool {

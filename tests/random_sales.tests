@@ -237,7 +237,7 @@ fn follow(report: Report, take answer: List<Notice>, edit audit: Auditor) {
       expect (bid.round, bid.buyer, bid.source.name, Int(bid.price))
         == (round, buyer, channel.name, price)
     }
-    :set_increment(_, increment) => audit.increment = increment
+    :set_increment(_, increment) => audit.hear_increment(increment)
     :set_ask(_, ask) => audit.opening = ask
     :hammer(_, _) => {
       audit.hear_hammer()
