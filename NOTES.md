@@ -25,7 +25,8 @@ Each has the answer that the library gives today.
 ## Other rules
 **Bids and turns**
 - When a hand and an online bid name the same price, the one that's reported first wins. If the auctioneer disagrees, that's a dispute.
-- A bid above the ask is accepted at its own price, even if that's between increments.
+- A bid above the ask is accepted at its own price, even if that's between increments. The next ask is the lowest price above it that's a whole number of increments from the ask that it met, and the clerk bids from there.
+- Whenever the auctioneer names an increment, even the same one again, the ask is the leading bid plus that increment.
 - The runner-up is whoever held the lead just before the winner. A bid that was refused doesn't count.
 - The winner has to take at least one pen, and pens are never split. If there's only one, the hammer sells it.
 - The runner-up pays the winner's price for any of the remaining pens, and may decline.

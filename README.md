@@ -58,8 +58,9 @@ In a sale of 2,000 pens, with 200 absentees who name 50 pens each, a report take
 These hold for any reports in any order, unless the process aborts (see the last section). The proofs are about the clerk's state, as `prompt`, `pens_in_ring`, `allowance`, `purchases` and `bill` return it. The notices are only tested, except that an accepted bid's first notice is that bid, and for what's said of a correction's below.
 
 **Bids**
-- The ask is the opening price until somebody bids, and then the leading bid plus the increment. The opening price and the increment are the last that the auctioneer named.
+- The ask is the opening price until somebody bids. After a bid, it's the lowest higher price that's a whole number of increments from the ask that the bid met. Naming an increment makes it the leading bid plus that increment. The opening price and the increment are the last that the auctioneer named.
 - A ringside or online bid is accepted just when it's for the round being bid on, meets the ask, is at most `max_price`, isn't from the leader, and is at a price at which the buyer can pay for a pen in the ring. It's taken at the price offered, and no other report raises it.
+- Bidding part of an increment over the ask never shuts out an absentee who'd pay a whole one.
 - A round's pens don't change before its hammer, and its number isn't used again, so a late bid can't land on other cattle.
 - Nobody's leading bid is followed by another of their own, whether they or the clerk made it.
 
@@ -70,7 +71,7 @@ An absentee's *bidding limit* is the highest price at which one pen in the ring 
 - An order is filed just as it was written, and as the newest. It stays that way until its buyer replaces or withdraws it, and nobody else's order is touched.
 - The clerk never bids or buys for an absentee in a unit other than the one that they gave.
 - The clerk never bids above an absentee's bidding limit. What it buys is within their price for that pen and their total head count. Bids that they make themselves aren't held to their order.
-- Only a rival takes an absentee's price up. The clerk gives them the lead at the opening price, or one increment past the runner-up's bid. It goes higher only if the runner-up's order would have bid again, and then at most one increment past the runner-up's bidding limit.
+- Only a rival takes an absentee's price up. The clerk gives them the lead at the opening price, or at the ask that followed the runner-up's bid. It goes higher only by whole increments, and only if the runner-up's order would have bid again, and then at most one increment past the runner-up's bidding limit.
 - While bidding is open, no absentee who would pay the ask is kept waiting, unless they lead already. That holds even just after a raised credit limit or a lighter weight gives them more credit.
 - When the clerk bids, it gives the lead to the first in rank. The one exception is when that buyer leads already, and no absentee can afford a whole increment above the ask. Then the next in rank gets the lead, at the ask.
 - Whenever the clerk goes above the ask, the runner-up is the next in rank.
@@ -108,7 +109,7 @@ An absentee's *bidding limit* is the highest price at which one pen in the ring 
 - That the notices match what happened, and come in that order.
 - Which reason a refusal gives, its words, and its figure, such as the credit left.
 - That an absentee takes pens in the order that they listed them.
-- That the clerk's bids fall on whole increments, and that any last bid that it makes for a losing absentee is one increment behind.
+- That any last bid that the clerk makes for a losing absentee is one increment behind.
 - That pens keep their lot's number when bidding reopens.
 - The C programs.
 

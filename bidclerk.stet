@@ -458,7 +458,7 @@ export fn Clerk.bid(edit self, round: Int, buyer: Int, channel: Channel, price: 
   notices + @bid_for_absentees()
 }
 
-// Changes how far above the leading bid the next one has to be.
+// Names the increment. If somebody leads, the ask is then their bid plus that increment.
 export fn Clerk.set_increment(edit self, round: Int, increment: Int) -> List<Notice> fails Refusal {
   claim succeeds == ((old self).is_bidding(round) and terms.is_price(increment))
   claim if succeeds { @is_bidding(round) and @ring?.increment == increment }
@@ -843,8 +843,11 @@ fn Clerk.start_round(edit self, lot: Lot, opening: Price, increment: Price) -> L
   proved require not lot.pens.is_empty() and terms.are_priced_alike(lot.pens)
   proved require every pen in lot.pens { lot.pens.count(other => other.number == pen.number) == 1 }
   proved require every pen in lot.pens { pen.is_valid() and not @ledger.has_sold(pen.number) }
-  claim identical(@book, old @book) and @ledger == old @ledger and @ring?.lot == lot
+  claim identical(@book, old @book) and identical(@ledger, old @ledger) and @ring?.lot == lot
   claim @ring is some(round) and round.opens_at(opening, increment)
+  claim if @ring is some(round) and round.leader is not none {
+    absentee.is_forced_up(@book, round, @ledger)
+  }
 
   @rounds_opened += 1
   @ring = Round(@rounds_opened, lot, opening, increment)
@@ -863,9 +866,9 @@ fn Clerk.end_turn(edit self, take round: Round) -> List<Notice> {
   proved require round.is_priced_as_sold(@ledger)
   claim @ledger.apart_from(old round.number) == (old @ledger).apart_from(old round.number)
   claim identical(@book, old @book)
-  claim @ring?.leader is none
-    or @ring?.leader == old round.leader
-    or @ring?.leader?.source == :absentee
+  claim if @ring is some(next) and next.leader is some(leader) and leader != old round.leader {
+    leader.source is :absentee and absentee.is_forced_up(@book, next, @ledger)
+  }
 
   claim if old round.offer is some(turn) { @ledger.adds_only_at(turn.price, old @ledger) }
 

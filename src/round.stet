@@ -11,6 +11,9 @@ pub type Round {
   pub readonly opening: Price,
   pub readonly increment: Price,
   pub readonly leader: Bid? = none,
+  // How far the ask is above the leading bid. After a bid between increments, that's only as far as
+  // the next one.
+  raise: Price,
   // The bid that the leader beat.
   pub readonly runner_up: Bid? = none,
   // Whose turn it is to choose. There's none until the hammer falls.
@@ -44,12 +47,12 @@ pub fn Round.new(number: Int, take lot: Lot, opening: Price, increment: Price) -
   proved require terms.are_priced_alike(lot.pens) and every pen in lot.pens { pen.is_valid() }
   proved require every pen in lot.pens { lot.pens.count(other => other.number == pen.number) == 1 }
 
-  Round { number, lot, opening, increment }
+  Round { number, lot, opening, increment, raise: increment }
 }
 
 // Returns the lowest price that would take the lead.
 pub fn Round.ask(self) -> Int {
-  if @leader is some(leader) { leader.price + @increment } else { @opening }
+  if @leader is some(leader) { leader.price + @raise } else { @opening }
 }
 
 // Says whether the ask is a whole number of increments from a price.
@@ -131,12 +134,16 @@ pub fn Round.accept(edit self, bid: Bid) -> List<Notice> {
 
   var notices: List<Notice> = [:accepted(bid)]
   if @leader is some(beaten) { notices.push(:outbid(beaten)) }
+  @raise = @increment - (bid.price - @ask()) % @increment
   @runner_up = @leader
   @leader = bid
   notices
 }
 
-pub fn Round.set_increment(edit self, increment: Price) { @increment = increment }
+pub fn Round.set_increment(edit self, increment: Price) {
+  @increment = increment
+  @raise = increment
+}
 
 pub fn Round.set_opening(edit self, opening: Price) fails Refusal {
   if @leader is not none { fail :bid_stands }

@@ -41,7 +41,7 @@ test "a bid that comes a moment late is refused, and not raised" {
 test "a bid above the ask is taken at its own price" {
   var clerk = selling([20])
   _ = clerk.bid(1, ann, :online, 233)
-  expect leader(clerk) == bid_of(ann, :online, 233) and asking(clerk) == 238
+  expect leader(clerk) == bid_of(ann, :online, 233) and asking(clerk) == 235
 }
 
 test "the leader can't bid again, by any channel" {
@@ -81,5 +81,7 @@ test "the largest prices don't overflow" {
   expect clerk.bid(1, ann, :online, each(0, Int.min_value(), max_price + 1)) fails :bad_price
   _ = clerk.set_increment(1, max_price)
   _ = clerk.bid(1, ann, :online, max_price)
+  expect clerk.bid(1, bob, :online, max_price) fails :below_ask(200 + max_price)
+  _ = clerk.set_increment(1, max_price)
   expect clerk.bid(1, bob, :online, max_price) fails :below_ask(2 * max_price)
 }
