@@ -1,5 +1,7 @@
 import /bidclerk { Clerk }
-import ./helpers { ann, bid_of, bob, leader, lot_of, order_of, sales, selling }
+import ./helpers {
+  ann, bid_of, bob, leader, lot_of, order_in_units, order_of, sales, selling, weighed_lot,
+}
 
 // The clerk's bid of 200 for Ann is leading, for pens of 20 and 30 head.
 fn ann_leading() -> Clerk {
@@ -57,6 +59,41 @@ test "a runner-up who has withdrawn their order buys nothing" {
 test "an order that's replaced loses its place in a tie" {
   var clerk = Clerk()
   for buyer in [ann, bob, ann] { _ = clerk.leave_order(order_of(buyer, 50, [(11, 250)])) }
+  _ = clerk.open(lot_of(1, [20]), 200, 5)
+  expect leader(clerk) == bid_of(bob, :absentee, 250)
+}
+
+test "an order that's sent again keeps its place in a tie" {
+  max_head = each(40, 41)
+  var clerk = Clerk()
+  for buyer in [1, 2] { _ = clerk.leave_order(order_of(buyer, 40, [(11, 30_000)])) }
+  expect clerk.leave_order(order_of(1, max_head, [(11, 30_000)])).is_empty()
+
+  (older, newer) = if max_head == 40 { (1, 2) } else { (2, 1) }
+  expect clerk.open(weighed_lot(1, [20_000]), 20_000, 100) == [
+    :opened(1),
+    :accepted(bid_of(newer, :absentee, 29_900)),
+    :accepted(bid_of(older, :absentee, 30_000)),
+    :outbid(bid_of(newer, :absentee, 29_900)),
+  ]
+}
+
+test "an order counts as the newest if its pens, their order, a price or a unit has changed" {
+  var clerk = Clerk()
+  for buyer in [ann, bob] {
+    _ = clerk.leave_order(order_of(buyer, 50, [(11, 250), (12, 250)]))
+  }
+
+  _ = clerk.leave_order(
+    each(
+      order_of(ann, 50, [(11, 250)]),
+      order_of(ann, 50, [(11, 250), (13, 250)]),
+      order_of(ann, 50, [(11, 250), (12, 250), (13, 250)]),
+      order_of(ann, 50, [(12, 250), (11, 250)]),
+      order_of(ann, 50, [(11, 250), (12, 251)]),
+      order_in_units(ann, 50, [(11, 250, :per_head), (12, 250, :unstated)]),
+    )
+  )
   _ = clerk.open(lot_of(1, [20]), 200, 5)
   expect leader(clerk) == bid_of(bob, :absentee, 250)
 }
