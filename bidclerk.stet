@@ -292,12 +292,18 @@ export fn Clerk.bill(self, buyer: Int) -> Bill {
 // any that they had, and is then the newest in a tie. If the clerk's bid for them is leading, the
 // new order has to cover that bid, for a pen that they can pay for.
 export fn Clerk.leave_order(edit self, order: Order) -> List<Notice> fails Refusal {
-  // It's filed under its buyer, just as they wrote it, and as the newest.
+  // It's filed under its buyer, just as they wrote it.
   claim if succeeds {
     @book.get(order.buyer) is some(filed) and filed.are_as_written(order)
   }
 
-  claim if succeeds { @book.entry_list().last()?.key == order.buyer }
+  // Sending the standing order again changes nothing. Any other is the newest.
+  spec is_repeat = (old @book).get(order.buyer) is some(earlier) and earlier.are_as_written(order)
+  claim if is_repeat and absentee.is_well_formed(order) {
+    succeeds and result.is_empty() and identical(self, old self)
+  }
+
+  claim if succeeds and not is_repeat { @book.entry_list().last()?.key == order.buyer }
 
   // The other orders stay as they were, and in the same order.
   claim identical(absentee.others(@book, order.buyer), absentee.others(old @book, order.buyer))

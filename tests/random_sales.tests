@@ -44,6 +44,13 @@ fn draw_order(buyer: Int, pens: [Int], edit rng: Rng) -> Order {
   Order { buyer, max_head: 1 + rng.below(30), limits }
 }
 
+// Returns a standing order as it is, or with its pens in another order.
+fn draw_repeat(audit: Auditor, edit rng: Rng) -> Order? {
+  var order = try rng.choice(audit.orders)
+  if rng.below(3) == 0 { rng.shuffle(edit order.limits) }
+  order
+}
+
 // Half of the corrections are for the leader's pens, if they have any. A few repeat the weight.
 fn draw_correction(audit: Auditor, edit rng: Rng) -> Report {
   leaders = audit.purchases.filter(sale => audit.leads(sale.buyer))
@@ -220,8 +227,11 @@ fn faults_in(report: Report, audit: Auditor) -> List<Refusal> {
 fn follow(report: Report, take answer: List<Notice>, edit audit: Auditor) {
   var notices = answer
   match report {
-    :leave_order(order) =>
+    :leave_order(order) => if audit.orders.has(order) {
+      expect notices.is_empty()
+    } else {
       audit.orders = audit.orders.filter(other => other.buyer != order.buyer) + [order]
+    }
     :withdraw_order(buyer) => audit.orders.retain(order => order.buyer != buyer)
     :set_credit_limit(buyer, limit) => {
       _ = audit.credit_limits.swap_remove(buyer)
@@ -286,12 +296,14 @@ data Record {
 }
 
 // In a careless sale, one report in four is garbled. Sales with an odd seed have credit limits.
-// Every fifth report is a correction.
+// Every fifth report is a correction, and one in fifteen sends an order again.
 fn audit_sale(seed: Int, buyers: Int, is_careless: Bool, edit record: Record) {
   var rng = random.new(seed), clerk = Clerk(), audit = Auditor {}
-  for step in 1..=375 {
+  for step in 1..=405 {
     var report = if step % 5 == 0 {
       draw_correction(audit, edit rng)
+    } else if step % 15 == 1 and draw_repeat(audit, edit rng) is some(order) {
+      :leave_order(order)
     } else {
       draw_report(audit, buyers, has_limits: seed % 2 != 0, edit rng)
     }
