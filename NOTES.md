@@ -21,6 +21,7 @@ Each has the answer that the library gives today.
 13. Correcting one pen changes no other purchase.
 14. The clerk never bids or buys for me in a unit other than the one that I gave.
 15. No correction leaves me owing more than my limit, or leading with a bid that I can't pay for.
+16. Sending my order again changes nothing.
 
 ## Other rules
 **Bids and turns**
@@ -35,7 +36,7 @@ Each has the answer that the library gives today.
 - A report with several faults is refused for just one of them.
 
 **Absentees**
-- A buyer has one order. One that's replaced counts as the newest.
+- A buyer has one order. One that's the same as their standing order is accepted, reports nothing and keeps its age. That means the same head count, pens, prices and units, listed in the same order. Any other replaces it, and counts as the newest.
 - Each price in an order may say that it's per head, or per hundred pounds. While its pen is being sold the other way, the order counts as not naming that pen. A price that says neither is for whichever way its pen is sold.
 - An absentee's limit in a round is the highest price at which a single pen in the ring is within their price, head count and credit all at once. The clerk bids no higher, and ranks them by it.
 - The clerk bids for an absentee at once, at the ask. Between absentees it skips to the end: the higher limit wins, one increment past the other if it can afford that, and the older order wins a tie. The loser gets a last bid one increment behind, unless they led already or there's room for only one bid. So if Ann leads at 200 with a limit of 300, and Bob leaves an order for 400, the one bid announced is Bob's 305. Among three or more, it bids only for the first two, so the older order wins a tie for runner-up too.

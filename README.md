@@ -68,7 +68,8 @@ These hold for any reports in any order, unless the process aborts (see the last
 
 An absentee's *bidding limit* is the highest price at which one pen in the ring is within their price, head count and credit. Here and below, a pen that's being sold by another unit than they gave is never within their price. Absentees rank by that limit, and in a tie the older order comes first.
 - An order is accepted just when it's for at least one head and one pen, and gives each pen one price that's in range. If the clerk's bid for that buyer leads, the new order also has to cover that bid.
-- An order is filed just as it was written, and as the newest. It stays that way until its buyer replaces or withdraws it, and nobody else's order is touched.
+- Sending the standing order again, with the same head count, pens, prices and units in the same order, has no notices and changes nothing.
+- Any other order is filed just as it was written, and as the newest. It stays that way until its buyer replaces or withdraws it, and nobody else's order is touched.
 - The clerk never bids or buys for an absentee in a unit other than the one that they gave.
 - The clerk never bids above an absentee's bidding limit. What it buys is within their price for that pen and their total head count. Bids that they make themselves aren't held to their order.
 - Only a rival takes an absentee's price up. The clerk gives them the lead at the opening price, or at the ask that followed the runner-up's bid. It goes higher only by whole increments, and only if the runner-up's order would have bid again, and then at most one increment past the runner-up's bidding limit.
@@ -113,7 +114,7 @@ An absentee's *bidding limit* is the highest price at which one pen in the ring 
 - That pens keep their lot's number when bidding reopens.
 - The C programs.
 
-Examples cover these, along with random sales that an independent auditor follows notice by notice. Those have 2, 5 or 40 buyers, lots of both kinds, prices with and without units, and corrected weights. Half of them have credit limits, and half have garbled reports, with numbers at and past their limits, repeated pens and empty lists. The auditor works out whom the clerk should bid for, and which reasons for a refusal would be true.
+Examples cover these, along with random sales that an independent auditor follows notice by notice. Those have 2, 5 or 40 buyers, lots of both kinds, prices with and without units, repeated orders and corrected weights. Half of them have credit limits, and half have garbled reports, with numbers at and past their limits, repeated pens and empty lists. The auditor works out whom the clerk should bid for, and which reasons for a refusal would be true.
 
 ## What's checked at run time
 A few assumptions, such as that a chosen pen is still in the ring, are checked at run time. Breaking one would abort the process, as would running out of memory, or passing a `bidclerk_Unit` or a `bidclerk_Channel` that isn't one of its constants. So zero any field that you don't set. C lets you pass a `bidclerk_Source` for a channel by mistake, and `absentee` then aborts.

@@ -290,7 +290,8 @@ export fn Clerk.bill(self, buyer: Int) -> Bill {
 
 // Takes an absent buyer's order, which applies at once, even to the pens in the ring. It replaces
 // any that they had, and is then the newest in a tie. If the clerk's bid for them is leading, the
-// new order has to cover that bid, for a pen that they can pay for.
+// new order has to cover that bid, for a pen that they can pay for. An order that's the same as
+// their standing one has no notices, and keeps its age.
 export fn Clerk.leave_order(edit self, order: Order) -> List<Notice> fails Refusal {
   // It's filed under its buyer, just as they wrote it.
   claim if succeeds {
@@ -327,6 +328,7 @@ export fn Clerk.leave_order(edit self, order: Order) -> List<Notice> fails Refus
 
   buyer = order.buyer
   instructions = Instructions(order)
+  if @book.get(buyer) is some(filed) and filed.are_same_as(instructions) { return [] }
   if @ring is some(current) and current.absentee_bid_by(buyer) is some(standing) {
     ceiling = instructions.ceiling(buyer, current.lot.pens, @ledger) else fail :bid_stands
     if ceiling < standing.price { fail :bid_stands }

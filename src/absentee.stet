@@ -174,6 +174,15 @@ pub fn Instructions.new(order: Order) -> Instructions fails Refusal {
   Instructions { max_head, max_prices }
 }
 
+// Unlike `==`, this also compares the order that the pens are listed in.
+pub fn Instructions.are_same_as(self, other: Instructions) -> Bool {
+  claim every order: Order {
+    if other.are_as_written(order) { result == @are_as_written(order) }
+  }
+
+  @max_head == other.max_head and @max_prices.entry_list() == other.max_prices.entry_list()
+}
+
 // Returns the most that the buyer would pay for a pen, or none if the order doesn't name it in the
 // unit that it's being sold by.
 fn Instructions.price_for(self, pen: Pen) -> Price? {

@@ -58,7 +58,10 @@ test "a runner-up who has withdrawn their order buys nothing" {
 
 test "an order that's replaced loses its place in a tie" {
   var clerk = Clerk()
-  for buyer in [ann, bob, ann] { _ = clerk.leave_order(order_of(buyer, 50, [(11, 250)])) }
+  for buyer in [ann, bob] { _ = clerk.leave_order(order_of(buyer, 50, [(11, 250)])) }
+
+  // It's changed, and then changed back.
+  for max_head in [51, 50] { _ = clerk.leave_order(order_of(ann, max_head, [(11, 250)])) }
   _ = clerk.open(lot_of(1, [20]), 200, 5)
   expect leader(clerk) == bid_of(bob, :absentee, 250)
 }
@@ -102,7 +105,7 @@ test "many orders outlast every kind of report, and each other's changes" {
   var clerk = Clerk()
   for buyer in 1..=300 { _ = clerk.leave_order(order_of(buyer, buyer, [(21, 250)])) }
   _ = clerk.withdraw_order(1)
-  _ = clerk.leave_order(order_of(2, 2, [(21, 250)]))
+  _ = clerk.leave_order(order_of(2, 2, [(21, 250), (22, 250)]))
 
   _ = clerk.open(lot_of(1, [20, 30]), 200, 5)
   _ = clerk.set_ask(1, 190)
