@@ -162,6 +162,8 @@ pub type Refusal =
   | not_sold(Int)
   // The pen with this number was sold by the head, so it has no weight to correct.
   | sold_by_head(Int)
+  // The correction would be accepted if the buyer had this credit limit, and under no lower one.
+  | needs_limit(Int)
 
 // Returns a refusal in words, for a screen.
 export fn Refusal.explain(self) -> Text {
@@ -192,6 +194,7 @@ export fn Refusal.explain(self) -> Text {
     :below_owed(owed) => "that buyer already owes {owed}"
     :not_sold(pen) => "pen {pen} isn't sold"
     :sold_by_head(pen) => "pen {pen} was sold by the head"
+    :needs_limit(limit) => "that buyer needs a credit limit of {limit}"
   }
 }
 

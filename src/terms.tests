@@ -26,4 +26,5 @@ test Refusal.explain {
   :below_owed(800)    => "that buyer already owes 800"
   :not_sold(17)       => "pen 17 isn't sold"
   :sold_by_head(18)   => "pen 18 was sold by the head"
+  :needs_limit(700)   => "that buyer needs a credit limit of 700"
 }

@@ -211,3 +211,41 @@ test "bidding starts afresh at the last opening price and increment that the auc
   _ = clerk.correct_weight(11, 20_400)
   expect leader(clerk) == bid_of(1, :absentee, 24_000, 3) and asking(clerk) == 24_025
 }
+
+test "a refused weight gives the lowest limit that covers it, and a pen at the buyer's own bid" {
+  var clerk = seven_bought(limit: 5_000_000)
+  expect clerk.correct_weight(11, 20_400) fails :needs_limit(5_100_000)
+  _ = clerk.set_credit_limit(7, 10_000_000)
+  pen_13 = Pen { number: 13, head: 40, pounds: 25_000 }
+  _ = clerk.open(Lot { number: 2, pens: pen_12().pens + [pen_13] }, 25_000, 100)
+  _ = clerk.bid(2, 7, :ringside, 25_000)
+  expect clerk.correct_weight(11, 20_400) fails :needs_limit(10_100_000)
+  _ = clerk.set_credit_limit(7, 10_099_999)
+  expect clerk.correct_weight(11, 20_400) fails :needs_limit(10_100_000)
+  _ = clerk.set_credit_limit(7, 10_100_000)
+  expect clerk.correct_weight(11, 20_400) is [:corrected(_)]
+  expect leader(clerk) == bid_of(7, :ringside, 25_000, 2)
+}
+
+test "the limit that a weight needs leaves out the clerk's bid, which would be called off" {
+  var clerk = clerk_bought(limit: 10_000_000)
+  _ = clerk.open(pen_12(), 25_000, 100)
+  expect clerk.correct_weight(11, 40_400) fails :needs_limit(10_100_000)
+  expect leader(clerk) == bid_of(1, :absentee, 25_000, 2)
+  _ = clerk.set_credit_limit(1, 10_100_000)
+  expect clerk.correct_weight(11, 40_400) is [:corrected(_), :canceled(_), :opened(3)]
+}
+
+test "a weight that no limit would cover is refused for the credit, or for the bid" {
+  // Buyer 7 leads on a pen that leaves just 5,100,000 of the largest limit for pen 11.
+  var clerk = seven_bought(limit: max_price - 1)
+  price = max_price - 5_100_000
+  _ = clerk.open(Lot { number: 2, pens: [Pen { number: 13, head: 1 }] }, price, 100)
+  _ = clerk.bid(2, 7, :ringside, price)
+  expect clerk.correct_weight(11, 20_400) fails :needs_limit(max_price)
+  expect clerk.correct_weight(11, 20_401) fails :bid_stands
+
+  _ = clerk.hammer(2, price)
+  expect clerk.correct_weight(11, 20_400) fails :needs_limit(max_price)
+  expect clerk.correct_weight(11, 20_401) fails :over_credit(99_999)
+}
