@@ -751,6 +751,19 @@ export fn Clerk.correct_weight(edit self, pen: Int, pounds: Int) -> List<Notice>
     was.pen == pen and (old self).can_reweigh(was, pounds, (old @ledger).credit(was.buyer))
   }
 
+  // If some credit limit would have it accepted, a refusal gives the lowest one.
+  claim every was in old @ledger.purchases {
+    owed = (old @ledger).total_cost(was.buyer)
+    was.pen != pen
+      or if fails :needs_limit(needed) {
+        needed <= terms.max_price and every limit: Amount {
+          (old self).can_reweigh(was, pounds, limit - owed) == (limit >= needed)
+        }
+      } else {
+        succeeds or not (old self).can_reweigh(was, pounds, terms.max_price - owed)
+      }
+  }
+
   // Whatever it sets off, the weight that the pen had would be accepted next.
   claim if succeeds {
     every at, was in old @ledger.purchases {

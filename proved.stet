@@ -58,3 +58,19 @@ pub fn correction_can_be_undone(before: Clerk, pen: Int, mistyped: Int) -> Bool 
   _ = clerk.correct_weight(pen, pounds) catch _ { return false }
   clerk.purchases() == before.purchases()
 }
+
+// If a weight is refused for want of a credit limit, that limit is accepted, and so then is the
+// weight, whatever bids the limit sets off.
+pub fn needed_limit_is_enough(before: Clerk, pen: Int, pounds: Int) -> Bool {
+  claim result
+
+  sold = before.purchases().first_where(sale => sale.pen == pen) else return true
+  var clerk = copy before
+  _ = clerk.correct_weight(pen, pounds) catch refusal {
+    :needs_limit(limit) = refusal else return true
+    _ = clerk.set_credit_limit(sold.buyer, limit) catch _ { return false }
+    clerk.correct_weight(pen, pounds) catch _ { return false }
+  }
+
+  true
+}

@@ -51,7 +51,22 @@ pub fn of_credit_limit(buyer: Int, limit: Int?, audit: Auditor) -> List<Refusal>
   of_credit_left(buyer, cents - audit.owed(buyer), audit)
 }
 
+// If a higher credit limit would mend a correction, this searches for the lowest one that would.
 pub fn of_correction(pen: Int, pounds: Int, audit: Auditor) -> List<Refusal> {
+  found = of_new_weight(pen, pounds, audit)
+  if found.is_empty() { return [] }
+  sale = audit.purchases.first_where(sale => sale.pen == pen) else return found
+  var raised = copy audit, low = audit.owed(sale.buyer), high = highest_price + 1
+  while low < high {
+    middle = low + (high - low) / 2
+    raised.credit_limits[sale.buyer] = middle
+    if of_new_weight(pen, pounds, raised).is_empty() { high = middle } else { low = middle + 1 }
+  }
+
+  if low > highest_price { found } else { [:needs_limit(low)] }
+}
+
+pub fn of_new_weight(pen: Int, pounds: Int, audit: Auditor) -> List<Refusal> {
   found = given(pounds < 1 or pounds > heaviest_pen, :bad_weight(pen))
   sale = audit.purchases.first_where(sale => sale.pen == pen) else return found + [:not_sold(pen)]
   if sale.pounds is none { return found + [:sold_by_head(pen)] }

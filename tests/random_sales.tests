@@ -292,6 +292,7 @@ data Record {
   bids_on_new_weight: Int = 0,
   // The times that a corrected weight called off the clerk's bid.
   restarts_on_new_weight: Int = 0,
+  // What stood in the way of each refused correction, whether or not a higher limit would mend it.
   refused_corrections: List<Refusal> = [],
 }
 
@@ -324,7 +325,9 @@ fn audit_sale(seed: Int, buyers: Int, is_careless: Bool, edit record: Record) {
     } else {
       expect send(report, edit clerk) fails reason and reasons.has(reason)
       if reasons.all(other => other == reasons[0]) { record.refusals.push(reasons[0]) }
-      if report is :correct_weight(_, _) { record.refused_corrections.extend(reasons) }
+      if report is :correct_weight(pen, pounds) {
+        record.refused_corrections.extend(faults.of_new_weight(pen, pounds, audit))
+      }
     }
 
     audit.compare(clerk)
@@ -384,5 +387,5 @@ test "careless sales reach the highest price, and each refusal as a report's onl
   expect record.notices.any(notice => notice is :sold(sale) and sale.price == highest_price)
   printed = record.refusals.map(refusal => "{refusal}")
   kinds = Set.of(printed.map(text => text.cut('(').0))
-  expect kinds.size == 26  // That's every case of Refusal.
+  expect kinds.size == 27  // That's every case of Refusal.
 }
