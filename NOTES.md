@@ -1,9 +1,7 @@
 # Notes
 
 ## Open questions
-Each has the answer that the library gives today.
-
-- **Should a true weight be recorded even when its buyer can't pay for it?** No. The ticket on corrections lists no refusal for credit, but rules 10 and 11 outrank it. So a heavier weight is refused if it would take the buyer past their limit, or leave them unable to take a pen at a bid of their own. The old weight stays on the bill until the office raises the limit and sends the correction again. The alternative is to give up those two rules for corrections.
+None.
 
 ## Rules that must always hold
 1. My bid is taken at the price that I offered, for the pens that I offered it on, or not at all.
@@ -68,5 +66,6 @@ Each has the answer that the library gives today.
 - A pen that's sold now, and by weight, can be given a new weight from 1 to 10,000,000 pounds, any number of times. Only its weight and cost change, and it keeps its place in the purchases and the bill.
 - The answer gives the purchase as it was and as it is now, even if the cost rounds to the same. Giving the weight that it already has is accepted, and reports nothing.
 - The ring needn't be empty. If the buyer can pay the new cost, but then couldn't take a pen at the clerk's leading bid for them, the correction is accepted and that bid is called off. Bidding on the same pens starts afresh in a new round, at the old round's opening price and latest increment, so nobody's earlier bid stands. The answer gives the correction, and then what a reopening would. No other correction ends a round or a turn.
-- A correction that adds more to the cost than the buyer's credit left is refused, and the refusal gives that credit. As with a lower limit, so is one that would leave the leader, or a winner who has yet to choose, unable to take any pen at a bid of their own.
+- A correction that adds more to the cost than the buyer's credit left is refused. As with a lower limit, so is one that would leave the leader, or a winner who has yet to choose, unable to take any pen at a bid of their own. The old weight stays on the bill until the office raises the limit and sends the correction again.
+- Both refusals give the lowest credit limit under which the correction would be accepted as things stand. That's what the buyer would owe, plus the cheapest pen in the ring at a bid of their own. It leaves out the clerk's bid for them, which would be called off. If no limit would do, the first refusal gives the credit left, and the second says that a bid stands.
 - When a lighter weight gives an absentee credit back, the clerk bids at once if it now can. Those bids come after the correction in the answer.

@@ -48,7 +48,7 @@ dist/c/bidclerk.h documents each function. Their names begin with `bidclerk_Cler
 - Free a bill with `bidclerk_drop_Bill`.
 - Money is in cents. To open a lot by weight, set `pounds` on each of its pens. Every price for it is then for a hundred pounds. Otherwise leave `pounds` zeroed, and prices are for one head.
 - **Give each price in an order its `unit`,** `bidclerk_Unit_per_head` or `bidclerk_Unit_per_hundredweight`. While its pen is being sold the other way, the order counts as not naming that pen. A price whose `unit` is left zeroed is bid whichever way the pen is sold. So 210,000 that was meant for one head may be bid for every hundred pounds, and three head that weigh 3,600 pounds could then cost 7,560,000 and not 630,000.
-- A correction's `corrected` notice has the purchase `before` and `after`. Bids may follow it, if an absentee got credit back. If they can no longer pay for the clerk's leading bid, `canceled` and `opened` follow it, and **bidding starts afresh in a new round.** A heavier weight is refused if the buyer's credit won't cover it, or would no longer cover a bid of their own. Raise their limit, and report it again.
+- A correction's `corrected` notice has the purchase `before` and `after`. Bids may follow it, if an absentee got credit back. If they can no longer pay for the clerk's leading bid, `canceled` and `opened` follow it, and **bidding starts afresh in a new round.** A heavier weight is refused if the buyer's credit won't cover it, or would no longer cover a bid of their own. The refusal, `needs_limit`, gives the lowest credit limit that would do. Raise their limit, and report it again. If even `max_price` wouldn't do, the refusal is `over_credit` or `bid_stands`.
 - A *round* is one run of bidding up to a hammer, and gets a new number each time that bidding opens. **Report a bid with the round and the price that the bidder saw,** since that's how the clerk knows that it's late.
 - The clerk saves nothing and reads no clock. To survive a crash, log your reports, and replay them into a new clerk of the same version. Leave out a last one that was cut short, since part of a number is still a number, and a price that has lost its unit is still a price.
 
@@ -93,6 +93,7 @@ An absentee's *bidding limit* is the highest price at which one pen in the ring 
 **Corrections**
 - A corrected pen has the new weight, and costs just what it would have if it had been sold at that weight. Nothing else about its purchase changes, nor its place in the list, nor any other purchase.
 - A correction is accepted just when the pen is sold now, by weight, the weight is in range, and the buyer can pay the new cost and still honor any bid that they made themselves. So a lighter weight that's in range is never refused.
+- If a correction is refused and some credit limit would have it accepted, the refusal gives the lowest such limit. If the next two reports are that limit and the same correction, both are accepted.
 - Any correction can be undone by the very next report, which puts the purchases back as they were. Later on, the buyer may have spent the credit, or bid with it themselves.
 - Its first notice has the purchase as it was and as it is now. Giving the weight that a pen already has changes nothing, and has no notices.
 - It ends a round just when the buyer could no longer honor the clerk's leading bid. Its next notices then cancel that bid and open a new round, for the same pens, with the same opening price and increment. It never ends a turn, or changes an order or a credit limit.
@@ -108,7 +109,7 @@ An absentee's *bidding limit* is the highest price at which one pen in the ring 
 
 ## What's only tested
 - That the notices match what happened, and come in that order.
-- Which reason a refusal gives, its words, and its figure, such as the credit left.
+- A refusal's words. Apart from the limit that a correction needs, also which reason it gives, and its figure, such as the credit left.
 - That an absentee takes pens in the order that they listed them.
 - That any last bid that the clerk makes for a losing absentee is one increment behind.
 - That pens keep their lot's number when bidding reopens.

@@ -336,16 +336,7 @@ export fn Clerk.leave_order(edit self, order: Order) -> List<Notice> fails Refus
 
   @book.retain((other, _) => other != buyer)
   @book[buyer] = instructions
-  notices = @bid_for_absentees()
-
-  // These are Clerk's own claims, which are much quicker to prove one at a time.
-  prove @is_caught_up()
-  prove @has_bid_by_rank(old @ring?.leader)
-  prove if @ring is some(round) and round.leader?.source == :absentee {
-    round.leader == old @ring?.leader or absentee.is_forced_up(@book, round, @ledger)
-  }
-
-  notices
+  @bid_for_absentees()
 }
 
 // Stops bidding and buying for a buyer. It's refused while the clerk's bid for them is leading.
@@ -379,7 +370,7 @@ export fn Clerk.set_credit_limit(edit self, buyer: Int, limit: Int?) -> List<Not
 
   checked: Amount? = if limit is some(cents) { Amount.of(cents) else fail :bad_limit } else { none }
   credit = @ledger.credit_under(checked, buyer) else fail :below_owed(@ledger.owed_by(buyer))
-  if not @backs_bid(buyer, credit) { fail :bid_stands }
+  if credit < @credit_for_bid(buyer) { fail :bid_stands }
   @ledger.set_limit(buyer, checked)
   @bid_for_absentees()
 }
@@ -720,9 +711,10 @@ export fn Clerk.reopen(edit self, round: Int, ask: Int, increment: Int) -> List<
 // ring needn't be empty. If the pen has that weight already, there are no notices.
 //
 // The buyer's credit has to cover the new cost, and also a pen at a bid of their own if they lead,
-// or have won and not yet chosen. If it no longer covers the clerk's leading bid for them, that's
-// called off, and bidding on the same pens starts afresh in a new round. If an absentee gets credit
-// back, the clerk bids at once if it now can.
+// or have won and not yet chosen. Otherwise the refusal gives the lowest limit that would do, if
+// any would. If their credit no longer covers the clerk's leading bid for them, that's called off,
+// and bidding on the same pens starts afresh in a new round. If an absentee gets credit back, the
+// clerk bids at once if it now can.
 export fn Clerk.correct_weight(edit self, pen: Int, pounds: Int) -> List<Notice> fails Refusal {
   // That pen has the new weight, and costs what a sale at that weight does. Nothing else about it
   // changes, and nor does any other purchase.
@@ -820,26 +812,49 @@ export fn Clerk.correct_weight(edit self, pen: Int, pounds: Int) -> List<Notice>
   if before.pounds == weight { return [] }
 
   new_cost = cost.of(Pen { number: pen, head: before.head, pounds }, before.price)
-  credit = @ledger.credit_left(before.buyer)
-  left = i128(credit) + before.cost - new_cost
-  if left < 0 { fail :over_credit(credit) }
-  is_bid_backed = @backs_bid(before.buyer, Amount(left))
-  if not is_bid_backed and @ring?.absentee_bid_by(before.buyer) is none { fail :bid_stands }
-
-  called_off = if is_bid_backed { none } else { @ring.take() }
+  left = @credit_after(before.buyer, new_cost - before.cost)
+  called_off = if left < @credit_for_bid(before.buyer) { @ring.take() } else { none }
   @ledger.reweigh(at, weight, Amount(new_cost))
   corrected: Notice = :corrected(Correction { before, after: @ledger.purchases[at] })
+  prove @ledger.credit(before.buyer) == left
+  prove every other: Int { @ledger.total_head(other) == (old @ledger).total_head(other) }
+  prove every other: Int {
+    other == before.buyer or @ledger.credit(other) == (old @ledger).credit(other)
+  }
+
+  prove @can_keep_bid(before.buyer, left)
   round = called_off else return [corrected] + @bid_for_absentees()
   [corrected] + round.cancellation() + @start_round(round.lot, round.opening, round.increment)
 }
 
-// Says whether this much credit would let a buyer take a pen at any bid that binds them.
-fn Clerk.backs_bid(self, buyer: Int, credit: Amount) -> Bool {
-  claim result == @can_keep_bid(buyer, credit)
+// Returns the credit that a buyer would have left if they owed this much more. It's refused unless
+// that still backs any bid of their own. The clerk's bid for them can be called off instead.
+fn Clerk.credit_after(self, buyer: Int, added: i128) -> Amount fails Refusal {
+  proved require added >= -@ledger.total_cost(buyer)
+  claim if succeeds {
+    result == @ledger.credit(buyer) - added
+      and (@can_keep_bid(buyer, result) or @standing_price(buyer) is not none)
+  }
 
-  current = @ring else return true
-  bid = current.binding_bid() else return true
-  if bid.buyer != buyer { return true }
+  credit = @ledger.credit_left(buyer)
+  held = if @ring?.absentee_bid_by(buyer) is none { @credit_for_bid(buyer) } else { 0 }
+  if added <= credit - held { return Amount(credit - added) }
+
+  owed = @ledger.owed_by(buyer)
+  if added <= terms.max_price - owed - held { fail :needs_limit(Int(added + owed + held)) }
+  fail if added > credit { :over_credit(credit) } else { :bid_stands }
+}
+
+// Returns the least credit that lets a buyer take a pen at a bid that binds them, or 0 if none
+// does.
+fn Clerk.credit_for_bid(self, buyer: Int) -> Amount {
+  claim every credit: Int {
+    credit < 0 or @can_keep_bid(buyer, credit) == (credit >= result)
+  }
+
+  current = @ring else return 0
+  bid = current.binding_bid() else return 0
+  if bid.buyer != buyer { return 0 }
   pens = if bid.source is :absentee {
     instructions = @book.get(buyer) else panic("an order stays while its bid leads")
     instructions.allowed(buyer, bid.price, current.lot.pens, @ledger)
@@ -847,7 +862,7 @@ fn Clerk.backs_bid(self, buyer: Int, credit: Amount) -> Bool {
     current.lot.pens
   }
 
-  cost.pays_for_one(credit, pens, bid.price)
+  cost.of_cheapest(pens, bid.price) else panic("a leader can pay for a pen")
 }
 
 // Returns the lot that a disputed round's pens go back to, with the pens that it has in the ring.
@@ -876,6 +891,11 @@ fn Clerk.start_round(edit self, lot: Lot, opening: Price, increment: Price) -> L
 }
 
 fn Clerk.bid_for_absentees(edit self) -> List<Notice> {
+  claim @is_caught_up() and @has_bid_by_rank(old @ring?.leader)
+  claim if @ring is some(round) {
+    round.leader == old @ring?.leader or absentee.is_forced_up(@book, round, @ledger)
+  }
+
   edit current = @ring else return []
   if current.offer is none { absentee.bid(@book, edit current, @ledger) } else { [] }
 }

@@ -46,6 +46,17 @@ pub fn pays_for_one(credit: Amount, pens: [Pen], price: Price) -> Bool {
   pens.any(pen => of(pen, price) <= credit)
 }
 
+// Returns the lowest of these pens' costs at a price, or none if no credit would pay for one.
+pub fn of_cheapest(pens: [Pen], price: Price) -> Amount? {
+  proved require every pen in pens { pen.is_valid() }
+  claim if result is some(lowest) {
+    (any pen in pens { exact(pen, price) == lowest })
+      and every pen in pens { exact(pen, price) >= lowest }
+  }
+
+  Amount.of(try pens.map(pen => of(pen, price)).min())
+}
+
 // Returns the highest price at which some credit pays for a pen, or 0 if there's none.
 pub fn highest_price(pen: Pen, credit: Amount) -> Amount {
   proved require pen.is_valid()

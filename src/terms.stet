@@ -152,7 +152,8 @@ pub type Refusal =
   | bad_weight(Int)
   // The pen with this number has no weight, and another in its lot has.
   | no_weight(Int)
-  // The buyer can't pay for the bid, the choice or the added weight, and has this much credit left.
+  // The buyer can't pay for the bid or the choice, or under any limit for the added weight, and has
+  // this much credit left.
   | over_credit(Int)
   // A credit limit is below 0 or above max_price.
   | bad_limit

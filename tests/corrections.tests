@@ -104,7 +104,7 @@ test "a correction is for a pen that was sold by weight, and from 1 to 10,000,00
 
 test "a heavier weight can't take a buyer past their limit, until the office raises it" {
   var clerk = seven_bought(limit: 5_100_000)
-  expect clerk.correct_weight(11, 20_401) fails :over_credit(100_000)
+  expect clerk.correct_weight(11, 20_401) fails :needs_limit(5_100_250)
   _ = clerk.correct_weight(11, 20_400)
   expect clerk.bill(7).credit == Credit { limit: 5_100_000, left: 0 }
   expect clerk.correct_weight(11, 20_400).is_empty()
@@ -127,7 +127,7 @@ test "a heavier weight has to leave a pen for the leader, or a winner who has ye
   _ = clerk.open(weighed_lot(2, [20_000, 30_000]), 25_000, 100)
   _ = clerk.bid(2, 7, :online, 25_000)
   if each(false, true) { _ = clerk.hammer(2, 25_000) }
-  expect clerk.correct_weight(11, 20_401) fails :bid_stands
+  expect clerk.correct_weight(11, 20_401) fails :needs_limit(10_100_250)
   expect clerk.correct_weight(11, 20_400) is [:corrected(_)]
 }
 

@@ -25,7 +25,7 @@ correct 11 0
   refused: pen 11's weight is out of range
   > round 2: ask 26000, pens 12
 correct 11 40001
-  refused: that buyer has only 4900000 of credit left
+  refused: that buyer needs a credit limit of 10000250
   > round 2: ask 26000, pens 12
 # A lighter weight gives the absentee the credit for pen 12, and a heavier one calls that bid off.
 correct 11 19200
