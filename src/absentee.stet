@@ -209,14 +209,16 @@ pub fn Instructions.ceiling(self, buyer: Int, pens: [Pen], ledger: Ledger) -> Pr
     @covers(buyer, price, pens, ledger) == (price <= (result else 0))
   }
 
-  wanted = pens.filter(pen => @price_for(pen) is not none)
-  if wanted.is_empty() { return none }
+  // Most orders name none of the pens in the ring, and this spares them the ledger.
+  if not pens.any(pen => @max_prices.has(pen.number)) { return none }
 
   room = @allowance(buyer, ledger)
   credit = ledger.credit_left(buyer)
-  prices = wanted
-    .filter(pen => pen.head <= room)
-    .map(pen => min(@max_prices[pen.number].cents, cost.highest_price(pen, credit)))
+  prices = pens.filter(pen => pen.head <= room).map(pen => {
+    max_price = @price_for(pen) else return 0
+    min(Int(max_price), cost.highest_price(pen, credit))
+  })
+
   Price.of(try prices.max())
 }
 
