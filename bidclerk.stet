@@ -816,13 +816,10 @@ export fn Clerk.correct_weight(edit self, pen: Int, pounds: Int) -> List<Notice>
   called_off = if left < @credit_for_bid(before.buyer) { @ring.take() } else { none }
   @ledger.reweigh(at, weight, Amount(new_cost))
   corrected: Notice = :corrected(Correction { before, after: @ledger.purchases[at] })
-  prove @ledger.credit(before.buyer) == left
-  prove every other: Int { @ledger.total_head(other) == (old @ledger).total_head(other) }
-  prove every other: Int {
-    other == before.buyer or @ledger.credit(other) == (old @ledger).credit(other)
-  }
 
-  prove @can_keep_bid(before.buyer, left)
+  // The buyer can pay for any bid of theirs that's still in the ring.
+  prove @ledger.credit(before.buyer) == left and @can_keep_bid(before.buyer, left)
+
   round = called_off else return [corrected] + @bid_for_absentees()
   [corrected] + round.cancellation() + @start_round(round.lot, round.opening, round.increment)
 }

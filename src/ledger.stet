@@ -123,6 +123,13 @@ pub fn Ledger.reweigh(edit self, at: Size, pounds: Pounds, new_cost: Amount) {
   proved require new_cost == cost.exact(Pen { ..before.as_pen(), pounds }, before.price)
   proved require new_cost - before.cost <= @credit(before.buyer)
 
+  // It changes that buyer's credit, and nobody's head count.
+  claim every buyer: Int {
+    added = if buyer == before.buyer { new_cost - before.cost } else { 0 }
+    @credit(buyer) == (old self).credit(buyer) - added
+      and @total_head(buyer) == (old self).total_head(buyer)
+  }
+
   edit purchase = @purchases[at]
   edit totals = @totals.get_or_insert(purchase.buyer, Totals {})
   totals.cost += new_cost - purchase.cost

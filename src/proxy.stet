@@ -21,7 +21,12 @@ pub fn bid_for(bidders: [Bidder], edit round: Round) -> List<Notice> {
   claim round.leader == old round.leader
     or round.leader is some(bid) and is_authorized(bid, bidders)
 
+  // The bids are whole increments from the ask, and so is the next ask.
   claim round.is_in_step_with((old round).ask())
+  claim if round.leader is some(bid) and round.leader != old round.leader {
+    above = bid.price - (old round).ask()
+    above == 0 or above == round.increment or above >= 2 * round.increment
+  }
 
   // Nobody is left behind who would pay the next price.
   claim every bidder in bidders {
