@@ -48,21 +48,22 @@ dist/c/bidclerk.h documents each function. Their names begin with `bidclerk_Cler
 - Free a bill with `bidclerk_drop_Bill`.
 - Money is in cents. To open a lot by weight, set `pounds` on each of its pens. Every price for it is then for a hundred pounds. Otherwise leave `pounds` zeroed, and prices are for one head.
 - **Give each price in an order its `unit`,** `bidclerk_Unit_per_head` or `bidclerk_Unit_per_hundredweight`. While its pen is being sold the other way, the order counts as not naming that pen. A price whose `unit` is left zeroed is bid whichever way the pen is sold. So 210,000 that was meant for one head may be bid for every hundred pounds, and three head that weigh 3,600 pounds could then cost 7,560,000 and not 630,000.
-- A correction's `corrected` notice has the purchase `before` and `after`. Bids may follow it, if an absentee got credit back. If they can no longer pay for the clerk's leading bid, `canceled` and `opened` follow it, and **bidding starts afresh in a new round.** A heavier weight is refused if the buyer's credit won't cover it, or would no longer cover a bid of their own. The refusal, `needs_limit`, gives the lowest credit limit that would do. Raise their limit, and report it again. If even `max_price` wouldn't do, the refusal is `over_credit` or `bid_stands`.
+- A correction's `corrected` notice has the purchase `before` and `after`. Bids may follow it, if an absentee got credit back. If they can no longer pay for the clerk's leading bid, `canceled` and `opened` follow it, and **bidding starts afresh in a new round.**
+- A heavier weight is refused if the buyer's credit won't cover it, or would no longer cover a bid of their own. The refusal, `needs_limit`, gives the lowest credit limit that would do. Raise their limit, and report it again. For an absentee, do that between lots if you can, since the clerk may bid with the new credit at once, and the correction would then start the round again for everybody. If even `max_price` wouldn't do, the refusal is `over_credit` or `bid_stands`.
 - A *round* is one run of bidding up to a hammer, and gets a new number each time that bidding opens. **Report a bid with the round and the price that the bidder saw,** since that's how the clerk knows that it's late.
 - The clerk saves nothing and reads no clock. To survive a crash, log your reports, and replay them into a new clerk of the same version. Leave out a last one that was cut short, since part of a number is still a number, and a price that has lost its unit is still a price.
 
 In a sale of 2,000 pens, with 200 absentees who name 50 pens each, a report takes about 3 µs. With 5,000 pens, and 500 absentees who each name them all, it takes about 60 µs.
 
 ## What's proved
-These hold for any reports in any order, unless the process aborts (see the last section). The proofs are about the clerk's state, as `prompt`, `pens_in_ring`, `allowance`, `purchases` and `bill` return it. The notices are only tested, except that an accepted bid's first notice is that bid, and for what's said of a correction's below.
+These hold for any reports in any order, unless the process aborts (see the last section). The proofs are about the clerk's state, as `prompt`, `pens_in_ring`, `allowance`, `purchases` and `bill` return it. The notices are only tested, unless a line below says what they are. An accepted bid's first notice is also proved to be that bid.
 
 **Bids**
 - The ask is the opening price until somebody bids. After a bid, it's the lowest higher price that's a whole number of increments from the ask that the bid met. Naming an increment makes it the leading bid plus that increment. The opening price and the increment are the last that the auctioneer named.
 - A ringside or online bid is accepted just when it's for the round being bid on, meets the ask, is at most `max_price`, isn't from the leader, and is at a price at which the buyer can pay for a pen in the ring. It's taken at the price offered, and no other report raises it.
 - Bidding part of an increment over the ask never shuts out an absentee who'd pay a whole one.
 - A round's pens don't change before its hammer, and its number isn't used again, so a late bid can't land on other cattle.
-- Nobody's leading bid is followed by another of their own, whether they or the clerk made it.
+- Within a round, nobody's leading bid is followed by another of their own, whether they or the clerk made it.
 
 **Absentees**
 
@@ -94,7 +95,7 @@ An absentee's *bidding limit* is the highest price at which one pen in the ring 
 - A corrected pen has the new weight, and costs just what it would have if it had been sold at that weight. Nothing else about its purchase changes, nor its place in the list, nor any other purchase.
 - A correction is accepted just when the pen is sold now, by weight, the weight is in range, and the buyer can pay the new cost and still honor any bid that they made themselves. So a lighter weight that's in range is never refused.
 - If a correction is refused and some credit limit would have it accepted, the refusal gives the lowest such limit. If the next two reports are that limit and the same correction, both are accepted.
-- Any correction can be undone by the very next report, which puts the purchases back as they were. Later on, the buyer may have spent the credit, or bid with it themselves.
+- Any correction can be undone by the very next report, which puts the purchases back as they were, though it doesn't bring back a round that was ended. Later on, the buyer may have spent the credit, or bid with it themselves.
 - Its first notice has the purchase as it was and as it is now. Giving the weight that a pen already has changes nothing, and has no notices.
 - It ends a round just when the buyer could no longer honor the clerk's leading bid. Its next notices then cancel that bid and open a new round, for the same pens, with the same opening price and increment. It never ends a turn, or changes an order or a credit limit.
 

@@ -249,3 +249,13 @@ test "a weight that no limit would cover is refused for the credit, or for the b
   expect clerk.correct_weight(11, 20_400) fails :needs_limit(max_price)
   expect clerk.correct_weight(11, 20_401) fails :over_credit(99_999)
 }
+
+test "the limit that a weight needs is enough, even if the clerk bids with it first" {
+  var clerk = clerk_bought(limit: 5_000_000)
+  _ = clerk.open(pen_12(), 24_000, 100)
+  _ = clerk.bid(2, 8, :online, 24_000)
+  expect clerk.correct_weight(11, 40_000) fails :needs_limit(10_000_000)
+  expect clerk.set_credit_limit(1, 10_000_000) is [:accepted(_), :outbid(_)]
+  expect clerk.correct_weight(11, 40_000) is [:corrected(_), :canceled(_), :opened(3)]
+  expect asking(clerk) == 24_000 and leader(clerk) is none
+}
