@@ -6,66 +6,44 @@ None.
 ## Rules that must always hold
 1. My bid is taken at the price that I offered, for the pens that I offered it on, or not at all.
 2. Nobody, not even the clerk, raises my bid while I'm in the lead. Nor does the clerk give me the lead above the ask, unless somebody would have answered the ask.
-3. The clerk never bids or buys for me above my price.
+3. The clerk never bids or buys for me above my price, or in a unit other than the one that I gave.
 4. The clerk never buys me more head than I asked for in all.
 5. When a sale is reopened, I get back exactly the credit and head count that it used, and no other sale changes.
 6. No pen is sold twice.
 7. The winner chooses first, the runner-up is offered the rest at the same price, and only then does bidding reopen.
-8. My order stays as I left it, until I change or withdraw it.
+8. My order stays as I left it, until I change or withdraw it. Sending it again changes nothing.
 9. What I've bought stays mine, unless that sale is reopened.
-10. What I owe is exactly the cost of my pens, and is never above my credit limit.
-11. Whoever holds the leading bid can pay for a pen at that price, so the hammer always sells one.
-12. A corrected pen costs just what it would have if it had been sold at that weight.
-13. Correcting one pen changes no other purchase.
-14. The clerk never bids or buys for me in a unit other than the one that I gave.
-15. No correction leaves me owing more than my limit, or leading with a bid that I can't pay for.
-16. Sending my order again changes nothing.
+10. What I owe is exactly the cost of my pens, and is never above my credit limit, even after a correction.
+11. Whoever holds the leading bid can pay for a pen at that price, even after a correction, so the hammer always sells one.
+12. A corrected pen costs just what it would have if it had been sold at that weight, and no other purchase changes.
 
 ## Other rules
+These are the ones that neither SPEC.md nor README.md gives.
+
 **Bids and turns**
 - When a hand and an online bid name the same price, the one that's reported first wins. If the auctioneer disagrees, that's a dispute.
-- A bid above the ask is accepted at its own price, even if that's between increments. The next ask is the lowest price above it that's a whole number of increments from the ask that it met, and the clerk bids from there.
-- Whenever the auctioneer names an increment, even the same one again, the ask is the leading bid plus that increment.
-- The runner-up is whoever held the lead just before the winner. A bid that was refused doesn't count.
-- The winner has to take at least one pen, and pens are never split. If there's only one, the hammer sells it.
-- The runner-up pays the winner's price for any of the remaining pens, and may decline.
-- After the choices, bidding reopens for the rest at the last round's opening price, with the latest increment.
+- The runner-up is whoever held the lead just before the winner, so a bid that was refused doesn't count. They may take any of the remaining pens, or decline.
+- Pens are never split. If there's only one in the ring, the hammer sells it.
 - A lot can be passed only before the hammer. After it, reopen the round first.
 - A report with several faults is refused for just one of them.
 
 **Absentees**
-- A buyer has one order. One that's the same as their standing order is accepted, reports nothing and keeps its age. That means the same head count, pens, prices and units, listed in the same order. Any other replaces it, and counts as the newest.
-- Each price in an order may say that it's per head, or per hundred pounds. While its pen is being sold the other way, the order counts as not naming that pen. A price that says neither is for whichever way its pen is sold.
-- An absentee's limit in a round is the highest price at which a single pen in the ring is within their price, head count and credit all at once. The clerk bids no higher, and ranks them by it.
-- The clerk bids for an absentee at once, at the ask. Between absentees it skips to the end: the higher limit wins, one increment past the other if it can afford that, and the older order wins a tie. The loser gets a last bid one increment behind, unless they led already or there's room for only one bid. So if Ann leads at 200 with a limit of 300, and Bob leaves an order for 400, the one bid announced is Bob's 305. Among three or more, it bids only for the first two, so the older order wins a tie for runner-up too.
-- A leader's bid is never raised to keep a rival out. So if a leading absentee can afford only the ask, another who can afford it gets it at that price, whatever their limit.
-- An absentee who wins, or is runner-up, takes every pen that's within their price, still fits and that they can still pay for, in the order that they listed them. A pen that's skipped doesn't end the list. If the bid was their own and not the clerk's, they choose for themselves.
-- An absentee may also bid in person or online. Their order limits only what the clerk does for them, but all that they buy counts toward its head count, so their own bids can take them past it. If the clerk bids for them last, it also chooses for them.
-- While the clerk's bid for an absentee leads, their order can't be withdrawn. A changed one has to leave a pen that it allows at that bid, and that they can pay for.
+- The clerk bids for an absentee at once, at the ask. Between absentees it skips to the end, and bids only for the first two in rank. The first wins, one increment past the second if they can afford that. The second gets a last bid one increment behind, unless they led already or there's room for only one bid. So if Ann leads at 200 and would pay 300, the increment is 5, and Bob leaves an order for 400, the one bid announced is Bob's 305.
+- An absentee may also bid in person or online. All that they buy counts toward their order's head count, so their own bids can take them past it. If their last bid was their own, they choose for themselves, and if it was the clerk's, it chooses for them.
+- While the clerk's bid for an absentee leads, their order can't be withdrawn.
 
 **Disputes**
-- A dispute undoes a whole round, including the runner-up's purchases. It can also restart a round before the hammer. The disputed bid doesn't stand, and bidding starts afresh at a price that the auctioneer names.
-- An earlier round can be reopened when the ring is empty, or is taking bids for the rest of the same lot. Those bids are then called off, and the pens are offered together. A lot is known only by its number, which may be used again, so don't give one number to unrelated cattle.
+- A dispute undoes a whole round, including the runner-up's purchases. The disputed bid doesn't stand, and bidding starts afresh at a price that the auctioneer names.
+- If an earlier round is reopened while the rest of its lot is taking bids, those bids are called off, and the pens are offered together.
 - A dispute that would mix pens sold by weight and by the head is refused, as the ring is busy.
+- A reversal gives the pen's latest weight, and its cost at that weight.
 
-**Costs**
-- A lot is sold by weight if its pens have weights, in whole pounds from 1 to 10,000,000, and by the head if none has. One in which only some have is refused.
-- Every price for a lot that's sold by weight is in cents per hundred pounds.
-- A pen costs price × head, or price × pounds ÷ 100, rounded pen by pen to the nearest cent, with a half going up.
-- A pen keeps its latest weight whenever bidding reopens, and a reversal gives that weight and its cost.
+**Weights**
+- A weight is in whole pounds, from 1 to 10,000,000. A lot in which only some pens have one is refused.
+- A pen can be corrected any number of times. A new weight is reported even if the cost rounds to the same.
 
 **Credit**
-- A credit limit is from 0 to the largest price, and can be set, changed or removed during the sale. A buyer with none is held to the largest price. Removing a limit that isn't there is accepted, and changes nothing.
-- Credit left is the limit less the cost of all that the buyer has bought, however they bid. They may spend the last cent.
-- A ringside or online bid is refused if, at its price, the buyer can't pay for even one pen in the ring. A choice that costs more than the credit left is refused whole, and it's still their turn. Both refusals give the credit left.
+- A credit limit is from 0 to the largest price. Removing one that isn't there is accepted, and changes nothing.
+- A bid or a choice that the buyer can't pay for is refused with the credit that they have left. After such a choice, it's still their turn.
 - A ringside or online runner-up who can't pay is still offered the rest, since the office may raise their limit. The ring doesn't wait for an absent one: the clerk takes their turn at once, and skips the pens that they can't pay for.
-- A limit below what the buyer owes is refused. So is one that would leave the leader, or a winner who has yet to choose, unable to take any pen at their bid. Where the clerk made that bid, only pens that their order allows count.
-- When a limit is raised or removed, the clerk bids at once if it now can. The order keeps its age.
-
-**Corrections**
-- A pen that's sold now, and by weight, can be given a new weight from 1 to 10,000,000 pounds, any number of times. Only its weight and cost change, and it keeps its place in the purchases and the bill.
-- The answer gives the purchase as it was and as it is now, even if the cost rounds to the same. Giving the weight that it already has is accepted, and reports nothing.
-- The ring needn't be empty. If the buyer can pay the new cost, but then couldn't take a pen at the clerk's leading bid for them, the correction is accepted and that bid is called off. Bidding on the same pens starts afresh in a new round, at the old round's opening price and latest increment, so nobody's earlier bid stands. The answer gives the correction, and then what a reopening would. No other correction ends a round or a turn.
-- A correction that adds more to the cost than the buyer's credit left is refused. As with a lower limit, so is one that would leave the leader, or a winner who has yet to choose, unable to take any pen at a bid of their own. The old weight stays on the bill until the office raises the limit and sends the correction again.
-- Both refusals give the lowest credit limit under which the correction would be accepted as things stand. That's what the buyer would owe, plus the cheapest pen in the ring at a bid of their own. It leaves out the clerk's bid for them, which would be called off. If no limit would do, the first refusal gives the credit left, and the second says that a bid stands.
-- When a lighter weight gives an absentee credit back, the clerk bids at once if it now can. Those bids come after the correction in the answer.
+- The limit that a refused correction needs is what the buyer would owe, plus the cheapest pen in the ring at any bid of their own that they have to honor. It leaves out the clerk's bid for them, which would be called off. If no limit would do, the refusal gives the credit left when the new cost alone is too much, and otherwise says that a bid stands.
