@@ -1,7 +1,6 @@
 import /bidclerk { Clerk }
-import /src/terms { Lot, Pen }
 import ./helpers {
-  ann, asking, bid_of, bob, cy, leader, lot_of, order_of, pen_numbers, sales, selling,
+  ann, asking, bid_of, bob, cy, leader, lot_of, order_of, pen_numbers, sales, selling, weighed_lot,
 }
 
 test "the clerk answers each bid until the absentee's price is passed" {
@@ -101,10 +100,9 @@ test "an order that comes after the hammer waits for the next round" {
 
 test "what a buyer takes in person counts toward their order, however much it is" {
   // They're sold by weight, since nobody could pay for so many by the head.
-  pens =
-    lot_of(1, [Int.max_value(), Int.max_value(), 1]).pens.map(pen => Pen { ..pen, pounds: 500 })
-  var clerk = Clerk()
-  _ = clerk.open(Lot { number: 1, pens }, 200, 5)
+  var clerk = Clerk(), lot = weighed_lot(1, [500, 500, 500], head: Int.max_value())
+  lot.pens[2].head = 1
+  _ = clerk.open(lot, 200, 5)
   _ = clerk.leave_order(order_of(ann, 50, [(13, 200)]))
   _ = clerk.bid(1, cy, :ringside, 205)
   _ = clerk.bid(1, ann, :ringside, 400)

@@ -1,6 +1,6 @@
 import /bidclerk { Clerk }
-import /src/terms { Bill, Credit, Lot, Pen }
-import ./helpers { order_of, weighed_lot }
+import /src/terms { Bill, Credit }
+import ./helpers { lot_of, order_of, weighed_lot }
 
 test "a bill lists a buyer's pens in the order bought, however they were priced" {
   var clerk = Clerk()
@@ -8,7 +8,7 @@ test "a bill lists a buyer's pens in the order bought, however they were priced"
   _ = clerk.bid(1, 7, :ringside, 28_725)
   _ = clerk.hammer(1, 28_725)
   _ = clerk.choose(1, 7, [11, 12])
-  _ = clerk.open(Lot { number: 2, pens: [Pen { number: 13, head: 3 }] }, 210_000, 100)
+  _ = clerk.open(lot_of(2, [3], first_pen: 13), 210_000, 100)
   _ = clerk.bid(2, 7, :online, 210_000)
   _ = clerk.hammer(2, 210_000)
 

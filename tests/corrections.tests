@@ -1,6 +1,6 @@
 import /bidclerk { Clerk }
-import /src/terms { Correction, Credit, Lot, Pen, Purchase, max_price }
-import ./helpers { asking, bid_of, costs, leader, order_of, sales, weighed_lot }
+import /src/terms { Correction, Credit, Purchase, max_price }
+import ./helpers { asking, bid_of, costs, leader, lot_of, order_of, sales, weighed_lot }
 
 // Buyer 7 has bought pen 11, of 20,000 pounds, in round 1.
 fn seven_bought(price: Int = 25_000, limit: Int? = none) -> Clerk {
@@ -10,10 +10,6 @@ fn seven_bought(price: Int = 25_000, limit: Int? = none) -> Clerk {
   _ = clerk.bid(1, 7, :ringside, price)
   _ = clerk.hammer(1, price)
   clerk
-}
-
-fn pen_12() -> Lot {
-  Lot { number: 2, pens: [Pen { number: 12, head: 40, pounds: 20_000 }] }
 }
 
 test "a correction changes one pen's weight and cost, and gives the purchase before and after" {
@@ -48,7 +44,7 @@ test "a new weight is reported even if the cost rounds to the same" {
 
 test "a correction doesn't end the round in the ring" {
   var clerk = seven_bought()
-  _ = clerk.open(pen_12(), 26_000, 100)
+  _ = clerk.open(weighed_lot(2, [20_000], first_pen: 12), 26_000, 100)
   _ = clerk.bid(2, 8, :online, 26_000)
   expect clerk.correct_weight(11, 20_500) is [:corrected(change)] and change.after.cost == 5_125_000
   expect asking(clerk) == 26_100 and leader(clerk) == bid_of(8, :online, 26_000, 2)
@@ -89,7 +85,7 @@ test "a corrected pen is reversed, and sold again, at its latest weight" {
 
 test "a correction is for a pen that was sold by weight, and from 1 to 10,000,000 pounds" {
   var clerk = seven_bought()
-  _ = clerk.open(Lot { number: 2, pens: [Pen { number: 13, head: 3 }] }, 210_000, 100)
+  _ = clerk.open(lot_of(2, [3], first_pen: 13), 210_000, 100)
   _ = clerk.bid(2, 7, :ringside, 210_000)
   _ = clerk.hammer(2, 210_000)
   expect clerk.correct_weight(13, 20_000) fails :sold_by_head(13)
@@ -156,7 +152,7 @@ test "the clerk's bid is called off unless a heavier weight leaves it a pen that
 test "the clerk bids at once for an absentee whom a lighter weight gives the credit" {
   var clerk = seven_bought(limit: 10_000_000)
   _ = clerk.leave_order(order_of(7, 100, [(12, 30_000)]))
-  _ = clerk.open(pen_12(), 26_000, 100)
+  _ = clerk.open(weighed_lot(2, [20_000], first_pen: 12), 26_000, 100)
   _ = clerk.bid(2, 8, :online, 26_000)
   expect clerk.correct_weight(11, 19_121) is [:corrected(_)]
   expect clerk.correct_weight(11, 19_120) is [:corrected(_), :accepted(bid), :outbid(beaten)]
@@ -177,20 +173,21 @@ fn clerk_bought(limit: Int) -> Clerk {
 test "a mistyped weight can be put right, which calls off the bid that it let the clerk make" {
   var clerk = clerk_bought(limit: 6_000_000)
   bid = bid_of(1, :absentee, 25_000, 2)
-  expect clerk.open(pen_12(), 25_000, 100) == [:opened(2)]
+  lot = weighed_lot(2, [20_000], first_pen: 12)
+  expect clerk.open(lot, 25_000, 100) == [:opened(2)]
   expect clerk.correct_weight(11, 2_100) is [:corrected(_), :accepted(placed)] and placed == bid
   expect clerk.correct_weight(11, 4_000) is [:corrected(_)] and leader(clerk) == bid
 
   expect clerk.correct_weight(11, 21_000) is [:corrected(change), :canceled(off), :opened(3)]
     and (change.before.pounds, change.after.pounds, off) == (4_000, 21_000, bid)
-  expect asking(clerk) == 25_000 and leader(clerk) is none and clerk.pens_in_ring() == pen_12().pens
+  expect asking(clerk) == 25_000 and leader(clerk) is none and clerk.pens_in_ring() == lot.pens
   expect clerk.bill(1).owed == 5_250_000 and clerk.bill(1).credit?.left == 750_000
   expect clerk.bid(2, 8, :online, 25_100) fails :wrong_round
 }
 
 test "after a correction calls off its bid, the clerk bids afresh if the buyer can pay for that" {
   var clerk = clerk_bought(limit: 10_000_000)
-  _ = clerk.open(pen_12(), 24_000, 100)
+  _ = clerk.open(weighed_lot(2, [20_000], first_pen: 12), 24_000, 100)
   _ = clerk.bid(2, 8, :ringside, 24_900)
   notices = clerk.correct_weight(11, 20_400)
   expect notices[0] is :corrected(change) and change.after.cost == 5_100_000
@@ -204,7 +201,7 @@ test "after a correction calls off its bid, the clerk bids afresh if the buyer c
 
 test "bidding starts afresh at the last opening price and increment that the auctioneer named" {
   var clerk = clerk_bought(limit: 10_000_000)
-  _ = clerk.open(pen_12(), 26_000, 100)
+  _ = clerk.open(weighed_lot(2, [20_000], first_pen: 12), 26_000, 100)
   _ = clerk.set_ask(2, 24_000)
   _ = clerk.bid(2, 8, :ringside, 24_900)
   _ = clerk.set_increment(2, 25)
@@ -216,8 +213,7 @@ test "a refused weight gives the lowest limit that covers it, and a pen at the b
   var clerk = seven_bought(limit: 5_000_000)
   expect clerk.correct_weight(11, 20_400) fails :needs_limit(5_100_000)
   _ = clerk.set_credit_limit(7, 10_000_000)
-  pen_13 = Pen { number: 13, head: 40, pounds: 25_000 }
-  _ = clerk.open(Lot { number: 2, pens: pen_12().pens + [pen_13] }, 25_000, 100)
+  _ = clerk.open(weighed_lot(2, [20_000, 25_000], first_pen: 12), 25_000, 100)
   _ = clerk.bid(2, 7, :ringside, 25_000)
   expect clerk.correct_weight(11, 20_400) fails :needs_limit(10_100_000)
   _ = clerk.set_credit_limit(7, 10_099_999)
@@ -229,7 +225,7 @@ test "a refused weight gives the lowest limit that covers it, and a pen at the b
 
 test "the limit that a weight needs leaves out the clerk's bid, which would be called off" {
   var clerk = clerk_bought(limit: 10_000_000)
-  _ = clerk.open(pen_12(), 25_000, 100)
+  _ = clerk.open(weighed_lot(2, [20_000], first_pen: 12), 25_000, 100)
   expect clerk.correct_weight(11, 40_400) fails :needs_limit(10_100_000)
   expect leader(clerk) == bid_of(1, :absentee, 25_000, 2)
   _ = clerk.set_credit_limit(1, 10_100_000)
@@ -240,7 +236,7 @@ test "a weight that no limit would cover is refused for the credit, or for the b
   // Buyer 7 leads on a pen that leaves just 5,100,000 of the largest limit for pen 11.
   var clerk = seven_bought(limit: max_price - 1)
   price = max_price - 5_100_000
-  _ = clerk.open(Lot { number: 2, pens: [Pen { number: 13, head: 1 }] }, price, 100)
+  _ = clerk.open(lot_of(2, [1], first_pen: 13), price, 100)
   _ = clerk.bid(2, 7, :ringside, price)
   expect clerk.correct_weight(11, 20_400) fails :needs_limit(max_price)
   expect clerk.correct_weight(11, 20_401) fails :bid_stands
@@ -252,7 +248,7 @@ test "a weight that no limit would cover is refused for the credit, or for the b
 
 test "the limit that a weight needs is enough, even if the clerk bids with it first" {
   var clerk = clerk_bought(limit: 5_000_000)
-  _ = clerk.open(pen_12(), 24_000, 100)
+  _ = clerk.open(weighed_lot(2, [20_000], first_pen: 12), 24_000, 100)
   _ = clerk.bid(2, 8, :online, 24_000)
   expect clerk.correct_weight(11, 40_000) fails :needs_limit(10_000_000)
   expect clerk.set_credit_limit(1, 10_000_000) is [:accepted(_), :outbid(_)]

@@ -1,28 +1,22 @@
 import /bidclerk { Clerk }
-import /src/terms { Bid, Limit, Lot, Order, Pen, Price, Source, Unit }
+import /src/terms { Bid, Limit, Lot, Order, Pen, Price, Source }
 
 pub const ann = 101
 pub const bob = 102
 pub const cy = 103
 
-// A lot whose pens are numbered 11, 12 and so on if it's lot 1, and 21, 22 and so on if it's lot 2.
-pub fn lot_of(number: Int, heads: [Int]) -> Lot {
-  Lot {
-    number,
-    pens: List.filled_by(heads.size, i => Pen { number: number * 10 + i + 1, head: heads[i] }),
-  }
+// A lot that's sold by the head. Its pens are numbered up from `first_pen`, which is otherwise 11
+// in lot 1, 21 in lot 2 and so on.
+pub fn lot_of(number: Int, heads: [Int], first_pen: Int? = none) -> Lot {
+  first = first_pen else (number * 10 + 1)
+  Lot { number, pens: List.filled_by(heads.size, i => Pen { number: first + i, head: heads[i] }) }
 }
 
-// A lot that's sold by weight, with its pens numbered in the same way, and 40 head in each.
-pub fn weighed_lot(number: Int, weights: [Int]) -> Lot {
-  Lot {
-    number,
-    pens: List.filled_by(weights.size, i => Pen {
-      number: number * 10 + i + 1,
-      head: 40,
-      pounds: weights[i],
-    }),
-  }
+// A lot that's sold by weight, with its pens numbered in the same way.
+pub fn weighed_lot(number: Int, weights: [Int], first_pen: Int? = none, head: Int = 40) -> Lot {
+  var lot = lot_of(number, weights.map(_ => head), first_pen)
+  for at, pounds in weights { lot.pens[at].pounds = pounds }
+  lot
 }
 
 // A clerk in round 1, who's asking 200 for lot 1, in steps of 5.
@@ -32,18 +26,22 @@ pub fn selling(heads: [Int]) -> Clerk {
   clerk
 }
 
-// Each limit is a pen and a price.
-pub fn order_of(buyer: Int, max_head: Int, limits: [(Int, Int)]) -> Order {
-  Order { buyer, max_head, limits: limits.map(((pen, max_price)) => Limit { pen, max_price }) }
-}
+// Each line is a pen and a price. Its unit is unstated, unless the pen is in one of the last lists.
+pub fn order_of(
+  buyer: Int,
+  max_head: Int,
+  lines: [(Int, Int)],
+  per_head: [Int] = [],
+  per_hundredweight: [Int] = [],
+) -> Order {
+  limits = lines.map(((pen, max_price)) => {
+    var line = Limit { pen, max_price }
+    if per_head.has(pen) { line.unit = :per_head }
+    if per_hundredweight.has(pen) { line.unit = :per_hundredweight }
+    line
+  })
 
-// Each limit is a pen, a price and its unit.
-pub fn order_in_units(buyer: Int, max_head: Int, limits: [(Int, Int, Unit)]) -> Order {
-  Order {
-    buyer,
-    max_head,
-    limits: limits.map(((pen, max_price, unit)) => Limit { pen, max_price, unit }),
-  }
+  Order { buyer, max_head, limits }
 }
 
 pub fn bid_of(buyer: Int, source: Source, price: Price, round: Int = 1) -> Bid {

@@ -1,7 +1,5 @@
 import /bidclerk { Clerk }
-import ./helpers {
-  ann, bid_of, bob, leader, lot_of, order_in_units, order_of, sales, selling, weighed_lot,
-}
+import ./helpers { ann, bid_of, bob, leader, lot_of, order_of, sales, selling, weighed_lot }
 
 // The clerk's bid of 200 for Ann is leading, for pens of 20 and 30 head.
 fn ann_leading() -> Clerk {
@@ -94,7 +92,7 @@ test "an order counts as the newest if its pens, their order, a price or a unit 
       order_of(ann, 50, [(11, 250), (12, 250), (13, 250)]),
       order_of(ann, 50, [(12, 250), (11, 250)]),
       order_of(ann, 50, [(11, 250), (12, 251)]),
-      order_in_units(ann, 50, [(11, 250, :per_head), (12, 250, :unstated)]),
+      order_of(ann, 50, [(11, 250), (12, 250)], per_head: [11]),
     )
   )
   _ = clerk.open(lot_of(1, [20]), 200, 5)

@@ -30,14 +30,15 @@ test "a pen keeps its weight when it's sold, and whenever bidding reopens" {
 }
 
 test "a dispute doesn't mix pens that are sold by weight and by the head" {
-  by_weight = weighed_lot(1, [20_000, 25_000])
-  by_head = lot_of(1, [40, 40])
-  (first, second) = each((by_weight, by_head), (by_head, by_weight))
+  (first, second) = each(
+    (weighed_lot(1, [20_000]), lot_of(1, [40], first_pen: 12)),
+    (lot_of(1, [40]), weighed_lot(1, [25_000], first_pen: 12)),
+  )
   var clerk = Clerk()
-  _ = clerk.open(Lot { number: 1, pens: [first.pens[0]] }, 200, 5)
+  _ = clerk.open(first, 200, 5)
   _ = clerk.bid(1, ann, :ringside, 200)
   _ = clerk.hammer(1, 200)
-  _ = clerk.open(Lot { number: 1, pens: [second.pens[1]] }, 200, 5)
+  _ = clerk.open(second, 200, 5)
   expect clerk.reopen(1, 200, 5) fails :ring_busy
   _ = clerk.pass(2)
   _ = clerk.reopen(1, 200, 5)
