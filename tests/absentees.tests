@@ -78,7 +78,7 @@ test "an absentee who's runner-up takes the rest only if the winner's price is w
 }
 
 test "of three equal orders, the oldest wins and the next oldest is runner-up" {
-  buyers = each([201, 202, 203], [203, 202, 201], [202, 203, 201])
+  buyers = each([ann, bob, cy], [cy, bob, ann], [bob, cy, ann])
   var clerk = Clerk()
   for buyer in buyers {
     _ = clerk.leave_order(order_of(buyer, 40, [(11, 25_000), (12, 25_000)]))

@@ -14,17 +14,17 @@ test "each pen's cost is rounded by itself" {
 test "a buyer with no limit can't bid for a pen that would cost more than the largest price" {
   var clerk = Clerk()
   _ = clerk.open(each(lot_of(1, [2]), weighed_lot(1, [101])), 200, 100)
-  expect clerk.bid(1, 7, :online, max_price) fails :over_credit(max_price)
+  expect clerk.bid(1, ann, :online, max_price) fails :over_credit(max_price)
 }
 
 test "a buyer with no limit can owe the largest price, and no more" {
   var clerk = Clerk()
   _ = clerk.open(weighed_lot(1, [100]), 200, 100)
-  _ = clerk.bid(1, 7, :online, max_price)
+  _ = clerk.bid(1, ann, :online, max_price)
   _ = clerk.hammer(1, max_price)
   expect costs(clerk) == [max_price]
   _ = clerk.open(lot_of(2, [1]), 1, 100)
-  expect clerk.bid(2, 7, :online, 1) fails :over_credit(0)
+  expect clerk.bid(2, ann, :online, 1) fails :over_credit(0)
 }
 
 test "a choice of the dearest pens doesn't overflow" {

@@ -4,6 +4,7 @@ import /src/terms { Bid, Limit, Lot, Order, Pen, Price, Source }
 pub const ann = 101
 pub const bob = 102
 pub const cy = 103
+pub const dee = 104
 
 // A lot that's sold by the head. Its pens are numbered up from `first_pen`, which is otherwise 11
 // in lot 1, 21 in lot 2 and so on.

@@ -1,28 +1,28 @@
 import /bidclerk { Clerk }
-import ./helpers { asking, bid_of, costs, leader, order_of, sales, weighed_lot }
+import ./helpers { ann, asking, bid_of, bob, costs, cy, dee, leader, order_of, sales, weighed_lot }
 
 test "one cent over the ask doesn't shut out an absentee who'd pay the next increment" {
   var clerk = Clerk()
-  _ = clerk.leave_order(order_of(1, 40, [(11, 25_100)]))
+  _ = clerk.leave_order(order_of(cy, 40, [(11, 25_100)]))
   _ = clerk.open(weighed_lot(1, [20_000]), 24_900, 100)
-  expect clerk.bid(1, 8, :online, 25_001) == [
-    :accepted(bid_of(8, :online, 25_001)),
-    :outbid(bid_of(1, :absentee, 24_900)),
-    :accepted(bid_of(1, :absentee, 25_100)),
-    :outbid(bid_of(8, :online, 25_001)),
+  expect clerk.bid(1, bob, :online, 25_001) == [
+    :accepted(bid_of(bob, :online, 25_001)),
+    :outbid(bid_of(cy, :absentee, 24_900)),
+    :accepted(bid_of(cy, :absentee, 25_100)),
+    :outbid(bid_of(bob, :online, 25_001)),
   ]
   expect asking(clerk) == 25_200
   _ = clerk.hammer(1, 25_100)
-  expect sales(clerk) == [(11, 1, 25_100)] and costs(clerk) == [5_020_000]
+  expect sales(clerk) == [(11, cy, 25_100)] and costs(clerk) == [5_020_000]
 }
 
 test "the next ask is a whole number of increments from the one that a bid met" {
   var clerk = Clerk()
   _ = clerk.open(weighed_lot(1, [20_000]), 25_000, 100)
-  _ = clerk.bid(1, 7, :ringside, 25_250)
+  _ = clerk.bid(1, ann, :ringside, 25_250)
   expect asking(clerk) == 25_300
-  expect clerk.bid(1, 8, :online, 25_299) fails :below_ask(25_300)
-  _ = clerk.bid(1, 8, :online, 25_399)
+  expect clerk.bid(1, bob, :online, 25_299) fails :below_ask(25_300)
+  _ = clerk.bid(1, bob, :online, 25_399)
   expect asking(clerk) == 25_400
   _ = clerk.set_increment(1, 50)
   expect asking(clerk) == 25_449
@@ -33,22 +33,22 @@ test "the next ask is a whole number of increments from the one that a bid met" 
 test "naming even the same increment counts from the leading bid, and later asks follow that" {
   var clerk = Clerk()
   _ = clerk.open(weighed_lot(1, [20_000]), 25_000, 100)
-  _ = clerk.bid(1, 7, :ringside, 25_030)
+  _ = clerk.bid(1, ann, :ringside, 25_030)
   _ = clerk.set_increment(1, 100)
   expect asking(clerk) == 25_130
-  _ = clerk.bid(1, 8, :online, 25_200)
+  _ = clerk.bid(1, bob, :online, 25_200)
   expect asking(clerk) == 25_230
-  _ = clerk.bid(1, 7, :ringside, 25_430)
+  _ = clerk.bid(1, ann, :ringside, 25_430)
   expect asking(clerk) == 25_530
 }
 
 test "absentees contest from the ask, and not from a bid between increments" {
   var clerk = Clerk()
   _ = clerk.open(weighed_lot(1, [20_000]), 25_000, 100)
-  _ = clerk.bid(1, 1, :ringside, 25_001)
-  _ = clerk.leave_order(order_of(1, 40, [(11, 25_200)]))
+  _ = clerk.bid(1, cy, :ringside, 25_001)
+  _ = clerk.leave_order(order_of(cy, 40, [(11, 25_200)]))
 
-  // Buyer 1 could answer 25,100 with 25,200, so it takes 25,300 to beat them.
-  _ = clerk.leave_order(order_of(2, 40, [(11, 30_000)]))
-  expect leader(clerk) == bid_of(2, :absentee, 25_300)
+  // Cy could answer 25,100 with 25,200, so it takes 25,300 to beat him.
+  _ = clerk.leave_order(order_of(dee, 40, [(11, 30_000)]))
+  expect leader(clerk) == bid_of(dee, :absentee, 25_300)
 }

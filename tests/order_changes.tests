@@ -67,10 +67,10 @@ test "an order that's replaced loses its place in a tie" {
 test "an order that's sent again keeps its place in a tie" {
   max_head = each(40, 41)
   var clerk = Clerk()
-  for buyer in [1, 2] { _ = clerk.leave_order(order_of(buyer, 40, [(11, 30_000)])) }
-  expect clerk.leave_order(order_of(1, max_head, [(11, 30_000)])).is_empty()
+  for buyer in [ann, bob] { _ = clerk.leave_order(order_of(buyer, 40, [(11, 30_000)])) }
+  expect clerk.leave_order(order_of(ann, max_head, [(11, 30_000)])).is_empty()
 
-  (older, newer) = if max_head == 40 { (1, 2) } else { (2, 1) }
+  (older, newer) = if max_head == 40 { (ann, bob) } else { (bob, ann) }
   expect clerk.open(weighed_lot(1, [20_000]), 20_000, 100) == [
     :opened(1),
     :accepted(bid_of(newer, :absentee, 29_900)),
