@@ -1,6 +1,7 @@
 import /bidclerk { Clerk }
 import ./helpers {
   ann, asking, bid_of, bob, cy, leader, lot_of, order_of, pen_numbers, sales, selling, weighed_lot,
+  win,
 }
 
 test "the clerk answers each bid until the absentee's price is passed" {
@@ -67,8 +68,7 @@ test "an absentee who's runner-up takes the rest only if the winner's price is w
   price = each(205, 206)
   var clerk = selling([20, 30])
   _ = clerk.leave_order(order_of(ann, 50, [(12, 205)]))
-  _ = clerk.bid(1, bob, :ringside, price)
-  _ = clerk.hammer(1, price)
+  win(edit clerk, bob, price)
   _ = clerk.choose(1, bob, [11])
   if price == 205 {
     expect sales(clerk) == [(11, bob, 205), (12, ann, 205)]
@@ -91,8 +91,7 @@ test "of three equal orders, the oldest wins and the next oldest is runner-up" {
 
 test "an order that comes after the hammer waits for the next round" {
   var clerk = selling([20, 30])
-  _ = clerk.bid(1, bob, :ringside, 200)
-  _ = clerk.hammer(1, 200)
+  win(edit clerk, bob, 200)
   expect clerk.leave_order(order_of(ann, 50, [(11, 300), (12, 300)])).is_empty()
   _ = clerk.choose(1, bob, [11])
   expect leader(clerk) == bid_of(ann, :absentee, 200, 2)
@@ -105,8 +104,7 @@ test "what a buyer takes in person counts toward their order, however much it is
   _ = clerk.open(lot, 200, 5)
   _ = clerk.leave_order(order_of(ann, 50, [(13, 200)]))
   _ = clerk.bid(1, cy, :ringside, 205)
-  _ = clerk.bid(1, ann, :ringside, 400)
-  _ = clerk.hammer(1, 400)
+  win(edit clerk, ann, 400)
   _ = clerk.choose(1, ann, [11, 12])
   expect clerk.choose(1, cy, []) == [:opened(2)]
   expect clerk.allowance(ann) == 0 and asking(clerk) == 200

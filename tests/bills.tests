@@ -1,16 +1,11 @@
 import /bidclerk { Clerk }
 import /src/terms { Bill, Credit }
-import ./helpers { ann, bob, cy, lot_of, order_of, weighed_lot }
+import ./helpers { ann, bob, buy, cy, lot_of, order_of, sell_to_absentee, weighed_lot }
 
 test "a bill lists a buyer's pens in the order bought, however they were priced" {
   var clerk = Clerk()
-  _ = clerk.open(weighed_lot(1, [22_150, 20_950]), 28_725, 100)
-  _ = clerk.bid(1, ann, :ringside, 28_725)
-  _ = clerk.hammer(1, 28_725)
-  _ = clerk.choose(1, ann, [11, 12])
-  _ = clerk.open(lot_of(2, [3], first_pen: 13), 210_000, 100)
-  _ = clerk.bid(2, ann, :online, 210_000)
-  _ = clerk.hammer(2, 210_000)
+  buy(edit clerk, ann, weighed_lot(1, [22_150, 20_950]), 28_725)
+  buy(edit clerk, ann, lot_of(2, [3], first_pen: 13), 210_000, :online)
 
   bill = clerk.bill(ann)
   expect bill.purchases.map(sale => (sale.pen, sale.pounds, sale.cost))
@@ -38,8 +33,7 @@ test "reopening a sale gives back exactly the credit and head count that it used
   lot = weighed_lot(1, [20_000, 25_000, 10_000])
   _ = clerk.set_credit_limit(cy, 7_500_000)
   _ = clerk.leave_order(order_of(cy, 200, [(11, 30_000), (12, 30_000), (13, 30_000)]))
-  _ = clerk.open(lot, 25_000, 100)
-  _ = clerk.hammer(1, 25_000)
+  sell_to_absentee(edit clerk, lot, 25_000)
   expect clerk.bill(cy).credit?.left == 0 and clerk.allowance(cy) == 120
 
   _ = clerk.reopen(1, 31_000, 100)

@@ -1,25 +1,21 @@
 import /bidclerk { Clerk }
 import /src/terms { Correction, Credit, Purchase, max_price }
 import ./helpers {
-  ann, asking, bid_of, bob, costs, cy, leader, lot_of, order_of, sales, weighed_lot,
+  ann, asking, bid_of, bob, buy, costs, cy, leader, lot_of, order_of, sales, sell_to_absentee,
+  selling_by_weight, weighed_lot, win,
 }
 
 // Ann has bought pen 11, of 20,000 pounds, in round 1.
 fn ann_bought(price: Int = 25_000, limit: Int? = none) -> Clerk {
   var clerk = Clerk()
   _ = clerk.set_credit_limit(ann, limit)
-  _ = clerk.open(weighed_lot(1, [20_000]), price, 100)
-  _ = clerk.bid(1, ann, :ringside, price)
-  _ = clerk.hammer(1, price)
+  buy(edit clerk, ann, weighed_lot(1, [20_000]), price)
   clerk
 }
 
 test "a correction changes one pen's weight and cost, and gives the purchase before and after" {
   var clerk = Clerk()
-  _ = clerk.open(weighed_lot(1, [22_150, 20_950]), 28_725, 100)
-  _ = clerk.bid(1, ann, :ringside, 28_725)
-  _ = clerk.hammer(1, 28_725)
-  _ = clerk.choose(1, ann, [11, 12])
+  buy(edit clerk, ann, weighed_lot(1, [22_150, 20_950]), 28_725)
   [before, other] = clerk.purchases() else panic("two pens were sold")
   expect (before.pen, before.pounds, before.cost) == (11, 22_150, 6_362_588)
 
@@ -44,7 +40,7 @@ test "a new weight is reported even if the cost rounds to the same" {
     and (change.after.pounds, change.after.cost) == (20_049, change.before.cost)
 }
 
-test "a correction doesn't end the round in the ring" {
+test "a correction to one buyer's pen doesn't end a round that another buyer leads" {
   var clerk = ann_bought()
   _ = clerk.open(weighed_lot(2, [20_000], first_pen: 12), 26_000, 100)
   _ = clerk.bid(2, bob, :online, 26_000)
@@ -55,11 +51,9 @@ test "a correction doesn't end the round in the ring" {
 }
 
 test "a correction doesn't end the runner-up's turn" {
-  var clerk = Clerk()
-  _ = clerk.open(weighed_lot(1, [20_000, 20_000]), 25_000, 100)
+  var clerk = selling_by_weight([20_000, 20_000])
   _ = clerk.bid(1, bob, :ringside, 25_000)
-  _ = clerk.bid(1, ann, :online, 25_100)
-  _ = clerk.hammer(1, 25_100)
+  win(edit clerk, ann, 25_100, :online)
   _ = clerk.choose(1, ann, [11])
   expect clerk.correct_weight(11, 19_000) is [:corrected(_)]
   expect clerk.prompt() is :choice(offer) and offer.buyer == bob
@@ -71,8 +65,7 @@ test "a correction doesn't end the runner-up's turn" {
 test "a corrected pen is reversed, and sold again, at its latest weight" {
   var clerk = Clerk()
   _ = clerk.leave_order(order_of(cy, 100, [(11, 25_000)]))
-  _ = clerk.open(weighed_lot(1, [20_000]), 25_000, 100)
-  _ = clerk.hammer(1, 25_000)
+  sell_to_absentee(edit clerk, weighed_lot(1, [20_000]), 25_000)
   _ = clerk.correct_weight(11, 21_000)
   expect clerk.bill(cy).owed == 5_250_000 and clerk.allowance(cy) == 60
 
@@ -80,16 +73,13 @@ test "a corrected pen is reversed, and sold again, at its latest weight" {
     and (undone.pounds, undone.cost) == (21_000, 5_250_000)
   expect clerk.bill(cy).owed == 0 and clerk.allowance(cy) == 100
   expect clerk.correct_weight(11, each(20_000, 21_000)) fails :not_sold(11)
-  _ = clerk.bid(2, ann, :ringside, 26_000)
-  _ = clerk.hammer(2, 26_000)
+  win(edit clerk, ann, 26_000)
   expect sales(clerk) == [(11, ann, 26_000)] and costs(clerk) == [5_460_000]
 }
 
 test "a correction is for a pen that was sold by weight, and from 1 to 10,000,000 pounds" {
   var clerk = ann_bought()
-  _ = clerk.open(lot_of(2, [3], first_pen: 13), 210_000, 100)
-  _ = clerk.bid(2, ann, :ringside, 210_000)
-  _ = clerk.hammer(2, 210_000)
+  buy(edit clerk, ann, lot_of(2, [3], first_pen: 13), 210_000)
   expect clerk.correct_weight(13, 20_000) fails :sold_by_head(13)
   expect clerk.correct_weight(99, 20_000) fails :not_sold(99)
   expect clerk.correct_weight(11, each(Int.min_value(), 0, 10_000_001)) fails :bad_weight(11)
@@ -112,9 +102,7 @@ test "a heavier weight can't take a buyer past their limit, until the office rai
 
 test "a buyer with no limit is still held to the largest price" {
   var clerk = Clerk()
-  _ = clerk.open(weighed_lot(1, [1]), max_price, 100)
-  _ = clerk.bid(1, ann, :ringside, max_price)
-  _ = clerk.hammer(1, max_price)
+  buy(edit clerk, ann, weighed_lot(1, [1]), max_price)
   _ = clerk.correct_weight(11, 100)
   expect clerk.bill(ann).owed == max_price
   expect clerk.correct_weight(11, each(101, 10_000_000)) fails :over_credit(0)
@@ -133,8 +121,7 @@ test "a heavier weight needn't leave a pen for a runner-up" {
   var clerk = ann_bought(limit: 10_100_000)
   _ = clerk.open(weighed_lot(2, [20_000, 20_000]), 25_000, 100)
   _ = clerk.bid(2, ann, :ringside, 25_000)
-  _ = clerk.bid(2, bob, :online, 25_100)
-  _ = clerk.hammer(2, 25_100)
+  win(edit clerk, bob, 25_100, :online)
   _ = clerk.choose(2, bob, [21])
   _ = clerk.correct_weight(11, 21_000)
   expect clerk.choose(2, ann, [22]) fails :over_credit(4_850_000)
@@ -167,8 +154,7 @@ fn clerk_bought(limit: Int) -> Clerk {
   var clerk = Clerk()
   _ = clerk.set_credit_limit(cy, limit)
   _ = clerk.leave_order(order_of(cy, 100, [(11, 25_000), (12, 25_000)]))
-  _ = clerk.open(weighed_lot(1, [20_000]), 25_000, 100)
-  _ = clerk.hammer(1, 25_000)
+  sell_to_absentee(edit clerk, weighed_lot(1, [20_000]), 25_000)
   clerk
 }
 

@@ -1,13 +1,12 @@
 import /bidclerk { Clerk }
 import /src/terms { max_price }
-import ./helpers { ann, bid_of, costs, leader, lot_of, order_of, selling, weighed_lot }
+import ./helpers {
+  ann, bid_of, buy, costs, leader, lot_of, order_of, selling, selling_by_weight, weighed_lot, win,
+}
 
 test "each pen's cost is rounded by itself" {
   var clerk = Clerk()
-  _ = clerk.open(weighed_lot(1, [22_150, 20_950]), 28_725, 100)
-  _ = clerk.bid(1, ann, :ringside, 28_725)
-  _ = clerk.hammer(1, 28_725)
-  _ = clerk.choose(1, ann, [11, 12])
+  buy(edit clerk, ann, weighed_lot(1, [22_150, 20_950]), 28_725)
   expect costs(clerk) == [6_362_588, 6_017_888]
 }
 
@@ -18,10 +17,8 @@ test "a buyer with no limit can't bid for a pen that would cost more than the la
 }
 
 test "a buyer with no limit can owe the largest price, and no more" {
-  var clerk = Clerk()
-  _ = clerk.open(weighed_lot(1, [100]), 200, 100)
-  _ = clerk.bid(1, ann, :online, max_price)
-  _ = clerk.hammer(1, max_price)
+  var clerk = selling_by_weight([100], ask: 200)
+  win(edit clerk, ann, max_price, :online)
   expect costs(clerk) == [max_price]
   _ = clerk.open(lot_of(2, [1]), 1, 100)
   expect clerk.bid(2, ann, :online, 1) fails :over_credit(0)
@@ -29,8 +26,7 @@ test "a buyer with no limit can owe the largest price, and no more" {
 
 test "a choice of the dearest pens doesn't overflow" {
   var clerk = selling([1] + List.filled(8, Int.max_value()))
-  _ = clerk.bid(1, ann, :ringside, max_price)
-  _ = clerk.hammer(1, max_price)
+  win(edit clerk, ann, max_price)
   expect clerk.choose(1, ann, [12, 13, 14, 15, 16, 17, 18, 19]) fails :over_credit(max_price)
 }
 

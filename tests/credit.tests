@@ -1,8 +1,8 @@
 import /bidclerk { Clerk }
 import /src/terms { max_price }
 import ./helpers {
-  ann, asking, bid_of, bob, costs, cy, dee, leader, lot_of, order_of, pen_numbers, sales,
-  weighed_lot,
+  ann, asking, bid_of, bob, buy, costs, cy, dee, leader, lot_of, order_of, pen_numbers, sales,
+  weighed_lot, win,
 }
 
 test "a credit limit is from 0 to the largest price, or there's none" {
@@ -16,8 +16,7 @@ test "a bid needs credit for one pen, and a choice needs it for them all" {
   _ = clerk.set_credit_limit(ann, 5_000_000)
   _ = clerk.open(weighed_lot(1, [20_000, 25_000]), 24_000, 100)
   expect clerk.bid(1, ann, each(:online, :ringside), 25_001) fails :over_credit(5_000_000)
-  _ = clerk.bid(1, ann, :online, 25_000)
-  _ = clerk.hammer(1, 25_000)
+  win(edit clerk, ann, 25_000, :online)
   expect clerk.choose(1, ann, [12]) fails :over_credit(5_000_000)
   expect clerk.choose(1, ann, [11, 12]) fails :over_credit(5_000_000)
   expect clerk.choose(1, ann, [11]) is [:sold(_), :opened(2)] and pen_numbers(clerk) == [12]
@@ -26,9 +25,7 @@ test "a bid needs credit for one pen, and a choice needs it for them all" {
 
 test "a limit has to cover what's owed, and the leading bid" {
   var clerk = Clerk()
-  _ = clerk.open(lot_of(1, [3]), 210_000, 100)
-  _ = clerk.bid(1, ann, :ringside, 210_000)
-  _ = clerk.hammer(1, 210_000)
+  buy(edit clerk, ann, lot_of(1, [3]), 210_000)
   expect clerk.set_credit_limit(ann, 629_999) fails :below_owed(630_000)
   _ = clerk.set_credit_limit(ann, 630_000)
   _ = clerk.set_credit_limit(ann, none)
@@ -46,8 +43,7 @@ fn ann_choosing() -> Clerk {
   _ = clerk.set_credit_limit(bob, 5_000_000)
   _ = clerk.open(weighed_lot(1, [20_000, 20_000]), 25_000, 100)
   _ = clerk.bid(1, bob, :ringside, 25_000)
-  _ = clerk.bid(1, ann, :online, 25_100)
-  _ = clerk.hammer(1, 25_100)
+  win(edit clerk, ann, 25_100, :online)
   clerk
 }
 
@@ -109,8 +105,7 @@ test "the ring doesn't wait for an absent runner-up who can't pay" {
   _ = clerk.set_credit_limit(cy, 5_000_000)
   _ = clerk.leave_order(order_of(cy, 100, [(12, 30_000)]))
   _ = clerk.open(weighed_lot(1, [20_000, 20_000]), 25_000, 100)
-  _ = clerk.bid(1, ann, :online, 25_100)
-  _ = clerk.hammer(1, 25_100)
+  win(edit clerk, ann, 25_100, :online)
   expect clerk.choose(1, ann, [11]) is [:sold(_), :opened(2), :accepted(_)]
   expect leader(clerk) == bid_of(cy, :absentee, 25_000, 2)
 }

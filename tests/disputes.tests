@@ -1,6 +1,6 @@
 import /bidclerk { Clerk }
 import ./helpers {
-  ann, asking, bid_of, bob, cy, leader, lot_of, order_of, pen_numbers, sales, selling,
+  ann, asking, bid_of, bob, cy, leader, lot_of, order_of, pen_numbers, sales, selling, win,
 }
 
 // In round 1, two absentees have bought a pen each, as winner and runner-up. Pen 13 is in round 2.
@@ -39,8 +39,7 @@ test "absentees bid again with what they got back, and a bid for the rest is cal
 
 test "later sales stand, and stay charged, when an earlier one is reopened" {
   var clerk = two_pens_sold()
-  _ = clerk.bid(2, cy, :online, 200)
-  _ = clerk.hammer(2, 200)
+  win(edit clerk, cy, 200, :online)
   _ = clerk.open(lot_of(2, [5]), 200, 5)
   expect clerk.reopen(1, 300, 5) fails :ring_busy
   _ = clerk.hammer(3, 200)
@@ -52,8 +51,7 @@ test "later sales stand, and stay charged, when an earlier one is reopened" {
 test "a buyer who went past their head count in person gets back no more than they had" {
   var clerk = selling([80])
   _ = clerk.leave_order(order_of(ann, 50, [(21, 300)]))
-  _ = clerk.bid(1, ann, :ringside, 200)
-  _ = clerk.hammer(1, 200)
+  win(edit clerk, ann, 200)
   _ = clerk.reopen(1, 200, 5)
   expect clerk.allowance(ann) == 50
 }
@@ -67,8 +65,7 @@ test "a round can be disputed before the hammer" {
 test "a round can be disputed while somebody is choosing" {
   var clerk = selling([20, 30])
   _ = clerk.bid(1, bob, :online, 200)
-  _ = clerk.bid(1, ann, :ringside, 205)
-  _ = clerk.hammer(1, 205)
+  win(edit clerk, ann, 205)
   if each(false, true) { _ = clerk.choose(1, ann, [12]) }
   :choice(offer) = clerk.prompt() else panic("it's somebody's turn")
   expect clerk.reopen(1, 205, 5).first() == :withdrawn(offer)
@@ -77,11 +74,9 @@ test "a round can be disputed while somebody is choosing" {
 
 test "a dispute doesn't take away a later round's hammer" {
   var clerk = selling([20, 30, 40])
-  _ = clerk.bid(1, ann, :ringside, 200)
-  _ = clerk.hammer(1, 200)
+  win(edit clerk, ann, 200)
   _ = clerk.choose(1, ann, [11])
-  _ = clerk.bid(2, bob, :ringside, 200)
-  _ = clerk.hammer(2, 200)
+  win(edit clerk, bob, 200)
   expect clerk.reopen(1, 200, 5) fails :ring_busy
 }
 

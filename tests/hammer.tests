@@ -1,12 +1,11 @@
 import /bidclerk { Clerk }
 import /src/terms { Ask, Offer, Purchase }
-import ./helpers { ann, bid_of, bob, lot_of, pen_numbers, sales, selling }
+import ./helpers { ann, bid_of, bob, lot_of, pen_numbers, sales, selling, win }
 
 // Ann has bid 230 for three pens, and the hammer has fallen.
 fn ann_choosing() -> Clerk {
   var clerk = selling([20, 30, 40])
-  _ = clerk.bid(1, ann, :ringside, 230)
-  _ = clerk.hammer(1, 230)
+  win(edit clerk, ann, 230)
   clerk
 }
 

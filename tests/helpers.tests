@@ -1,5 +1,5 @@
 import /bidclerk { Clerk }
-import /src/terms { Bid, Limit, Lot, Order, Pen, Price, Source }
+import /src/terms { Bid, Channel, Limit, Lot, Order, Pen, Price, Source }
 
 pub const ann = 101
 pub const bob = 102
@@ -25,6 +25,38 @@ pub fn selling(heads: [Int]) -> Clerk {
   var clerk = Clerk()
   _ = clerk.open(lot_of(1, heads), 200, 5)
   clerk
+}
+
+// A clerk in round 1, who's asking a price for lot 1 by weight, in steps of 100.
+pub fn selling_by_weight(weights: [Int], ask: Int = 25_000) -> Clerk {
+  var clerk = Clerk()
+  _ = clerk.open(weighed_lot(1, weights), ask, 100)
+  clerk
+}
+
+fn round_in(clerk: Clerk) -> Int {
+  :ask(ask) = clerk.prompt() else panic("bidding is open")
+  ask.round
+}
+
+// The buyer bids a price in the round that's open, and the hammer falls on that bid.
+pub fn win(edit clerk: Clerk, buyer: Int, price: Int, channel: Channel = :ringside) {
+  round = round_in(clerk)
+  _ = clerk.bid(round, buyer, channel, price)
+  _ = clerk.hammer(round, price)
+}
+
+// A lot opens at a price, and the buyer wins it with the first bid and takes every pen.
+pub fn buy(edit clerk: Clerk, buyer: Int, lot: Lot, price: Int, channel: Channel = :ringside) {
+  _ = clerk.open(lot, price, 100)
+  win(edit clerk, buyer, price, channel)
+  if clerk.prompt() is :choice(offer) { _ = clerk.choose(offer.round, buyer, pen_numbers(clerk)) }
+}
+
+// A lot opens at a price, and the hammer falls on the clerk's bid of that price.
+pub fn sell_to_absentee(edit clerk: Clerk, lot: Lot, price: Int) {
+  _ = clerk.open(lot, price, 100)
+  _ = clerk.hammer(round_in(clerk), price)
 }
 
 // Each line is a pen and a price. Its unit is unstated, unless the pen is in one of the last lists.

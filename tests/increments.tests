@@ -1,5 +1,7 @@
 import /bidclerk { Clerk }
-import ./helpers { ann, asking, bid_of, bob, costs, cy, dee, leader, order_of, sales, weighed_lot }
+import ./helpers {
+  ann, asking, bid_of, bob, costs, cy, dee, leader, order_of, sales, selling_by_weight, weighed_lot,
+}
 
 test "one cent over the ask doesn't shut out an absentee who'd pay the next increment" {
   var clerk = Clerk()
@@ -17,8 +19,7 @@ test "one cent over the ask doesn't shut out an absentee who'd pay the next incr
 }
 
 test "the next ask is a whole number of increments from the one that a bid met" {
-  var clerk = Clerk()
-  _ = clerk.open(weighed_lot(1, [20_000]), 25_000, 100)
+  var clerk = selling_by_weight([20_000])
   _ = clerk.bid(1, ann, :ringside, 25_250)
   expect asking(clerk) == 25_300
   expect clerk.bid(1, bob, :online, 25_299) fails :below_ask(25_300)
@@ -31,8 +32,7 @@ test "the next ask is a whole number of increments from the one that a bid met" 
 }
 
 test "naming even the same increment counts from the leading bid, and later asks follow that" {
-  var clerk = Clerk()
-  _ = clerk.open(weighed_lot(1, [20_000]), 25_000, 100)
+  var clerk = selling_by_weight([20_000])
   _ = clerk.bid(1, ann, :ringside, 25_030)
   _ = clerk.set_increment(1, 100)
   expect asking(clerk) == 25_130
@@ -43,8 +43,7 @@ test "naming even the same increment counts from the leading bid, and later asks
 }
 
 test "absentees contest from the ask, and not from a bid between increments" {
-  var clerk = Clerk()
-  _ = clerk.open(weighed_lot(1, [20_000]), 25_000, 100)
+  var clerk = selling_by_weight([20_000])
   _ = clerk.bid(1, cy, :ringside, 25_001)
   _ = clerk.leave_order(order_of(cy, 40, [(11, 25_200)]))
 

@@ -1,5 +1,5 @@
 import /bidclerk { Clerk }
-import ./helpers { ann, bid_of, bob, leader, lot_of, order_of, sales, selling, weighed_lot }
+import ./helpers { ann, bid_of, bob, leader, lot_of, order_of, sales, selling, weighed_lot, win }
 
 // The clerk's bid of 200 for Ann is leading, for pens of 20 and 30 head.
 fn ann_leading() -> Clerk {
@@ -47,8 +47,7 @@ test "a new order doesn't forget what has been bought" {
 
 test "a runner-up who has withdrawn their order buys nothing" {
   var clerk = ann_leading()
-  _ = clerk.bid(1, bob, :ringside, 300)
-  _ = clerk.hammer(1, 300)
+  win(edit clerk, bob, 300)
   _ = clerk.withdraw_order(ann)
   expect clerk.choose(1, bob, [11]) is [:sold(_), :opened(2)]
   expect sales(clerk) == [(11, bob, 300)]
@@ -108,8 +107,7 @@ test "many orders outlast every kind of report, and each other's changes" {
   _ = clerk.open(lot_of(1, [20, 30]), 200, 5)
   _ = clerk.set_ask(1, 190)
   _ = clerk.set_increment(1, 10)
-  _ = clerk.bid(1, 999, :online, 190)
-  _ = clerk.hammer(1, 190)
+  win(edit clerk, 999, 190, :online)
   _ = clerk.choose(1, 999, [11])
   _ = clerk.reopen(1, 200, 5)
   _ = clerk.pass(3)

@@ -1,6 +1,6 @@
 import /bidclerk { Clerk }
 import /src/terms { Offer }
-import ./helpers { ann, asking, bob, cy, pen_numbers, sales, selling }
+import ./helpers { ann, asking, bob, cy, pen_numbers, sales, selling, win }
 
 const offer_to_bob = Offer { round: 1, turn: :runner_up, buyer: bob, source: :online, price: 220 }
 
@@ -9,8 +9,7 @@ fn ann_beat_bob(heads: [Int]) -> Clerk {
   var clerk = selling(heads)
   _ = clerk.bid(1, cy, :ringside, 200)
   _ = clerk.bid(1, bob, :online, 205)
-  _ = clerk.bid(1, ann, :ringside, 220)
-  _ = clerk.hammer(1, 220)
+  win(edit clerk, ann, 220)
   clerk
 }
 

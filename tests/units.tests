@@ -1,6 +1,6 @@
 import /bidclerk { Clerk }
 import ./helpers {
-  ann, bid_of, bob, costs, cy, leader, lot_of, order_of, pen_numbers, sales, weighed_lot,
+  ann, bid_of, bob, costs, cy, leader, lot_of, order_of, pen_numbers, sales, weighed_lot, win,
 }
 
 test "a price for one head is bid only when the pen is sold by the head" {
@@ -46,8 +46,7 @@ test "an absent runner-up doesn't take a pen that they priced in the other unit"
   var clerk = Clerk()
   _ = clerk.leave_order(order_of(ann, 200, [(11, 25_000), (12, 210_000)], per_head: [12]))
   _ = clerk.open(weighed_lot(1, [20_000, 20_000]), 25_000, 100)
-  _ = clerk.bid(1, cy, :ringside, 25_100)
-  _ = clerk.hammer(1, 25_100)
+  win(edit clerk, cy, 25_100)
   expect clerk.choose(1, cy, [11]) is [:sold(_), :opened(2)]
 }
 

@@ -1,6 +1,6 @@
 import /bidclerk { Clerk }
 import /src/terms { Lot, Pen }
-import ./helpers { ann, lot_of, pen_numbers, weighed_lot }
+import ./helpers { ann, lot_of, pen_numbers, weighed_lot, win }
 
 test "a pen weighs from 1 to 10,000,000 pounds" {
   var clerk = Clerk()
@@ -21,8 +21,7 @@ test "a pen keeps its weight when it's sold, and whenever bidding reopens" {
   var clerk = Clerk()
   lot = weighed_lot(1, [20_000, 25_000])
   _ = clerk.open(lot, 200, 5)
-  _ = clerk.bid(1, ann, :ringside, 200)
-  _ = clerk.hammer(1, 200)
+  win(edit clerk, ann, 200)
   expect clerk.choose(1, ann, [12]) is [:sold(sale), :opened(2)] and sale.pounds == 25_000
   expect clerk.pens_in_ring() == [lot.pens[0]]
   expect clerk.reopen(1, 200, 5) is [:reversed(undone), :opened(3)] and undone.pounds == 25_000
@@ -36,8 +35,7 @@ test "a dispute doesn't mix pens that are sold by weight and by the head" {
   )
   var clerk = Clerk()
   _ = clerk.open(first, 200, 5)
-  _ = clerk.bid(1, ann, :ringside, 200)
-  _ = clerk.hammer(1, 200)
+  win(edit clerk, ann, 200)
   _ = clerk.open(second, 200, 5)
   expect clerk.reopen(1, 200, 5) fails :ring_busy
   _ = clerk.pass(2)
