@@ -25,6 +25,12 @@ for line in 'shout 1' 'pass' 'pass 1x' 'open 1 200 5 11' 'online 1 7 99999999999
 done
 sh hosts/c/check_lines.sh
 
+# A last line with no newline is taken as whole, and the status is 0.
+printf 'open 1 25000 100 11:40:20000\nringside 1 7 25000\nhammer 1 25000\ncorrect 11 21' \
+  | dist/sale > dist/session.txt
+grep -qxF '  corrected pen 11, 40 head, 21 lb, to buyer 7 (ringside) at 25000, cost 5250, was 20000 lb, cost 5000000' \
+  dist/session.txt
+
 # A large regional sale: 2,000 pens, and 200 absentees who each name 50 of them or all of them.
 dist/full_day 400 200 50
 dist/full_day 400 200 2000

@@ -1,7 +1,7 @@
 import /bidclerk { Clerk }
 import ./helpers {
-  ann, asking, bid_of, bob, cy, leader, lot_of, order_of, pen_numbers, sales, selling, weighed_lot,
-  win,
+  ann, asking, bid_of, bob, costs, cy, leader, lot_of, order_of, pen_numbers, sales, selling,
+  weighed_lot, win,
 }
 
 test "the clerk answers each bid until the absentee's price is passed" {
@@ -117,4 +117,30 @@ test "an order that makes no sense is refused" {
   expect clerk.leave_order(order_of(ann, 50, [(11, 0)])) fails :bad_price
   expect clerk.leave_order(order_of(ann, 50, [(11, 200), (11, 210)])) fails :repeated_pen(11)
   expect clerk.allowance(ann) is none
+}
+
+test "an order follows a pen's number onto other cattle" {
+  var clerk = Clerk()
+  _ = clerk.leave_order(order_of(ann, 50, [(11, 30_000)]))
+  expect clerk.open(weighed_lot(1, [20_000]), 31_000, 100) == [:opened(1)]
+  _ = clerk.pass(1)
+  expect clerk.open(weighed_lot(9, [7_000], first_pen: 11, head: 5), 12_000, 100)
+    == [:opened(2), :accepted(bid_of(ann, :absentee, 12_000, 2))]
+  _ = clerk.hammer(2, 12_000)
+  expect sales(clerk) == [(11, ann, 12_000)] and costs(clerk) == [840_000]
+  expect clerk.allowance(ann) == 45
+}
+
+test "an absentee who wins in person chooses for themselves, and the clerk then bids for the rest" {
+  var clerk = Clerk()
+  _ = clerk.leave_order(order_of(ann, 100, [(11, 30_000), (12, 30_000)]))
+  _ = clerk.open(weighed_lot(1, [20_000, 20_000]), 25_000, 100)
+  expect leader(clerk) == bid_of(ann, :absentee, 25_000)
+  _ = clerk.bid(1, bob, :ringside, 31_000)
+  _ = clerk.bid(1, ann, :ringside, 31_100)
+  expect clerk.hammer(1, 31_100) is [:offered(offer)] and offer.buyer == ann
+  _ = clerk.choose(1, ann, [12])
+  expect sales(clerk) == [(12, ann, 31_100)] and costs(clerk) == [6_220_000]
+  expect clerk.choose(1, bob, []) == [:opened(2), :accepted(bid_of(ann, :absentee, 25_000, 2))]
+  expect clerk.allowance(ann) == 60
 }

@@ -1,7 +1,7 @@
 import /bidclerk { Clerk }
 import /src/terms { Correction, Credit, Purchase, max_price }
 import ./helpers {
-  ann, asking, bid_of, bob, buy, costs, cy, leader, lot_of, order_of, sales, sell_to_absentee,
+  ann, asking, bid_of, bob, buy, costs, cy, dee, leader, lot_of, order_of, sales, sell_to_absentee,
   selling_by_weight, weighed_lot, win,
 }
 
@@ -242,4 +242,31 @@ test "the limit that a weight needs is enough, even if the clerk bids with it fi
   expect clerk.set_credit_limit(cy, 10_000_000) is [:accepted(_), :outbid(_)]
   expect clerk.correct_weight(11, 40_000) is [:corrected(_), :canceled(_), :opened(3)]
   expect asking(clerk) == 24_000 and leader(clerk) is none
+}
+
+test "absentees contest afresh after a correction calls off the leader's bid" {
+  var clerk = clerk_bought(limit: 10_000_000)
+  _ = clerk.open(weighed_lot(2, [20_000], first_pen: 12), 24_000, 100)
+  _ = clerk.leave_order(order_of(dee, 40, [(12, 24_900)]))
+  expect leader(clerk) == bid_of(cy, :absentee, 25_000, 2)
+  notices = clerk.correct_weight(11, 20_400)
+  expect notices[0] is :corrected(_)
+  expect notices[1..] == [
+    :canceled(bid_of(cy, :absentee, 25_000, 2)),
+    :opened(3),
+    :accepted(bid_of(cy, :absentee, 24_500, 3)),
+    :accepted(bid_of(dee, :absentee, 24_600, 3)),
+    :outbid(bid_of(cy, :absentee, 24_500, 3)),
+  ]
+  expect asking(clerk) == 24_700
+}
+
+test "a correction can't be undone once its credit is spent, until that sale is reopened" {
+  var clerk = ann_bought(limit: 5_000_000)
+  _ = clerk.correct_weight(11, 19_000)
+  buy(edit clerk, ann, weighed_lot(2, [1_250], first_pen: 12, head: 2), 20_000)
+  expect clerk.correct_weight(11, 20_000) fails :needs_limit(5_250_000)
+  _ = clerk.reopen(2, 20_000, 100)
+  expect clerk.correct_weight(11, 20_000) is [:corrected(_)]
+  expect clerk.bill(ann).owed == 5_000_000 and clerk.bill(ann).credit?.left == 0
 }

@@ -1,6 +1,7 @@
 import /bidclerk { Clerk }
 import ./helpers {
-  ann, asking, bid_of, bob, cy, leader, lot_of, order_of, pen_numbers, sales, selling, win,
+  ann, asking, bid_of, bob, cy, leader, lot_of, order_of, pen_numbers, sales, sell_to_absentee,
+  selling, weighed_lot, win,
 }
 
 // In round 1, two absentees have bought a pen each, as winner and runner-up. Pen 13 is in round 2.
@@ -85,4 +86,26 @@ test "a dispute with a bad price undoes nothing" {
   expect clerk.reopen(1, 0, 5) fails :bad_price
   expect clerk.reopen(1, 200, 0) fails :bad_price
   expect sales(clerk) == [(11, ann, 250), (12, bob, 250)]
+}
+
+// The clerk has bought pen 11 for Ann in round 1, at the opening price of 25,000.
+fn clerk_bought() -> Clerk {
+  var clerk = Clerk()
+  _ = clerk.leave_order(order_of(ann, 40, [(11, 30_000)]))
+  sell_to_absentee(edit clerk, weighed_lot(1, [20_000]), 25_000)
+  clerk
+}
+
+test "reopening an absentee's purchase has the clerk bid for them again, and that bid stands" {
+  var clerk = clerk_bought()
+  expect clerk.reopen(1, 25_000, 100) is [:reversed(_), :opened(2), :accepted(bid)]
+    and bid == bid_of(ann, :absentee, 25_000, 2)
+  expect clerk.withdraw_order(ann) fails :bid_stands
+}
+
+test "an absentee whose order is withdrawn first is free of a reopened purchase" {
+  var clerk = clerk_bought()
+  _ = clerk.withdraw_order(ann)
+  expect clerk.reopen(1, 25_000, 100) is [:reversed(_), :opened(2)] and leader(clerk) is none
+  expect clerk.bill(ann).owed == 0 and clerk.allowance(ann) is none
 }

@@ -1,6 +1,7 @@
 import /bidclerk { Clerk }
 import ./helpers {
-  ann, asking, bid_of, bob, costs, cy, dee, leader, order_of, sales, selling_by_weight, weighed_lot,
+  ann, asking, bid_of, bob, costs, cy, dee, leader, order_of, pen_numbers, sales, selling_by_weight,
+  weighed_lot,
 }
 
 test "one cent over the ask doesn't shut out an absentee who'd pay the next increment" {
@@ -50,4 +51,21 @@ test "absentees contest from the ask, and not from a bid between increments" {
   // Cy could answer 25,100 with 25,200, so it takes 25,300 to beat him.
   _ = clerk.leave_order(order_of(dee, 40, [(11, 30_000)]))
   expect leader(clerk) == bid_of(dee, :absentee, 25_300)
+}
+
+test "the runner-up is offered a price between increments, and the next round keeps the increment" {
+  var clerk = selling_by_weight([20_000, 20_000])
+  _ = clerk.bid(1, ann, :ringside, 25_030)
+  _ = clerk.set_increment(1, 50)
+  expect asking(clerk) == 25_080
+  _ = clerk.bid(1, bob, :online, 25_095)
+  expect asking(clerk) == 25_130
+  _ = clerk.hammer(1, 25_095)
+  expect clerk.choose(1, bob, [11]) is [:sold(sale), :offered(offer)]
+    and (sale.cost, offer.buyer, offer.price) == (5_019_000, ann, 25_095)
+  expect pen_numbers(clerk) == [12]
+
+  expect clerk.choose(1, ann, []) == [:opened(2)] and asking(clerk) == 25_000
+  _ = clerk.bid(2, ann, :ringside, 25_010)
+  expect asking(clerk) == 25_050
 }

@@ -78,6 +78,19 @@ test "an order that's sent again keeps its place in a tie" {
   ]
 }
 
+test "an order that's withdrawn and left again loses its place in a tie" {
+  var clerk = Clerk()
+  for buyer in [ann, bob] { _ = clerk.leave_order(order_of(buyer, 40, [(11, 30_000)])) }
+  _ = clerk.withdraw_order(ann)
+  _ = clerk.leave_order(order_of(ann, 40, [(11, 30_000)]))
+  expect clerk.open(weighed_lot(1, [20_000]), 20_000, 100) == [
+    :opened(1),
+    :accepted(bid_of(ann, :absentee, 29_900)),
+    :accepted(bid_of(bob, :absentee, 30_000)),
+    :outbid(bid_of(ann, :absentee, 29_900)),
+  ]
+}
+
 test "an order counts as the newest if its pens, their order, a price or a unit has changed" {
   var clerk = Clerk()
   for buyer in [ann, bob] {
