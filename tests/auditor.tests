@@ -1,8 +1,11 @@
 // An auditor who follows a sale from its reports and notices alone, and holds each notice to the
-// rules in NOTES.md. It shares no logic with the library.
+// rules in README.md and NOTES.md. It shares no logic with the library.
 
 import /bidclerk { Clerk }
-import /src/terms { Ask, Bid, Correction, Notice, Offer, Order, Pen, Purchase, Turn, Unit }
+import /src/terms {
+  Ask, Bid, Channel, Correction, Lot, Notice, Offer, Order, Pen, Purchase, Turn, Unit,
+}
+import ./reports { Report }
 
 // This is max_price, written out so that it doesn't come from the library.
 pub const highest_price = (1 << 62) - 1
@@ -64,7 +67,7 @@ fn Auditor.room(self, order: Order) -> i128 {
 }
 
 // Returns the pens that a buyer's order would take at a price.
-pub fn Auditor.wanted(self, buyer: Int, price: Int) -> List<Int> {
+fn Auditor.wanted(self, buyer: Int, price: Int) -> List<Int> {
   order = @orders.first_where(order => order.buyer == buyer) else return []
   var room = @room(order), credit = i128(@credit(buyer)), wanted = List<Int>()
   for limit in order.limits {
@@ -85,16 +88,127 @@ pub fn Auditor.wanted(self, buyer: Int, price: Int) -> List<Int> {
   wanted
 }
 
-pub fn Auditor.hear_hammer(edit self) {
+// Follows a report that was accepted, and expects its notices to be just the right ones. Each
+// `hear_` method removes the notices that it accounts for.
+pub fn Auditor.hear(edit self, report: Report, take notices: List<Notice>) {
+  match report {
+    :leave_order(order) => @hear_order(order, notices)
+    :withdraw_order(buyer) => @hear_withdrawal(buyer)
+    :set_credit_limit(buyer, limit) => @hear_credit_limit(buyer, limit)
+    :open(lot, ask, increment) => @hear_lot(lot, ask, increment, edit notices)
+    :bid(round, buyer, channel, price) => @hear_own_bid(round, buyer, channel, price, edit notices)
+    :set_increment(_, increment) => @hear_increment(increment)
+    :set_ask(_, ask) => @hear_ask(ask)
+    :hammer(_, _) => @hear_hammer(edit notices)
+    :choose(_, _, pens) => @hear_choice(pens, edit notices)
+    :pass(_) => @hear_pass(edit notices)
+    :reopen(round, ask, increment) => @hear_dispute(round, ask, increment, edit notices)
+    :correct_weight(pen, pounds) => @hear_correction(pen, pounds, edit notices)
+  }
+
+  @hear_absentees(notices)
+}
+
+fn Auditor.hear_order(edit self, order: Order, notices: [Notice]) {
+  if @orders.has(order) {
+    expect notices.is_empty()
+  } else {
+    @orders = @orders.filter(other => other.buyer != order.buyer) + [order]
+  }
+}
+
+fn Auditor.hear_withdrawal(edit self, buyer: Int) { @orders.retain(order => order.buyer != buyer) }
+
+fn Auditor.hear_credit_limit(edit self, buyer: Int, limit: Int?) {
+  _ = @credit_limits.swap_remove(buyer)
+  if limit is some(cents) { @credit_limits[buyer] = cents }
+}
+
+fn Auditor.hear_lot(edit self, lot: Lot, ask: Int, increment: Int, edit notices: List<Notice>) {
+  (@lot, @pens) = (lot.number, lot.pens)
+  (@opening, @increment) = (ask, increment)
+  @hear_opening(edit notices)
+}
+
+fn Auditor.hear_own_bid(
+  edit self,
+  round: Int,
+  buyer: Int,
+  channel: Channel,
+  price: Int,
+  edit notices: List<Notice>,
+) {
+  bid = @hear_bid(edit notices)
+  expect (bid.round, bid.buyer, bid.source.name, Int(bid.price))
+    == (round, buyer, channel.name, price)
+}
+
+fn Auditor.hear_increment(edit self, increment: Int) {
+  @increment = increment
+  if @bids.last() is some(bid) { @counted_from = bid.price }
+}
+
+fn Auditor.hear_ask(edit self, ask: Int) { @opening = ask }
+
+fn Auditor.hear_hammer(edit self, edit notices: List<Notice>) {
   price = @bids[@bids.size - 1].price
   for at, bid in @bids.last_items(2).reversed() {
     turn: Turn = if at == 0 { :winner } else { :runner_up }
     @turns.push(Offer { round: @round, turn, buyer: bid.buyer, source: bid.source, price })
   }
+
+  @hear_turns(edit notices)
+}
+
+fn Auditor.hear_choice(edit self, pens: [Int], edit notices: List<Notice>) {
+  @hear_sales(pens, edit notices)
+  @hear_turns(edit notices)
+}
+
+fn Auditor.hear_pass(edit self, edit notices: List<Notice>) {
+  @hear_cancellation(edit notices)
+  @pens.clear()
+}
+
+fn Auditor.hear_dispute(
+  edit self,
+  round: Int,
+  ask: Int,
+  increment: Int,
+  edit notices: List<Notice>,
+) {
+  @hear_cancellation(edit notices)
+  for sale in @purchases.filter(sale => sale.round == round) {
+    expect notices.remove(0) == :reversed(sale)
+    @lot = sale.lot
+    @pens.push(pen_in(sale))
+  }
+
+  @purchases.retain(sale => sale.round != round)
+  (@opening, @increment) = (ask, increment)
+  @hear_opening(edit notices)
+}
+
+// Expects to hear of a sold pen's new weight and cost, unless it had that weight already. If that
+// leaves the clerk with a bid that it wouldn't make now, the round has to start again.
+fn Auditor.hear_correction(edit self, pen: Int, pounds: Int, edit notices: List<Notice>) {
+  at = @purchases.find_where(sale => sale.pen == pen) else panic("expected pen {pen} to be sold")
+  before = @purchases[at]
+  if before.pounds == pounds { return }
+  cost = Int(cost_of(Pen { ..pen_in(before), pounds }, before.price))
+  after = Purchase { ..before, pounds, cost }
+  expect notices.remove(0) == :corrected(Correction { before, after })
+  @purchases[at] = after
+
+  bid = @bids.last() else return
+  if @is_bidding(bid.round) and bid.source is :absentee and not @would_pay(bid.buyer, bid.price) {
+    @hear_cancellation(edit notices)
+    @hear_opening(edit notices)
+  }
 }
 
 // Expects the next notices to sell these pens to the buyer whose turn it is.
-pub fn Auditor.hear_choice(edit self, pens: [Int], edit notices: List<Notice>) {
+fn Auditor.hear_sales(edit self, pens: [Int], edit notices: List<Notice>) {
   offer = @turns.remove(0)
   expect offer.turn is :runner_up or not pens.is_empty()
   for number in pens {
@@ -112,13 +226,13 @@ pub fn Auditor.hear_choice(edit self, pens: [Int], edit notices: List<Notice>) {
 }
 
 // Expects the turns that need no answer, and then either an offer or a new round for what's left.
-pub fn Auditor.hear_turns(edit self, edit notices: List<Notice>) {
+fn Auditor.hear_turns(edit self, edit notices: List<Notice>) {
   while not @turns.is_empty() {
     offer = @turns[0]
     if offer.source is :absentee {
-      @hear_choice(@wanted(offer.buyer, offer.price), edit notices)
+      @hear_sales(@wanted(offer.buyer, offer.price), edit notices)
     } else if offer.turn is :winner and @pens.size == 1 {
-      @hear_choice([@pens[0].number], edit notices)
+      @hear_sales([@pens[0].number], edit notices)
     } else {
       expect notices.remove(0) == :offered(offer)
       return
@@ -128,14 +242,14 @@ pub fn Auditor.hear_turns(edit self, edit notices: List<Notice>) {
   if not @pens.is_empty() { @hear_opening(edit notices) }
 }
 
-pub fn Auditor.hear_opening(edit self, edit notices: List<Notice>) {
+fn Auditor.hear_opening(edit self, edit notices: List<Notice>) {
   @round += 1
   @bids.clear()
   @turns.clear()
   expect notices.remove(0) == :opened(@round)
 }
 
-pub fn Auditor.hear_cancellation(self, edit notices: List<Notice>) {
+fn Auditor.hear_cancellation(self, edit notices: List<Notice>) {
   if @turns.first() is some(offer) {
     expect notices.remove(0) == :withdrawn(offer)
   } else if not @pens.is_empty() and @bids.last() is some(bid) {
@@ -143,25 +257,7 @@ pub fn Auditor.hear_cancellation(self, edit notices: List<Notice>) {
   }
 }
 
-// Expects to hear of a sold pen's new weight and cost, unless it had that weight already. If that
-// leaves the clerk with a bid that it wouldn't make now, the round has to start again.
-pub fn Auditor.hear_correction(edit self, pen: Int, pounds: Int, edit notices: List<Notice>) {
-  at = @purchases.find_where(sale => sale.pen == pen) else panic("expected pen {pen} to be sold")
-  before = @purchases[at]
-  if before.pounds == pounds { return }
-  cost = Int(cost_of(Pen { ..pen_in(before), pounds }, before.price))
-  after = Purchase { ..before, pounds, cost }
-  expect notices.remove(0) == :corrected(Correction { before, after })
-  @purchases[at] = after
-
-  bid = @bids.last() else return
-  if @is_bidding(bid.round) and bid.source is :absentee and not @would_pay(bid.buyer, bid.price) {
-    @hear_cancellation(edit notices)
-    @hear_opening(edit notices)
-  }
-}
-
-pub fn Auditor.hear_bid(edit self, edit notices: List<Notice>) -> Bid {
+fn Auditor.hear_bid(edit self, edit notices: List<Notice>) -> Bid {
   :accepted(bid) = notices.remove(0) else panic("expected a bid")
   expect @is_bidding(bid.round) and bid.price >= @ask() and not @leads(bid.buyer)
   expect @can_pay_for_one(bid.buyer, bid.price)
@@ -169,11 +265,6 @@ pub fn Auditor.hear_bid(edit self, edit notices: List<Notice>) -> Bid {
   @counted_from = @ask()
   @bids.push(bid)
   bid
-}
-
-pub fn Auditor.hear_increment(edit self, increment: Int) {
-  @increment = increment
-  if @bids.last() is some(bid) { @counted_from = bid.price }
 }
 
 pub fn Auditor.would_pay(self, buyer: Int, price: Int) -> Bool {
@@ -210,7 +301,7 @@ fn Auditor.due_to_bid(self) -> List<Int> {
 }
 
 // Expects all the remaining notices to be of bids that the orders call for, with none left out.
-pub fn Auditor.hear_absentees(edit self, take notices: List<Notice>) {
+fn Auditor.hear_absentees(edit self, take notices: List<Notice>) {
   if @is_bidding(@round)
       and @contenders() is [_, second, third, ..]
       and @limit(second) == @limit(third) {

@@ -3,14 +3,33 @@
 
 import /src/terms { Lot, Order, Pen, Refusal }
 import ./auditor { Auditor, cost_of, highest_price, pen_in }
+import ./reports { Report }
 
 pub const heaviest_pen = 10_000_000
+
+// Returns every reason that there is to refuse a report. The clerk may give any one of them.
+pub fn of_report(report: Report, audit: Auditor) -> List<Refusal> {
+  match report {
+    :leave_order(order) => of_order(order, audit)
+    :withdraw_order(buyer) => of_withdrawal(buyer, audit)
+    :set_credit_limit(buyer, limit) => of_credit_limit(buyer, limit, audit)
+    :open(lot, ask, increment) => of_prices([ask, increment]) + of_lot(lot, audit)
+    :bid(round, buyer, _, price) => of_prices([price]) + of_bid(round, buyer, price, audit)
+    :set_increment(round, increment) => of_prices([increment]) + of_round(round, audit)
+    :set_ask(round, ask) => of_prices([ask]) + of_new_ask(round, audit)
+    :hammer(round, price) => of_hammer(round, price, audit)
+    :choose(round, buyer, pens) => of_choice(round, buyer, pens, audit)
+    :pass(round) => of_round(round, audit)
+    :reopen(round, ask, increment) => of_prices([ask, increment]) + of_dispute(round, audit)
+    :correct_weight(pen, pounds) => of_correction(pen, pounds, audit)
+  }
+}
 
 fn given(is_true: Bool, refusal: Refusal) -> List<Refusal> {
   if is_true { [refusal] } else { [] }
 }
 
-pub fn of_prices(prices: [Int]) -> List<Refusal> {
+fn of_prices(prices: [Int]) -> List<Refusal> {
   given(prices.any(price => price < 1 or price > highest_price), :bad_price)
 }
 
@@ -28,7 +47,7 @@ fn standing_price(buyer: Int, audit: Auditor) -> Int? {
   }
 }
 
-pub fn of_order(order: Order, audit: Auditor) -> List<Refusal> {
+fn of_order(order: Order, audit: Auditor) -> List<Refusal> {
   found = given(order.max_head < 1, :bad_head_count)
     + given(order.limits.is_empty(), :no_pens)
     + of_prices(order.limits.map(limit => limit.max_price))
@@ -39,34 +58,45 @@ pub fn of_order(order: Order, audit: Auditor) -> List<Refusal> {
   given(not Auditor { ..audit, orders: [order] }.would_pay(order.buyer, price), :bid_stands)
 }
 
-pub fn of_withdrawal(buyer: Int, audit: Auditor) -> List<Refusal> {
+fn of_withdrawal(buyer: Int, audit: Auditor) -> List<Refusal> {
   given(not audit.orders.any(order => order.buyer == buyer), :no_order)
     + given(standing_price(buyer, audit) is not none, :bid_stands)
 }
 
-pub fn of_credit_limit(buyer: Int, limit: Int?, audit: Auditor) -> List<Refusal> {
+fn of_credit_limit(buyer: Int, limit: Int?, audit: Auditor) -> List<Refusal> {
   cents = limit else return []
   if cents < 0 or cents > highest_price { return [:bad_limit] }
   if cents < audit.owed(buyer) { return [:below_owed(audit.owed(buyer))] }
   of_credit_left(buyer, cents - audit.owed(buyer), audit)
 }
 
-// If a higher credit limit would mend a correction, this searches for the lowest one that would.
-pub fn of_correction(pen: Int, pounds: Int, audit: Auditor) -> List<Refusal> {
-  found = of_new_weight(pen, pounds, audit)
+// A correction that some credit limit would mend has to be refused with the lowest such limit.
+fn of_correction(pen: Int, pounds: Int, audit: Auditor) -> List<Refusal> {
+  found = of_correction_at_current_limit(pen, pounds, audit)
   if found.is_empty() { return [] }
-  sale = audit.purchases.first_where(sale => sale.pen == pen) else return found
+  if lowest_limit_for_correction(pen, pounds, audit) is some(limit) {
+    [:needs_limit(limit)]
+  } else {
+    found
+  }
+}
+
+// This searches for the figure, where the library works it out.
+fn lowest_limit_for_correction(pen: Int, pounds: Int, audit: Auditor) -> Int? {
+  sale = try audit.purchases.first_where(sale => sale.pen == pen)
   var raised = copy audit, low = audit.owed(sale.buyer), high = highest_price + 1
   while low < high {
     middle = low + (high - low) / 2
     raised.credit_limits[sale.buyer] = middle
-    if of_new_weight(pen, pounds, raised).is_empty() { high = middle } else { low = middle + 1 }
+    is_enough = of_correction_at_current_limit(pen, pounds, raised).is_empty()
+    if is_enough { high = middle } else { low = middle + 1 }
   }
 
-  if low > highest_price { found } else { [:needs_limit(low)] }
+  if low > highest_price { none } else { low }
 }
 
-pub fn of_new_weight(pen: Int, pounds: Int, audit: Auditor) -> List<Refusal> {
+// Returns what stands in a correction's way now, whether or not a higher limit would mend it.
+pub fn of_correction_at_current_limit(pen: Int, pounds: Int, audit: Auditor) -> List<Refusal> {
   found = given(pounds < 1 or pounds > heaviest_pen, :bad_weight(pen))
   sale = audit.purchases.first_where(sale => sale.pen == pen) else return found + [:not_sold(pen)]
   if sale.pounds is none { return found + [:sold_by_head(pen)] }
@@ -95,7 +125,7 @@ fn of_credit_left(buyer: Int, left: Int, audit: Auditor) -> List<Refusal> {
   given(not can_buy, :bid_stands)
 }
 
-pub fn of_lot(lot: Lot, audit: Auditor) -> List<Refusal> {
+fn of_lot(lot: Lot, audit: Auditor) -> List<Refusal> {
   var found = given(not audit.pens.is_empty(), :ring_busy) + given(lot.pens.is_empty(), :no_pens)
   for pen in lot.pens {
     found += given(pen.head < 1, :empty_pen(pen.number))
@@ -118,30 +148,30 @@ fn is_in_ring(round: Int, audit: Auditor) -> Bool {
 }
 
 // This applies to every report that has to come before the hammer.
-pub fn of_round(round: Int, audit: Auditor) -> List<Refusal> {
+fn of_round(round: Int, audit: Auditor) -> List<Refusal> {
   if not is_in_ring(round, audit) { return [:wrong_round] }
   given(not audit.turns.is_empty(), :bidding_closed)
 }
 
-pub fn of_bid(round: Int, buyer: Int, price: Int, audit: Auditor) -> List<Refusal> {
+fn of_bid(round: Int, buyer: Int, price: Int, audit: Auditor) -> List<Refusal> {
   if not audit.is_bidding(round) { return of_round(round, audit) }
   given(audit.leads(buyer), :already_leading)
     + given(price < audit.ask(), :below_ask(audit.ask()))
     + given(not audit.can_pay_for_one(buyer, price), :over_credit(audit.credit(buyer)))
 }
 
-pub fn of_new_ask(round: Int, audit: Auditor) -> List<Refusal> {
+fn of_new_ask(round: Int, audit: Auditor) -> List<Refusal> {
   if not audit.is_bidding(round) { return of_round(round, audit) }
   given(not audit.bids.is_empty(), :bid_stands)
 }
 
-pub fn of_hammer(round: Int, price: Int, audit: Auditor) -> List<Refusal> {
+fn of_hammer(round: Int, price: Int, audit: Auditor) -> List<Refusal> {
   if not audit.is_bidding(round) { return of_round(round, audit) }
   bid = audit.bids.last() else return [:no_bids]
   given(price != bid.price, :price_differs(bid.price))
 }
 
-pub fn of_choice(round: Int, buyer: Int, pens: [Int], audit: Auditor) -> List<Refusal> {
+fn of_choice(round: Int, buyer: Int, pens: [Int], audit: Auditor) -> List<Refusal> {
   if not is_in_ring(round, audit) { return [:wrong_round] }
   offer = audit.turns.first() else return [:not_your_turn]
   if buyer != offer.buyer { return [:not_your_turn] }
@@ -158,7 +188,7 @@ pub fn of_choice(round: Int, buyer: Int, pens: [Int], audit: Auditor) -> List<Re
     )
 }
 
-pub fn of_dispute(round: Int, audit: Auditor) -> List<Refusal> {
+fn of_dispute(round: Int, audit: Auditor) -> List<Refusal> {
   if is_in_ring(round, audit) { return [] }
   sale = audit.purchases.first_where(sale => sale.round == round) else return [:no_such_sale]
   would_mix = audit.pens.any(pen => (pen.pounds is none) != (sale.pounds is none))

@@ -2,23 +2,10 @@
 
 import random { Rng }
 import /bidclerk { Clerk }
-import /src/terms { Channel, Limit, Lot, Notice, Order, Pen, Refusal, Unit }
-import ./auditor { Auditor, highest_price, pen_in }
+import /src/terms { Limit, Lot, Notice, Order, Pen, Refusal, Unit }
+import ./auditor { Auditor, highest_price }
 import ./faults { heaviest_pen }
-
-type Report =
-  | leave_order(Order)
-  | withdraw_order(Int)
-  | set_credit_limit(Int, Int?)
-  | open(Lot, Int, Int)
-  | bid(Int, Int, Channel, Int)
-  | set_increment(Int, Int)
-  | set_ask(Int, Int)
-  | hammer(Int, Int)
-  | choose(Int, Int, List<Int>)
-  | pass(Int)
-  | reopen(Int, Int, Int)
-  | correct_weight(Int, Int)
+import ./reports { Report, send }
 
 // A pen costs about the same, whichever way it's sold.
 fn draw_pen(number: Int, is_by_weight: Bool, edit rng: Rng) -> Pen {
@@ -185,100 +172,6 @@ fn garble_report(report: Report, edit rng: Rng) -> Report {
   }
 }
 
-fn send(report: Report, edit clerk: Clerk) -> List<Notice> {
-  match report {
-    :leave_order(order) => clerk.leave_order(order)
-    :withdraw_order(buyer) => clerk.withdraw_order(buyer)
-    :set_credit_limit(buyer, limit) => clerk.set_credit_limit(buyer, limit)
-    :open(lot, ask, increment) => clerk.open(lot, ask, increment)
-    :bid(round, buyer, channel, price) => clerk.bid(round, buyer, channel, price)
-    :set_increment(round, increment) => clerk.set_increment(round, increment)
-    :set_ask(round, ask) => clerk.set_ask(round, ask)
-    :hammer(round, price) => clerk.hammer(round, price)
-    :choose(round, buyer, pens) => clerk.choose(round, buyer, pens)
-    :pass(round) => clerk.pass(round)
-    :reopen(round, ask, increment) => clerk.reopen(round, ask, increment)
-    :correct_weight(pen, pounds) => clerk.correct_weight(pen, pounds)
-  }
-}
-
-// Returns every reason that there is to refuse a report. The clerk may give any one of them.
-fn faults_in(report: Report, audit: Auditor) -> List<Refusal> {
-  match report {
-    :leave_order(order) => faults.of_order(order, audit)
-    :withdraw_order(buyer) => faults.of_withdrawal(buyer, audit)
-    :set_credit_limit(buyer, limit) => faults.of_credit_limit(buyer, limit, audit)
-    :open(lot, ask, increment) => faults.of_prices([ask, increment]) + faults.of_lot(lot, audit)
-    :bid(round, buyer, _, price) =>
-      faults.of_prices([price]) + faults.of_bid(round, buyer, price, audit)
-    :set_increment(round, increment) =>
-      faults.of_prices([increment]) + faults.of_round(round, audit)
-    :set_ask(round, ask) => faults.of_prices([ask]) + faults.of_new_ask(round, audit)
-    :hammer(round, price) => faults.of_hammer(round, price, audit)
-    :choose(round, buyer, pens) => faults.of_choice(round, buyer, pens, audit)
-    :pass(round) => faults.of_round(round, audit)
-    :reopen(round, ask, increment) =>
-      faults.of_prices([ask, increment]) + faults.of_dispute(round, audit)
-    :correct_weight(pen, pounds) => faults.of_correction(pen, pounds, audit)
-  }
-}
-
-// Has the auditor follow a report that was accepted.
-fn follow(report: Report, take answer: List<Notice>, edit audit: Auditor) {
-  var notices = answer
-  match report {
-    :leave_order(order) => if audit.orders.has(order) {
-      expect notices.is_empty()
-    } else {
-      audit.orders = audit.orders.filter(other => other.buyer != order.buyer) + [order]
-    }
-    :withdraw_order(buyer) => audit.orders.retain(order => order.buyer != buyer)
-    :set_credit_limit(buyer, limit) => {
-      _ = audit.credit_limits.swap_remove(buyer)
-      if limit is some(cents) { audit.credit_limits[buyer] = cents }
-    }
-    :open(lot, ask, increment) => {
-      (audit.lot, audit.pens) = (lot.number, lot.pens)
-      (audit.opening, audit.increment) = (ask, increment)
-      audit.hear_opening(edit notices)
-    }
-    :bid(round, buyer, channel, price) => {
-      bid = audit.hear_bid(edit notices)
-      expect (bid.round, bid.buyer, bid.source.name, Int(bid.price))
-        == (round, buyer, channel.name, price)
-    }
-    :set_increment(_, increment) => audit.hear_increment(increment)
-    :set_ask(_, ask) => audit.opening = ask
-    :hammer(_, _) => {
-      audit.hear_hammer()
-      audit.hear_turns(edit notices)
-    }
-    :choose(_, _, pens) => {
-      audit.hear_choice(pens, edit notices)
-      audit.hear_turns(edit notices)
-    }
-    :pass(_) => {
-      audit.hear_cancellation(edit notices)
-      audit.pens.clear()
-    }
-    :reopen(round, ask, increment) => {
-      audit.hear_cancellation(edit notices)
-      for sale in audit.purchases.filter(sale => sale.round == round) {
-        expect notices.remove(0) == :reversed(sale)
-        audit.lot = sale.lot
-        audit.pens.push(pen_in(sale))
-      }
-
-      audit.purchases.retain(sale => sale.round != round)
-      (audit.opening, audit.increment) = (ask, increment)
-      audit.hear_opening(edit notices)
-    }
-    :correct_weight(pen, pounds) => audit.hear_correction(pen, pounds, edit notices)
-  }
-
-  audit.hear_absentees(notices)
-}
-
 // What happened in one or more sales.
 data Record {
   notices: List<Notice> = [],
@@ -311,7 +204,7 @@ fn audit_sale(seed: Int, buyers: Int, is_careless: Bool, edit record: Record) {
 
     if is_careless and rng.below(4) == 0 { report = garble_report(report, edit rng) }
 
-    reasons = faults_in(report, audit)
+    reasons = faults.of_report(report, audit)
     if reasons.is_empty() {
       notices = send(report, edit clerk)
       record.notices.extend(notices)
@@ -321,12 +214,12 @@ fn audit_sale(seed: Int, buyers: Int, is_careless: Bool, edit record: Record) {
 
       if notices is [:corrected(_), :accepted(_), ..] { record.bids_on_new_weight += 1 }
       if notices is [:corrected(_), :canceled(_), ..] { record.restarts_on_new_weight += 1 }
-      follow(report, notices, edit audit)
+      audit.hear(report, notices)
     } else {
       expect send(report, edit clerk) fails reason and reasons.has(reason)
       if reasons.all(other => other == reasons[0]) { record.refusals.push(reasons[0]) }
       if report is :correct_weight(pen, pounds) {
-        record.refused_corrections.extend(faults.of_new_weight(pen, pounds, audit))
+        record.refused_corrections.extend(faults.of_correction_at_current_limit(pen, pounds, audit))
       }
     }
 
