@@ -342,7 +342,8 @@ fn Auditor.has_rival(self, buyer: Int, price: Int) -> Bool {
   @orders.any(rival => rival.buyer != buyer and @would_pay(rival.buyer, price))
 }
 
-pub fn Auditor.compare_bill(self, buyer: Int, clerk: Clerk) {
+pub fn Auditor.compare_buyer(self, buyer: Int, clerk: Clerk) {
+  expect (clerk.allowance(buyer) is none) == not @orders.any(order => order.buyer == buyer)
   bill = clerk.bill(buyer)
   expect bill.purchases == @purchases.filter(sale => sale.buyer == buyer)
   expect bill.owed == @owed(buyer) and @credit(buyer) >= 0

@@ -4,10 +4,14 @@ import random
 import /bidclerk { Clerk }
 import /src/terms { Notice, Refusal }
 import ./auditor { Auditor, highest_price }
-import ./draws { draw_correction, draw_repeat, draw_report }
+import ./draws { draw_report }
 import ./faults
 import ./garbling { garble_report }
-import ./reports { send }
+import ./reports { Report, send }
+
+// This is long enough for a sale of 40 buyers to collect more than 25 orders, and for the rarest
+// events to come up. The last tests in this file count them.
+const reports_per_sale = 450
 
 // What happened in one or more sales.
 data Record {
@@ -26,46 +30,39 @@ data Record {
   refused_corrections: List<Refusal> = [],
 }
 
+fn Record.count_accepted(edit self, report: Report, notices: [Notice]) {
+  @notices.extend(notices)
+  if report is :set_credit_limit(_, _) and not notices.is_empty() { @bids_on_new_credit += 1 }
+  if notices is [:corrected(_), :accepted(_), ..] { @bids_on_new_weight += 1 }
+  if notices is [:corrected(_), :canceled(_), ..] { @restarts_on_new_weight += 1 }
+}
+
+fn Record.count_refused(edit self, report: Report, reasons: [Refusal], audit: Auditor) {
+  if reasons.all(other => other == reasons[0]) { @refusals.push(reasons[0]) }
+  if report is :correct_weight(pen, pounds) {
+    @refused_corrections.extend(faults.of_correction_at_current_limit(pen, pounds, audit))
+  }
+}
+
 // In a careless sale, one report in four is garbled. Sales with an odd seed have credit limits.
-// Every fifth report is a correction, and one in fifteen sends an order again.
 fn audit_sale(seed: Int, buyers: Int, is_careless: Bool, edit record: Record) {
   var rng = random.new(seed), clerk = Clerk(), audit = Auditor {}
-  for step in 1..=405 {
-    var report = if step % 5 == 0 {
-      draw_correction(audit, edit rng)
-    } else if step % 15 == 1 and draw_repeat(audit, edit rng) is some(order) {
-      :leave_order(order)
-    } else {
-      draw_report(audit, buyers, has_limits: seed % 2 != 0, edit rng)
-    }
-
+  for _ in 0..reports_per_sale {
+    var report = draw_report(audit, buyers, has_credit_limits: seed % 2 != 0, edit rng)
     if is_careless and rng.below(4) == 0 { report = garble_report(report, edit rng) }
 
     reasons = faults.of_report(report, audit)
     if reasons.is_empty() {
       notices = send(report, edit clerk)
-      record.notices.extend(notices)
-      if report is :set_credit_limit(_, _) and not notices.is_empty() {
-        record.bids_on_new_credit += 1
-      }
-
-      if notices is [:corrected(_), :accepted(_), ..] { record.bids_on_new_weight += 1 }
-      if notices is [:corrected(_), :canceled(_), ..] { record.restarts_on_new_weight += 1 }
+      record.count_accepted(report, notices)
       audit.hear(report, notices)
     } else {
       expect send(report, edit clerk) fails reason and reasons.has(reason)
-      if reasons.all(other => other == reasons[0]) { record.refusals.push(reasons[0]) }
-      if report is :correct_weight(pen, pounds) {
-        record.refused_corrections.extend(faults.of_correction_at_current_limit(pen, pounds, audit))
-      }
+      record.count_refused(report, reasons, audit)
     }
 
     audit.compare(clerk)
-    for buyer in 0..buyers {
-      audit.compare_bill(buyer, clerk)
-      expect (clerk.allowance(buyer) is none) == not audit.orders.any(order => order.buyer == buyer)
-    }
-
+    for buyer in 0..buyers { audit.compare_buyer(buyer, clerk) }
     record.most_orders = max(record.most_orders, audit.orders.size)
   }
 
