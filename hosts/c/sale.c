@@ -125,47 +125,89 @@ static void *allocate(size_t count, size_t size) {
   return memory;
 }
 
-// Runs `open LOT ASK INCREMENT PEN:HEAD...`, for `size` pens, or the same with PEN:HEAD:POUNDS.
-static void open_lot(bidclerk_Clerk *clerk, const int64_t *n, size_t size, bool is_by_weight) {
+// Each `take_` function reads something from the front of a word, and moves past it if it's there.
+static bool take_number(const char **word, int64_t *number) {
+  char *end;
+  errno = 0;
+  *number = strtoll(*word, &end, 10);
+  if (errno != 0 || end == *word) return false;
+  *word = end;
+  return true;
+}
+
+static bool take_colon(const char **word) {
+  if (**word != ':') return false;
+  ++*word;
+  return true;
+}
+
+// Reads `count` words that are one number each.
+static bool read_numbers(char *const *words, size_t count, int64_t *numbers) {
+  for (size_t i = 0; i < count; i++) {
+    const char *word = words[i];
+    if (!take_number(&word, &numbers[i]) || *word != '\0') return false;
+  }
+  return true;
+}
+
+// Reads PEN:HEAD or PEN:HEAD:POUNDS.
+static bool read_pen(const char *word, bidclerk_Pen *pen) {
+  if (!take_number(&word, &pen->number) || !take_colon(&word) || !take_number(&word, &pen->head)) return false;
+  pen->pounds.is_some = take_colon(&word);
+  if (pen->pounds.is_some && !take_number(&word, &pen->pounds.value)) return false;
+  return *word == '\0';
+}
+
+// Reads a line of an order, which is PEN:MAX_PRICE and then /head, /cwt or nothing.
+static bool read_order_line(const char *word, bidclerk_Limit *line) {
+  if (!take_number(&word, &line->pen) || !take_colon(&word) || !take_number(&word, &line->max_price)) return false;
+  if (*word == '\0') line->unit = bidclerk_Unit_unstated;
+  else if (!strcmp(word, "/head")) line->unit = bidclerk_Unit_per_head;
+  else if (!strcmp(word, "/cwt")) line->unit = bidclerk_Unit_per_hundredweight;
+  else return false;
+  return true;
+}
+
+// Each `run_` function reads all of its words before it calls the clerk, and returns false if it can't.
+
+// Runs `open LOT ASK INCREMENT PEN...`. Either all of the pens have a weight, or none has.
+static bool run_open(bidclerk_Clerk *clerk, char *const *words, size_t count) {
+  int64_t n[3];
+  if (count < 3 || !read_numbers(words, 3, n)) return false;
+
+  size_t size = count - 3;
   bidclerk_Pen *pens = allocate(size, sizeof *pens);
-  const int64_t *next = n + 3;
-  for (size_t i = 0; i < size; i++) {
-    pens[i].number = *next++;
-    pens[i].head = *next++;
-    if (is_by_weight) pens[i].pounds = (bidclerk_IntOrNone){.is_some = true, .value = *next++};
+  bool is_valid = true;
+  for (size_t i = 0; is_valid && i < size; i++) {
+    is_valid = read_pen(words[3 + i], &pens[i]) && pens[i].pounds.is_some == pens[0].pounds.is_some;
   }
 
   // A capacity of 0 says that the list is ours. The clerk copies what it keeps.
   bidclerk_Lot lot = {.number = n[0], .pens = {.data = pens, .size = size, .capacity = 0}};
-  show(clerk, bidclerk_Clerk_open(clerk, &lot, n[1], n[2]));
+  if (is_valid) show(clerk, bidclerk_Clerk_open(clerk, &lot, n[1], n[2]));
   free(pens);
+  return is_valid;
 }
 
-// Runs `order BUYER MAX_HEAD PEN:MAX_PRICE...`, for `size` pens and the units of their prices.
-static void leave_order(bidclerk_Clerk *clerk, const int64_t *n, const bidclerk_Unit *units, size_t size) {
-  bidclerk_Limit *limits = allocate(size, sizeof *limits);
-  for (size_t i = 0; i < size; i++) {
-    limits[i] = (bidclerk_Limit){.pen = n[2 + 2 * i], .max_price = n[3 + 2 * i], .unit = units[i]};
-  }
+// Runs `order BUYER MAX_HEAD LINE...`.
+static bool run_order(bidclerk_Clerk *clerk, char *const *words, size_t count) {
+  int64_t n[2];
+  if (count < 2 || !read_numbers(words, 2, n)) return false;
 
-  bidclerk_Order order = {.buyer = n[0], .max_head = n[1], .limits = {.data = limits, .size = size, .capacity = 0}};
-  show(clerk, bidclerk_Clerk_leave_order(clerk, &order));
-  free(limits);
+  size_t size = count - 2;
+  bidclerk_Limit *lines = allocate(size, sizeof *lines);
+  bool is_valid = true;
+  for (size_t i = 0; is_valid && i < size; i++) is_valid = read_order_line(words[2 + i], &lines[i]);
+
+  bidclerk_Order order = {.buyer = n[0], .max_head = n[1], .limits = {.data = lines, .size = size, .capacity = 0}};
+  if (is_valid) show(clerk, bidclerk_Clerk_leave_order(clerk, &order));
+  free(lines);
+  return is_valid;
 }
 
-// Runs a command on its numbers, which are `count` single ones and then some pairs or triples.
-// Each pair has a unit. Returns false if there's no such command for that many of each.
-static bool run_command(bidclerk_Clerk *clerk, const char *name, const int64_t *n, size_t count, size_t pairs,
-                        size_t triples, const bidclerk_Unit *units) {
-  if (!strcmp(name, "open") && count == 3 && (pairs == 0 || triples == 0)) {
-    open_lot(clerk, n, pairs + triples, triples > 0);
-  } else if (triples > 0) {
-    return false;
-  } else if (!strcmp(name, "order") && count == 2) {
-    leave_order(clerk, n, units, pairs);
-  } else if (pairs > 0) {
-    return false;
-  } else if (!strcmp(name, "withdraw") && count == 1) {
+// Runs one of the other commands, whose words are all plain numbers.
+static bool run_on_numbers(bidclerk_Clerk *clerk, const char *name, const int64_t *n, size_t count) {
+  if (!strcmp(name, "withdraw") && count == 1) {
     show(clerk, bidclerk_Clerk_withdraw_order(clerk, n[0]));
   } else if (!strcmp(name, "limit") && count == 2) {
     show(clerk, bidclerk_Clerk_set_credit_limit(clerk, n[0], (bidclerk_IntOrNone){.is_some = true, .value = n[1]}));
@@ -201,57 +243,29 @@ static bool run_command(bidclerk_Clerk *clerk, const char *name, const int64_t *
   return true;
 }
 
-// Reads a word that's numbers joined by colons, and returns how many it has. Returns 0 if it isn't.
-static size_t read_numbers(const char *word, int64_t *numbers) {
-  for (size_t count = 1;; count++) {
-    char *end;
-    errno = 0;
-    *numbers++ = strtoll(word, &end, 10);
-    if (errno != 0 || end == word) return 0;
-    if (*end != ':') return *end == '\0' ? count : 0;
-    word = end + 1;
-  }
+static bool run_command(bidclerk_Clerk *clerk, const char *name, char *const *words, size_t count) {
+  if (!strcmp(name, "open")) return run_open(clerk, words, count);
+  if (!strcmp(name, "order")) return run_order(clerk, words, count);
+
+  int64_t *numbers = allocate(count, sizeof *numbers);
+  bool is_valid = read_numbers(words, count, numbers) && run_on_numbers(clerk, name, numbers, count);
+  free(numbers);
+  return is_valid;
 }
 
-// Returns the unit that a word ends with, if it has one, and cuts that off.
-static bidclerk_Unit cut_unit(char *word) {
-  char *suffix = word + strcspn(word, "/");
-  bidclerk_Unit unit;
-  if (!strcmp(suffix, "/head")) unit = bidclerk_Unit_per_head;
-  else if (!strcmp(suffix, "/cwt")) unit = bidclerk_Unit_per_hundredweight;
-  else return bidclerk_Unit_unstated;
-  *suffix = '\0';
-  return unit;
-}
-
-// Runs a line, which is a command and its numbers, a comment or blank. Returns false if it isn't.
+// Runs a line, which is a command and its words, a comment or blank.
 static bool run_line(bidclerk_Clerk *clerk, char *line, size_t size) {
   static const char blanks[] = " \t\r\n";
   if (strlen(line) != size) return false;  // A zero byte would hide the rest of the line.
 
-  int64_t *numbers = allocate(size, sizeof *numbers), *next = numbers;
-  bidclerk_Unit *units = allocate(size, sizeof *units);
-  size_t count = 0, pairs = 0, triples = 0;
-  bool is_valid = true;
-
   const char *name = strtok(line, blanks);
-  if (name && name[0] != '#') {
-    for (char *word; is_valid && (word = strtok(NULL, blanks));) {
-      bidclerk_Unit unit = cut_unit(word);
-      size_t width = read_numbers(word, next);
-      next += width;
-      bool is_price_in_order = width == 2 && !strcmp(name, "order");
-      if (unit != bidclerk_Unit_unstated && !is_price_in_order) is_valid = false;
-      else if (width == 1 && pairs + triples == 0) count++;
-      else if (width == 2) units[pairs++] = unit;
-      else if (width == 3) triples++;
-      else is_valid = false;
-    }
-    is_valid = is_valid && run_command(clerk, name, numbers, count, pairs, triples, units);
-  }
+  if (!name || name[0] == '#') return true;
 
-  free(units);
-  free(numbers);
+  char **words = allocate(size / 2, sizeof *words);  // Each word has a blank before it.
+  size_t count = 0;
+  for (char *word; (word = strtok(NULL, blanks));) words[count++] = word;
+  bool is_valid = run_command(clerk, name, words, count);
+  free(words);
   return is_valid;
 }
 
