@@ -1,0 +1,138 @@
+// A sold pen gets a new weight.
+
+part of bidclerk
+
+// Gives a sold pen a new weight, and works out its cost again at the price that it sold for. The
+// ring needn't be empty. If the pen has that weight already, there are no notices.
+//
+// The buyer's credit has to cover the new cost, and also a pen at a bid of their own if they lead,
+// or have won and not yet chosen. Otherwise the refusal gives the lowest limit that would do, if
+// any would. If their credit no longer covers the clerk's leading bid for them, that's called off,
+// and bidding on the same pens starts afresh in a new round. If an absentee gets credit back, the
+// clerk bids at once if it now can.
+export fn Clerk.correct_weight(edit self, pen: Int, pounds: Int) -> List<Notice> fails Refusal {
+  // That pen has the new weight, and costs what a sale at that weight does. Nothing else about it
+  // changes, and nor does any other purchase.
+  claim @ledger.purchases.size == old @ledger.purchases.size
+  claim if succeeds {
+    every at, was in old @ledger.purchases {
+      now = @ledger.purchases[at]
+      if was.pen == pen {
+        now == Purchase { ..was, pounds: now.pounds, cost: now.cost }
+          and now.pounds == pounds
+          and now.cost == cost.exact(Pen { ..was.as_pen(), pounds }, was.price)
+      } else {
+        now == was
+      }
+    }
+  }
+
+  // So reopening its round leaves the same purchases as it would have before.
+  claim every was in old @ledger.purchases {
+    was.pen != pen or @ledger.apart_from(was.round) == (old @ledger).apart_from(was.round)
+  }
+
+  // It's accepted just when the pen was sold by weight, the weight is in range, and the buyer's
+  // credit covers both the new cost and any bid of their own that binds them.
+  claim succeeds == any was in old @ledger.purchases {
+    was.pen == pen and (old self).can_reweigh(was, pounds, (old @ledger).credit(was.buyer))
+  }
+
+  // If some credit limit would have it accepted, a refusal gives the lowest one.
+  claim every was in old @ledger.purchases {
+    owed = (old @ledger).total_cost(was.buyer)
+    was.pen != pen
+      or if fails :needs_limit(needed) {
+        needed <= terms.max_price and every limit: Amount {
+          (old self).can_reweigh(was, pounds, limit - owed) == (limit >= needed)
+        }
+      } else {
+        succeeds or not (old self).can_reweigh(was, pounds, terms.max_price - owed)
+      }
+  }
+
+  // Whatever it sets off, the weight that the pen had would be accepted next.
+  claim if succeeds {
+    every at, was in old @ledger.purchases {
+      if was.pen == pen and was.pounds is some(recorded) {
+        @can_reweigh(@ledger.purchases[at], recorded, @ledger.credit(was.buyer))
+      }
+    }
+  }
+
+  // It ends a round just when the buyer can no longer pay for the clerk's bid. That bid is called
+  // off, and bidding on the same pens starts afresh, on the same terms.
+  claim if succeeds {
+    every was in old @ledger.purchases {
+      was.pen != pen
+        or if (old self).can_keep_bid(was.buyer, @ledger.credit(was.buyer)) {
+          @is_in_same_turn(old self)
+        } else {
+          old @ring is some(before)
+            and @ring is some(again)
+            and again.number > before.number
+            and again.lot == before.lot
+            and again.opens_at(before.opening, before.increment)
+            and result.get(1) is some(:canceled(bid))
+            and bid == before.leader
+            and result.get(2) is some(:opened(number))
+            and number == again.number
+        }
+    }
+  }
+
+  // Nobody is left paying for weight that isn't there, whatever their credit or their bids.
+  claim every was in old @ledger.purchases {
+    if was.pen == pen and was.pounds is some(recorded) and 1 <= pounds <= recorded { succeeds }
+  }
+
+  // The first notice has the purchase as it was and as it is. The same weight again does nothing.
+  claim if succeeds {
+    every at, was in old @ledger.purchases {
+      was.pen != pen
+        or if was.pounds == pounds {
+          result.is_empty() and identical(self, old self)
+        } else {
+          result.first() is some(:corrected(change))
+            and change.before == was
+            and change.after == @ledger.purchases[at]
+        }
+    }
+  }
+
+  at = @ledger.purchases.find_where(purchase => purchase.pen == pen) else fail :not_sold(pen)
+  before = @ledger.purchases[at]
+  if before.pounds is none { fail :sold_by_head(pen) }
+  weight = Pounds.of(pounds) else fail :bad_weight(pen)
+  if before.pounds == weight { return [] }
+
+  new_cost = cost.of(Pen { number: pen, head: before.head, pounds }, before.price)
+  left = @credit_after(before.buyer, new_cost - before.cost)
+  called_off = if left < @credit_for_bid(before.buyer) { @ring.take() } else { none }
+  @ledger.reweigh(at, weight, Amount(new_cost))
+  corrected: Notice = :corrected(Correction { before, after: @ledger.purchases[at] })
+
+  // The buyer can pay for any bid of theirs that's still in the ring.
+  prove @ledger.credit(before.buyer) == left and @can_keep_bid(before.buyer, left)
+
+  round = called_off else return [corrected] + @bid_for_absentees()
+  [corrected] + round.cancellation() + @start_round(round.lot, round.opening, round.increment)
+}
+
+// Returns the credit that a buyer would have left if they owed this much more. It's refused unless
+// that still backs any bid of their own. The clerk's bid for them can be called off instead.
+fn Clerk.credit_after(self, buyer: Int, added: i128) -> Amount fails Refusal {
+  proved require added >= -@ledger.total_cost(buyer)
+  claim if succeeds {
+    result == @ledger.credit(buyer) - added
+      and (@can_keep_bid(buyer, result) or @standing_price(buyer) is not none)
+  }
+
+  credit = @ledger.credit_left(buyer)
+  held = if @ring?.absentee_bid_by(buyer) is none { @credit_for_bid(buyer) } else { 0 }
+  if added <= credit - held { return Amount(credit - added) }
+
+  owed = @ledger.owed_by(buyer)
+  if added <= terms.max_price - owed - held { fail :needs_limit(Int(added + owed + held)) }
+  fail if added > credit { :over_credit(credit) } else { :bid_stands }
+}
