@@ -52,7 +52,9 @@ pub type Clerk {
   // An order stays as its buyer left it, and keeps its place, through every other kind of report.
   claim every pub method except [leave_order, withdraw_order] { identical(@book, old @book) }
   // A credit limit stays as the office left it.
-  claim every pub method except [set_credit_limit] { identical(@ledger.limits, old @ledger.limits) }
+  claim every pub method except [set_credit_limit] {
+    identical(@ledger.credit_limits, old @ledger.credit_limits)
+  }
   // Only a hammer or a choice adds to the purchases, and only a dispute takes from them. Only a
   // correction alters one.
   claim every pub method except [hammer, choose, reopen, correct_weight] {
@@ -83,7 +85,7 @@ pub type Clerk {
         old @ring is some(before) and round.continues(before)
       }
   }
-  // An order, a limit, a bid or a new ask or increment never ends a round or a turn.
+  // An order, a credit limit, a bid or a new ask or increment never ends a round or a turn.
   // `correct_weight` says when a correction does.
   claim every pub method except [open, hammer, choose, pass, reopen, correct_weight] {
     @is_in_same_turn(old self)
@@ -121,7 +123,7 @@ pub type Clerk {
   claim every pub method {
     if (old self).is_caught_up() { @is_caught_up() }
   }
-  // The clerk's bids go to the highest limit and then the oldest order, for both the lead and
+  // The clerk's bids go to the highest ceiling and then the oldest order, for both the lead and
   // second place. `bid` says so for itself, since its own bid comes first.
   claim every pub method except [bid] { @has_bid_by_rank(old @ring?.leader) }
   // The clerk never bids an absentee up against themselves.
@@ -196,7 +198,7 @@ export fn Clerk.allowance(self, buyer: Int) -> Int? {
 // empty one.
 export fn Clerk.bill(self, buyer: Int) -> Bill {
   claim result.purchases == @purchases().filter(purchase => purchase.buyer == buyer)
-  claim result.credit?.limit == @ledger.limits.get(buyer)
+  claim result.credit?.limit == @ledger.credit_limits.get(buyer)
 
   // What they owe is exactly the cost of their pens, and is never above their limit.
   claim every purchase in result.purchases {

@@ -1,4 +1,8 @@
 // Absent buyers' orders, and what the clerk may bid and buy under them.
+//
+// An order has a line for each pen, which C knows as a Limit. A buyer's ceiling is the highest
+// price at which one pen in the ring is within their line for it, their head count and their
+// credit.
 
 import ./cost
 import ./ledger { Ledger }
@@ -6,10 +10,11 @@ import ./proxy { Bidder }
 import ./round { Round }
 import ./terms { Bid, Head, Notice, Order, Pen, Price, Purchase, Refusal, Unit, checked_price }
 
-pub data MaxPrice { cents: Price, unit: Unit }
+// The most that a buyer will pay for one pen.
+pub data PenPrice { cents: Price, unit: Unit }
 
 // An order whose numbers have been checked. Its pens are in the buyer's order of preference.
-pub data Instructions { max_head: Head, max_prices: Map<Int, MaxPrice> }
+pub data Instructions { max_head: Head, prices: Map<Int, PenPrice> }
 
 // Each absentee's instructions, by buyer, oldest first.
 pub type Book = Map<Int, Instructions>
@@ -17,13 +22,11 @@ pub type Book = Map<Int, Instructions>
 // Says whether a price for a pen, as it's being sold, is within what the buyer wrote. A price for
 // one head never stands for a hundred pounds, nor the other way around.
 pub spec fn Instructions.agrees_to(self, pen: Pen, price: Int) -> Bool {
-  @max_prices.get(pen.number) is some(max_price)
-    and price <= max_price.cents
-    and match max_price.unit {
-      :unstated => true
-      :per_head => pen.pounds is none
-      :per_hundredweight => pen.pounds is not none
-    }
+  @prices.get(pen.number) is some(written) and price <= written.cents and match written.unit {
+    :unstated => true
+    :per_head => pen.pounds is none
+    :per_hundredweight => pen.pounds is not none
+  }
 }
 
 // Says whether the buyer would pay a price for one of these pens, and has the room and the credit
@@ -38,7 +41,7 @@ pub spec fn Instructions.covers(self, buyer: Int, price: Int, pens: [Pen], ledge
 }
 
 // Returns the highest price that the order covers, or 0 if it covers none.
-pub spec fn Instructions.limit(self, buyer: Int, pens: [Pen], ledger: Ledger) -> Int {
+pub spec fn Instructions.exact_ceiling(self, buyer: Int, pens: [Pen], ledger: Ledger) -> Int {
   opaque
 
   claim 0 <= result <= terms.max_price
@@ -47,17 +50,17 @@ pub spec fn Instructions.limit(self, buyer: Int, pens: [Pen], ledger: Ledger) ->
 
   pen = pens.last() else return 0
   fits = pen.is_valid() and ledger.total_head(buyer) + pen.head <= @max_head
-  most = @max_prices.get(pen.number)?.cents else 0
+  most = @prices.get(pen.number)?.cents else 0
   price = if fits and @agrees_to(pen, most) {
     min(Int(most), cost.last_price_within(pen, ledger.credit(buyer)))
   } else {
     0
   }
 
-  max(price, @limit(buyer, pens[..pens.size - 1], ledger))
+  max(price, @exact_ceiling(buyer, pens[..pens.size - 1], ledger))
 }
 
-// Says whether a buyer's order has the highest limit, and is the oldest of those that have it.
+// Says whether a buyer's order has the highest ceiling, and is the oldest of those that have it.
 pub spec fn ranks_first(
   buyer: Int,
   book: Book,
@@ -66,10 +69,12 @@ pub spec fn ranks_first(
   apart_from: Int?,
 ) -> Bool {
   any at, order in book.entry_list() {
-    limit = order.value.limit(buyer, pens, ledger)
+    ceiling = order.value.exact_ceiling(buyer, pens, ledger)
     order.key == buyer and every other_at, other in book.entry_list() {
-      other_limit = other.value.limit(other.key, pens, ledger)
-      other.key == apart_from or other_limit < limit or other_limit == limit and at <= other_at
+      other_ceiling = other.value.exact_ceiling(other.key, pens, ledger)
+      other.key == apart_from
+        or other_ceiling < ceiling
+        or other_ceiling == ceiling and at <= other_at
     }
   }
 }
@@ -85,7 +90,7 @@ pub spec fn leads_by_rank(book: Book, round: Round, ledger: Ledger, led_before: 
       and ranks_first(beaten.buyer, book, pens, ledger, apart_from: none)
       and ranks_first(leader.buyer, book, pens, ledger, apart_from: beaten.buyer)
       and every buyer, instructions in book {
-        instructions.limit(buyer, pens, ledger) < round.ask()
+        instructions.exact_ceiling(buyer, pens, ledger) < round.ask()
       }
 }
 
@@ -104,13 +109,14 @@ pub spec fn is_forced_up(book: Book, round: Round, ledger: Ledger) -> Bool {
   answer = if margin <= 2 * round.increment { leader.price } else { leader.price - round.increment }
   margin <= round.increment
     or book.get(beaten.buyer) is some(instructions)
-      and instructions.limit(beaten.buyer, round.lot.pens, ledger) >= answer
+      and instructions.exact_ceiling(beaten.buyer, round.lot.pens, ledger) >= answer
 }
 
 // Says whether every absentee who would pay the ask is already in the lead.
 pub spec fn is_caught_up(book: Book, round: Round, ledger: Ledger) -> Bool {
   every buyer, instructions in book {
-    round.is_led_by(buyer) or instructions.limit(buyer, round.lot.pens, ledger) < round.ask()
+    round.is_led_by(buyer)
+      or instructions.exact_ceiling(buyer, round.lot.pens, ledger) < round.ask()
   }
 }
 
@@ -134,21 +140,21 @@ pub spec fn is_within_order(book: Book, purchase: Purchase, ledger: Ledger) -> B
 
 // Says whether these are just what the buyer wrote, with every pen, in the order that they gave.
 pub spec fn Instructions.are_as_written(self, order: Order) -> Bool {
-  entries = @max_prices.entry_list()
+  entries = @prices.entry_list()
   @max_head == order.max_head
     and entries.size == order.limits.size
-    and every at, limit in order.limits {
-      entries[at].key == limit.pen
-        and entries[at].value.cents == limit.max_price
-        and entries[at].value.unit == limit.unit
+    and every at, line in order.limits {
+      entries[at].key == line.pen
+        and entries[at].value.cents == line.max_price
+        and entries[at].value.unit == line.unit
     }
 }
 
 // Says whether an order is for at least one head and one pen, with one valid price for each pen.
 pub spec fn is_well_formed(order: Order) -> Bool {
-  order.max_head >= 1 and order.limits.size >= 1 and every at, limit in order.limits {
-    terms.is_price(limit.max_price)
-      and every earlier in order.limits[..at] { earlier.pen != limit.pen }
+  order.max_head >= 1 and order.limits.size >= 1 and every at, line in order.limits {
+    terms.is_price(line.max_price)
+      and every earlier in order.limits[..at] { earlier.pen != line.pen }
   }
 }
 
@@ -165,13 +171,13 @@ pub fn Instructions.new(order: Order) -> Instructions fails Refusal {
   max_head = Head.of(order.max_head) else fail :bad_head_count
   if order.limits.is_empty() { fail :no_pens }
 
-  var max_prices = Map<Int, MaxPrice>()
-  for limit in order.limits {
-    if max_prices.has(limit.pen) { fail :repeated_pen(limit.pen) }
-    max_prices[limit.pen] = MaxPrice { cents: checked_price(limit.max_price), unit: limit.unit }
+  var prices = Map<Int, PenPrice>()
+  for line in order.limits {
+    if prices.has(line.pen) { fail :repeated_pen(line.pen) }
+    prices[line.pen] = PenPrice { cents: checked_price(line.max_price), unit: line.unit }
   }
 
-  Instructions { max_head, max_prices }
+  Instructions { max_head, prices }
 }
 
 // Unlike `==`, this also compares the order that the pens are listed in.
@@ -180,14 +186,14 @@ pub fn Instructions.are_same_as(self, other: Instructions) -> Bool {
     if other.are_as_written(order) { result == @are_as_written(order) }
   }
 
-  @max_head == other.max_head and @max_prices.entry_list() == other.max_prices.entry_list()
+  @max_head == other.max_head and @prices.entry_list() == other.prices.entry_list()
 }
 
 // Returns the most that the buyer would pay for a pen, or none if the order doesn't name it in the
 // unit that it's being sold by.
 fn Instructions.price_for(self, pen: Pen) -> Price? {
-  max_price = try @max_prices.get(pen.number)
-  if max_price.unit is :unstated or max_price.unit == pen.unit() { max_price.cents } else { none }
+  written = try @prices.get(pen.number)
+  if written.unit is :unstated or written.unit == pen.unit() { written.cents } else { none }
 }
 
 // Returns how many more head the clerk may buy. It's worked out from the ledger and not stored with
@@ -204,22 +210,22 @@ pub fn Instructions.allowance(self, buyer: Int, ledger: Ledger) -> Int {
 pub fn Instructions.ceiling(self, buyer: Int, pens: [Pen], ledger: Ledger) -> Price? {
   proved require every pen in pens { pen.is_valid() }
   claim if result is some(ceiling) { @covers(buyer, ceiling, pens, ledger) }
-  claim (result else 0) == @limit(buyer, pens, ledger)
+  claim (result else 0) == @exact_ceiling(buyer, pens, ledger)
   claim every price: Price {
     @covers(buyer, price, pens, ledger) == (price <= (result else 0))
   }
 
   // Most orders name none of the pens in the ring, and this spares them the ledger.
-  if not pens.any(pen => @max_prices.has(pen.number)) { return none }
+  if not pens.any(pen => @prices.has(pen.number)) { return none }
 
   room = @allowance(buyer, ledger)
   credit = ledger.credit_left(buyer)
-  prices = pens.filter(pen => pen.head <= room).map(pen => {
-    max_price = @price_for(pen) else return 0
-    min(Int(max_price), cost.highest_price(pen, credit))
+  ceilings = pens.filter(pen => pen.head <= room).map(pen => {
+    most = @price_for(pen) else return 0
+    min(Int(most), cost.highest_price(pen, credit))
   })
 
-  Price.of(try prices.max())
+  Price.of(try ceilings.max())
 }
 
 // Returns the pens that the order allows at a price, whether or not the buyer can pay for them.
@@ -231,7 +237,7 @@ pub fn Instructions.allowed(
   ledger: Ledger,
 ) -> List<Pen> {
   room = @allowance(buyer, ledger)
-  pens.filter(pen => @price_for(pen) is some(max_price) and price <= max_price and pen.head <= room)
+  pens.filter(pen => @price_for(pen) is some(most) and price <= most and pen.head <= room)
 }
 
 // Makes the bids that the orders call for now.
@@ -264,17 +270,18 @@ fn bidders_for(book: Book, pens: [Pen], ledger: Ledger) -> List<Bidder> {
   proved require every pen in pens { pen.is_valid() }
   claim every bidder in result {
     book.get(bidder.buyer) is some(instructions)
-      and instructions.limit(bidder.buyer, pens, ledger) == bidder.ceiling
+      and instructions.exact_ceiling(bidder.buyer, pens, ledger) == bidder.ceiling
   }
 
   claim every buyer, instructions in book {
-    instructions.limit(buyer, pens, ledger) == 0 or any bidder in result { bidder.buyer == buyer }
+    instructions.exact_ceiling(buyer, pens, ledger) == 0
+      or any bidder in result { bidder.buyer == buyer }
   }
 
   // They keep the book's order, and so rank as their orders do.
   claim result.map(bidder => bidder.buyer)
     == book.entry_list()
-      .filter(order => order.value.limit(order.key, pens, ledger) > 0)
+      .filter(order => order.value.exact_ceiling(order.key, pens, ledger) > 0)
       .map(order => order.key)
 
   claim every buyer: Int {
@@ -301,7 +308,8 @@ pub fn choose(book: Book, edit round: Round, edit ledger: Ledger) -> List<Notice
     and round.leader == old round.leader
     and round.runner_up == old round.runner_up
 
-  claim round.number == old round.number and identical(ledger.limits, old ledger.limits)
+  claim round.number == old round.number
+    and identical(ledger.credit_limits, old ledger.credit_limits)
   claim ledger.apart_from(round.number) == (old ledger).apart_from(round.number)
 
   claim if round.offer is some(turn) { ledger.adds_only_at(turn.price, old ledger) }
@@ -332,7 +340,7 @@ pub fn choose(book: Book, edit round: Round, edit ledger: Ledger) -> List<Notice
   instructions = book.get(offer.buyer) else return []
 
   var notices = List<Notice>()
-  for number, _ in instructions.max_prices {
+  for number, _ in instructions.prices {
     invariant every left in round.lot.pens {
       _rest.has(left.number)
         or not (instructions.agrees_to(left, offer.price)
@@ -341,8 +349,8 @@ pub fn choose(book: Book, edit round: Round, edit ledger: Ledger) -> List<Notice
     }
 
     pen = round.pen(number) else continue
-    max_price = instructions.price_for(pen) else continue
-    if offer.price <= max_price
+    most = instructions.price_for(pen) else continue
+    if offer.price <= most
         and pen.head <= instructions.allowance(offer.buyer, ledger)
         and cost.of(pen, offer.price) <= ledger.credit_left(offer.buyer) {
       notices.push(round.sell(number, edit ledger))

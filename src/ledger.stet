@@ -9,8 +9,8 @@ data Totals { head: i128 = 0, cost: Amount = 0 }
 
 pub type Ledger {
   pub readonly purchases: List<Purchase> = [],
-  // The credit limit of each buyer who has one.
-  pub readonly limits: Map<Int, Amount> = Map(),
+  // A buyer who has no credit limit isn't listed.
+  pub readonly credit_limits: Map<Int, Amount> = Map(),
   // These spare each report a pass over the purchases for each absentee.
   totals: Map<Int, Totals> = Map(),
 }
@@ -66,7 +66,7 @@ spec fn cost_in(purchases: [Purchase], buyer: Int) -> Int {
 }
 
 pub spec fn Ledger.credit(self, buyer: Int) -> Int {
-  (@limits.get(buyer) else terms.max_price) - @total_cost(buyer)
+  (@credit_limits.get(buyer) else terms.max_price) - @total_cost(buyer)
 }
 
 pub spec fn Ledger.can_pay(self, buyer: Int, pen: Pen, price: Int) -> Bool {
@@ -82,7 +82,7 @@ pub fn Ledger.owed_by(self, buyer: Int) -> Amount {
 pub fn Ledger.credit_left(self, buyer: Int) -> Amount {
   claim result == @credit(buyer)
 
-  @credit_under(@limits.get(buyer), buyer) else panic("nobody owes more than their limit")
+  @credit_under(@credit_limits.get(buyer), buyer) else panic("nobody owes more than their limit")
 }
 
 // Returns the credit that a buyer would have left under a limit, or none if they owe more. With no
@@ -95,14 +95,18 @@ pub fn Ledger.bill(self, buyer: Int) -> Bill {
   Bill {
     purchases: @purchases.filter(purchase => purchase.buyer == buyer),
     owed: @owed_by(buyer),
-    credit: @limits.get(buyer).map(limit => Credit { limit, left: @credit_left(buyer) }),
+    credit: @credit_limits.get(buyer).map(limit => Credit { limit, left: @credit_left(buyer) }),
   }
 }
 
-pub fn Ledger.set_limit(edit self, buyer: Int, limit: Amount?) {
+pub fn Ledger.set_credit_limit(edit self, buyer: Int, limit: Amount?) {
   proved require (limit else terms.max_price) >= @total_cost(buyer)
 
-  if limit is some(cents) { @limits[buyer] = cents } else { _ = @limits.swap_remove(buyer) }
+  if limit is some(cents) {
+    @credit_limits[buyer] = cents
+  } else {
+    _ = @credit_limits.swap_remove(buyer)
+  }
 }
 
 pub fn Ledger.record(edit self, purchase: Purchase) {
@@ -185,7 +189,7 @@ pub spec fn Ledger.leaves(self, rest: [Pen], pens: [Pen]) -> Bool {
 }
 
 pub fn Ledger.reverse(edit self, round: Int) {
-  claim @purchases == (old self).apart_from(round) and identical(@limits, old @limits)
+  claim @purchases == (old self).apart_from(round) and identical(@credit_limits, old @credit_limits)
 
   undone = @sold_in(round)
   prove every buyer: Int {

@@ -248,7 +248,7 @@ pub fn Round.sell(edit self, pen: Int, edit ledger: Ledger) -> Notice {
     and sold.source == @offer?.source
     and sold.buyer == @offer?.buyer
     and sold.price == @offer?.price
-  claim identical(ledger.limits, old ledger.limits)
+  claim identical(ledger.credit_limits, old ledger.credit_limits)
   claim if @offer is some(offer) and (old self).pen(pen) is some(chosen) {
     ledger.credit(offer.buyer) == (old ledger).credit(offer.buyer) - cost.exact(chosen, offer.price)
   }

@@ -1,6 +1,7 @@
 // What the sale program and the clerk say to each other.
 
-// Half of what 64 bits hold, so that a price plus an increment always fits.
+// The largest price, cost or credit limit. It's half of what 64 bits hold, so that a price plus an
+// increment always fits.
 export const max_price = 4_611_686_018_427_387_903
 
 // Cents for each head or each hundredweight, whichever the pens are sold by.
@@ -27,8 +28,8 @@ pub data Lot { number: Int, pens: List<Pen> }
 // That case comes first, so that it's what C gets by leaving the field zeroed.
 pub type Unit = unstated | per_head | per_hundredweight
 
-// The most that an absent buyer will pay for one pen. While the pen is being sold by another unit,
-// the order counts as not naming it.
+// One line of an order, with the most that the buyer will pay for one pen. While the pen is being
+// sold by another unit, the order counts as not naming it.
 pub data Limit { pen: Int, max_price: Int, unit: Unit = :unstated }
 
 // What an absent buyer wants. `max_head` is their total for the whole sale, including what they've

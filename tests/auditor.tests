@@ -24,7 +24,7 @@ pub data Auditor {
   counted_from: Int = 0,
   // The turns that are still to come, after the hammer.
   turns: List<Offer> = [],
-  // The times that a runner-up had to be picked from absentees with the same limit.
+  // The times that a runner-up had to be picked from absentees with the same ceiling.
   ties_for_second: Int = 0,
 }
 
@@ -70,12 +70,12 @@ fn Auditor.room(self, order: Order) -> i128 {
 fn Auditor.wanted(self, buyer: Int, price: Int) -> List<Int> {
   order = @orders.first_where(order => order.buyer == buyer) else return []
   var room = @room(order), credit = i128(@credit(buyer)), wanted = List<Int>()
-  for limit in order.limits {
+  for line in order.limits {
     for pen in @pens {
       wrong_unit: Unit = if pen.pounds is none { :per_hundredweight } else { :per_head }
-      if pen.number == limit.pen
-          and limit.unit != wrong_unit
-          and price <= limit.max_price
+      if pen.number == line.pen
+          and line.unit != wrong_unit
+          and price <= line.max_price
           and pen.head <= room
           and cost_of(pen, price) <= credit {
         wanted.push(pen.number)
@@ -273,9 +273,9 @@ pub fn Auditor.would_pay(self, buyer: Int, price: Int) -> Bool {
 
 // Returns the most that a buyer's order would pay for a pen in the ring. It searches, where the
 // library divides.
-fn Auditor.limit(self, buyer: Int) -> Int {
+fn Auditor.ceiling(self, buyer: Int) -> Int {
   order = @orders.first_where(order => order.buyer == buyer) else return 0
-  var low = 0, high = order.limits.map(limit => limit.max_price).max() else 0
+  var low = 0, high = order.limits.map(line => line.max_price).max() else 0
   while low < high {
     middle = high - (high - low) / 2
     if @would_pay(buyer, middle) { low = middle } else { high = middle - 1 }
@@ -284,10 +284,10 @@ fn Auditor.limit(self, buyer: Int) -> Int {
   low
 }
 
-// Returns the absentees who would pay the ask, by highest limit and then by oldest order.
+// Returns the absentees who would pay the ask, by highest ceiling and then by oldest order.
 fn Auditor.contenders(self) -> List<Int> {
   buyers = @orders.map(order => order.buyer)
-  buyers.filter(buyer => @would_pay(buyer, @ask())).sorted_by(buyer => -@limit(buyer))
+  buyers.filter(buyer => @would_pay(buyer, @ask())).sorted_by(buyer => -@ceiling(buyer))
 }
 
 // Returns the absentees whom the clerk should bid for now, in the order of their bids.
@@ -304,7 +304,7 @@ fn Auditor.due_to_bid(self) -> List<Int> {
 fn Auditor.hear_absentees(edit self, take notices: List<Notice>) {
   if @is_bidding(@round)
       and @contenders() is [_, second, third, ..]
-      and @limit(second) == @limit(third) {
+      and @ceiling(second) == @ceiling(third) {
     @ties_for_second += 1
   }
 

@@ -50,8 +50,8 @@ fn standing_price(buyer: Int, audit: Auditor) -> Int? {
 fn of_order(order: Order, audit: Auditor) -> List<Refusal> {
   found = given(order.max_head < 1, :bad_head_count)
     + given(order.limits.is_empty(), :no_pens)
-    + of_prices(order.limits.map(limit => limit.max_price))
-    + of_repeats(order.limits.map(limit => limit.pen))
+    + of_prices(order.limits.map(line => line.max_price))
+    + of_repeats(order.limits.map(line => line.pen))
   if not found.is_empty() { return found }
 
   price = standing_price(order.buyer, audit) else return []

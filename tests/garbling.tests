@@ -40,8 +40,8 @@ fn garble_list<T: Copy>(items: [T], edit rng: Rng, garble_item: fn(T, edit Rng) 
   garbled
 }
 
-fn garble_limit(limit: Limit, edit rng: Rng) -> Limit {
-  Limit { ..limit, pen: garble(limit.pen, edit rng), max_price: garble(limit.max_price, edit rng) }
+fn garble_line(line: Limit, edit rng: Rng) -> Limit {
+  Limit { ..line, pen: garble(line.pen, edit rng), max_price: garble(line.max_price, edit rng) }
 }
 
 fn garble_pen(pen: Pen, edit rng: Rng) -> Pen {
@@ -55,7 +55,7 @@ pub fn garble_report(report: Report, edit rng: Rng) -> Report {
     :leave_order(order) => :leave_order(Order {
       buyer: garble(order.buyer, edit rng),
       max_head: garble(order.max_head, edit rng),
-      limits: garble_list(order.limits, edit rng, garble_limit),
+      limits: garble_list(order.limits, edit rng, garble_line),
     })
     :withdraw_order(buyer) => :withdraw_order(garble(buyer, edit rng))
     :set_credit_limit(buyer, limit) =>

@@ -8,14 +8,14 @@ fn ann_leading() -> Clerk {
   clerk
 }
 
-test "a leading absentee who raises their limit doesn't raise their bid" {
+test "a leading absentee who raises their price doesn't raise their bid" {
   var clerk = ann_leading()
   expect clerk.leave_order(order_of(ann, 50, [(11, 900)])).is_empty()
   _ = clerk.bid(1, bob, :ringside, 400)
   expect leader(clerk) == bid_of(ann, :absentee, 405)
 }
 
-test "an absentee who raises their limit pays the ask, if the leader can't answer it" {
+test "an absentee who raises their price pays the ask, if the leader can't answer it" {
   var clerk = Clerk()
   _ = clerk.leave_order(order_of(ann, 50, [(11, 250)]))
   _ = clerk.leave_order(order_of(bob, 50, [(11, 260)]))

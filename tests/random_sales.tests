@@ -18,7 +18,7 @@ data Record {
   notices: List<Notice> = [],
   refusals: List<Refusal> = [],
   most_orders: Int = 0,
-  // The times that the clerk had to pick a runner-up from absentees with the same limit.
+  // The times that the clerk had to pick a runner-up from absentees with the same ceiling.
   ties_for_second: Int = 0,
   // The times that a change of credit limit made the clerk bid.
   bids_on_new_credit: Int = 0,

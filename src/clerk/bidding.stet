@@ -54,7 +54,7 @@ export fn Clerk.bid(edit self, round: Int, buyer: Int, channel: Channel, price: 
   claim if succeeds and old @ring is some(before) and @ring?.leader?.source != :absentee {
     next = before.ask() + before.increment
     price >= next or every other, instructions in @book {
-      other == buyer or instructions.limit(other, before.lot.pens, @ledger) < next
+      other == buyer or instructions.exact_ceiling(other, before.lot.pens, @ledger) < next
     }
   }
 

@@ -6,9 +6,9 @@ part of bidclerk
 // can. The limit has to cover what the buyer owes, and also a pen at their bid if they lead, or
 // have won and not yet chosen.
 export fn Clerk.set_credit_limit(edit self, buyer: Int, limit: Int?) -> List<Notice> fails Refusal {
-  claim if succeeds { @ledger.limits.get(buyer) == limit }
+  claim if succeeds { @ledger.credit_limits.get(buyer) == limit }
   claim every other: Int {
-    other == buyer or @ledger.limits.get(other) == (old @ledger.limits).get(other)
+    other == buyer or @ledger.credit_limits.get(other) == (old @ledger.credit_limits).get(other)
   }
 
   spec most = limit else terms.max_price
@@ -19,7 +19,7 @@ export fn Clerk.set_credit_limit(edit self, buyer: Int, limit: Int?) -> List<Not
   checked: Amount? = if limit is some(cents) { Amount.of(cents) else fail :bad_limit } else { none }
   credit = @ledger.credit_under(checked, buyer) else fail :below_owed(@ledger.owed_by(buyer))
   if credit < @credit_for_bid(buyer) { fail :bid_stands }
-  @ledger.set_limit(buyer, checked)
+  @ledger.set_credit_limit(buyer, checked)
   @bid_for_absentees()
 }
 

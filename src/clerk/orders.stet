@@ -30,10 +30,10 @@ export fn Clerk.leave_order(edit self, order: Order) -> List<Notice> fails Refus
   claim succeeds
     == (absentee.is_well_formed(order)
       and if (old self).standing_price(order.buyer) is some(price) {
-        any limit in order.limits {
-          price <= limit.max_price and any pen in (old self).pens_in_ring() {
-            pen.number == limit.pen
-              and limit.unit != (if pen.pounds is none { :per_hundredweight } else { :per_head })
+        any line in order.limits {
+          price <= line.max_price and any pen in (old self).pens_in_ring() {
+            pen.number == line.pen
+              and line.unit != (if pen.pounds is none { :per_hundredweight } else { :per_head })
               and (old @ledger).total_head(order.buyer) + pen.head <= order.max_head
               and (old @ledger).can_pay(order.buyer, pen, price)
           }

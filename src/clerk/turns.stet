@@ -121,7 +121,7 @@ export fn Clerk.choose(edit self, round: Int, buyer: Int, pens: [Int]) -> List<N
       (old @ledger.purchases).has(purchase) or purchase.source is not :absentee
     }
 
-    invariant identical(@ledger.limits, old @ledger.limits)
+    invariant identical(@ledger.credit_limits, old @ledger.credit_limits)
 
     prove old @ring is some(before)
       and before.offer is some(offer)
