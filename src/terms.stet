@@ -202,8 +202,11 @@ export fn Refusal.explain(self) -> Text {
 
 pub spec fn is_price(cents: Int) -> Bool { 1 <= cents <= max_price }
 
+// The figure is max_pounds, written out so that the proofs would catch a slip in that constant.
+pub spec fn is_weight(pounds: Int) -> Bool { 1 <= pounds <= 10_000_000 }
+
 pub spec fn Pen.is_valid(self) -> Bool {
-  @head >= 1 and if @pounds is some(pounds) { 1 <= pounds <= 10_000_000 }
+  @head >= 1 and if @pounds is some(pounds) { is_weight(pounds) }
 }
 
 // Says whether these pens are all sold by weight, or all by the head.
@@ -214,15 +217,17 @@ pub spec fn are_priced_alike(pens: [Pen]) -> Bool {
 // Returns the pen that was bought, as it stood in the ring.
 pub spec fn Purchase.as_pen(self) -> Pen { Pen { number: @pen, head: @head, pounds: @pounds } }
 
+// This is the code's own `as_pen`, which is kept apart from the one that the claims check it by.
+pub fn Purchase.to_pen(self) -> Pen { Pen { number: @pen, head: @head, pounds: @pounds } }
+
+// Says how a pen is sold. Other code reads `pounds` only when it needs the weight itself.
 pub fn Pen.unit(self) -> Unit {
   if @pounds is none { :per_head } else { :per_hundredweight }
 }
 
-pub fn Lot.is_by_weight(self) -> Bool { @pens.any(pen => pen.pounds is not none) }
-
 // Refuses a lot that's sold by weight, unless each of its pens has a weight that's in range.
 pub fn Lot.check_weights(self) fails Refusal {
-  if not @is_by_weight() { return }
+  if @pens.all(pen => pen.unit() is :per_head) { return }
   for pen in @pens {
     pounds = pen.pounds else fail :no_weight(pen.number)
     if Pounds.of(pounds) is none { fail :bad_weight(pen.number) }

@@ -102,11 +102,11 @@ export fn Clerk.correct_weight(edit self, pen: Int, pounds: Int) -> List<Notice>
 
   at = @ledger.purchases.find_where(purchase => purchase.pen == pen) else fail :not_sold(pen)
   before = @ledger.purchases[at]
-  if before.pounds is none { fail :sold_by_head(pen) }
+  if before.to_pen().unit() is :per_head { fail :sold_by_head(pen) }
   weight = Pounds.of(pounds) else fail :bad_weight(pen)
   if before.pounds == weight { return [] }
 
-  new_cost = cost.of(Pen { number: pen, head: before.head, pounds }, before.price)
+  new_cost = cost.of(Pen { ..before.to_pen(), pounds }, before.price)
   left = @credit_after(before.buyer, new_cost - before.cost)
   called_off = if left < @credit_for_bid(before.buyer) { @ring.take() } else { none }
   @ledger.reweigh(at, weight, Amount(new_cost))

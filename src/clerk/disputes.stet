@@ -69,7 +69,7 @@ export fn Clerk.reopen(edit self, round: Int, ask: Int, increment: Int) -> List<
     invariant every later in disputed[at..] { not lot.pens.any(pen => pen.number == later.pen) }
     invariant every done in disputed[..at] { lot.pens.has(done.as_pen()) }
 
-    lot.pens.push(Pen { number: purchase.pen, head: purchase.head, pounds: purchase.pounds })
+    lot.pens.push(purchase.to_pen())
     notices.push(:reversed(purchase))
   }
 
@@ -84,6 +84,6 @@ fn Clerk.lot_to_reopen(self, round: Int, disputed: [Purchase]) -> Lot fails Refu
   purchase = disputed.first() else fail :no_such_sale
   current = @ring else return Lot { number: purchase.lot, pens: [] }
   if current.lot.number != purchase.lot or current.offer is not none { fail :ring_busy }
-  if current.lot.is_by_weight() != (purchase.pounds is not none) { fail :ring_busy }
+  if current.lot.pens[0].unit() != purchase.to_pen().unit() { fail :ring_busy }
   current.lot
 }

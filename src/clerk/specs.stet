@@ -86,7 +86,7 @@ spec fn Clerk.can_keep_bid(self, buyer: Int, credit: Int) -> Bool {
 spec fn Clerk.can_reweigh(self, purchase: Purchase, pounds: Int, credit: Int) -> Bool {
   left = credit + purchase.cost - cost.exact(Pen { ..purchase.as_pen(), pounds }, purchase.price)
   purchase.pounds is not none
-    and 1 <= pounds <= 10_000_000
+    and terms.is_weight(pounds)
     and left >= 0
     and (@can_keep_bid(purchase.buyer, left) or @standing_price(purchase.buyer) is not none)
 }
