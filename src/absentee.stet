@@ -207,7 +207,7 @@ pub fn Instructions.allowance(self, buyer: Int, ledger: Ledger) -> Int {
 
 // Returns the most that the buyer would pay for any one of these pens, within their head count and
 // their credit.
-pub fn Instructions.ceiling(self, buyer: Int, pens: [Pen], ledger: Ledger) -> Price? {
+fn Instructions.ceiling(self, buyer: Int, pens: [Pen], ledger: Ledger) -> Price? {
   proved require every pen in pens { pen.is_valid() }
   claim if result is some(ceiling) { @covers(buyer, ceiling, pens, ledger) }
   claim (result else 0) == @exact_ceiling(buyer, pens, ledger)
@@ -228,16 +228,10 @@ pub fn Instructions.ceiling(self, buyer: Int, pens: [Pen], ledger: Ledger) -> Pr
   Price.of(try ceilings.max())
 }
 
-// Returns the pens that the order allows at a price, whether or not the buyer can pay for them.
-pub fn Instructions.allowed(
-  self,
-  buyer: Int,
-  price: Int,
-  pens: [Pen],
-  ledger: Ledger,
-) -> List<Pen> {
-  room = @allowance(buyer, ledger)
-  pens.filter(pen => @price_for(pen) is some(most) and price <= most and pen.head <= room)
+// Says whether the order allows a pen at a price, with room for this many more head. Paying for it
+// is another matter.
+pub fn Instructions.allows(self, pen: Pen, price: Price, room: Int) -> Bool {
+  @price_for(pen) is some(most) and price <= most and pen.head <= room
 }
 
 // Makes the bids that the orders call for now.
@@ -349,9 +343,7 @@ pub fn choose(book: Book, edit round: Round, edit ledger: Ledger) -> List<Notice
     }
 
     pen = round.pen(number) else continue
-    most = instructions.price_for(pen) else continue
-    if offer.price <= most
-        and pen.head <= instructions.allowance(offer.buyer, ledger)
+    if instructions.allows(pen, offer.price, room: instructions.allowance(offer.buyer, ledger))
         and cost.of(pen, offer.price) <= ledger.credit_left(offer.buyer) {
       notices.push(round.sell(number, edit ledger))
     }

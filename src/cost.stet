@@ -2,6 +2,9 @@
 
 import ./terms { Amount, Pen, Price }
 
+// No correction could add more to a debt than the heaviest pen costs at the largest price.
+pub const most_overdrawn: i128 = i128(terms.max_price) * terms.max_pounds / 100
+
 // Returns a pen's cost in cents. By weight, that's to the nearest cent, with a half going up.
 pub spec fn exact(pen: Pen, price: Int) -> Int {
   opaque
@@ -38,23 +41,30 @@ pub fn of(pen: Pen, price: Price) -> i128 {
   }
 }
 
-// Says whether some credit pays for at least one of these pens, at a price.
-pub fn pays_for_one(credit: Amount, pens: [Pen], price: Price) -> Bool {
+// Returns how much more credit it would take to pay for one of these pens at a price. That's 0 if
+// this much is enough, and none if there are no pens. The credit may be overdrawn.
+pub fn shortfall(credit: i128, pens: [Pen], price: Price) -> i128? {
   proved require every pen in pens { pen.is_valid() }
-  claim result == any pen in pens { exact(pen, price) <= credit }
-
-  pens.any(pen => of(pen, price) <= credit)
-}
-
-// Returns the lowest of these pens' costs at a price, or none if no credit would pay for one.
-pub fn of_cheapest(pens: [Pen], price: Price) -> Amount? {
-  proved require every pen in pens { pen.is_valid() }
-  claim if result is some(lowest) {
-    (any pen in pens { exact(pen, price) == lowest })
-      and every pen in pens { exact(pen, price) >= lowest }
+  proved require -most_overdrawn <= credit <= terms.max_price
+  claim (result is none) == pens.is_empty()
+  claim if result is some(missing) {
+    (any pen in pens { exact(pen, price) <= credit + missing })
+      and (missing == 0
+        or missing > 0 and every pen in pens { exact(pen, price) >= credit + missing })
   }
 
-  Amount.of(try pens.map(pen => of(pen, price)).min())
+  // This stops at the first pen that's paid for, so a bid needn't look through a large lot.
+  var cheapest = of(try pens.first(), price)
+  if cheapest <= credit { return 0 }
+  for pen in pens[1..] {
+    cost = of(pen, price)
+    if cost < cheapest {
+      if cost <= credit { return 0 }
+      cheapest = cost
+    }
+  }
+
+  cheapest - credit
 }
 
 // Returns the highest price at which some credit pays for a pen, or 0 if there's none.

@@ -32,3 +32,9 @@ test "credit pays for a pen up to its highest price, and not a cent further" {
   expect highest == 0 or of(pen, highest) <= credit
   expect highest == max_price or of(pen, highest + 1) > credit
 }
+
+test "a shortfall is what it would take to pay for the cheapest pen" {
+  pens = [counting(3), counting(2), counting(4)]
+  expect shortfall(each(200, 900), pens, 100) == 0 and shortfall(199, pens, 100) == 1
+  expect shortfall(-50, pens, 100) == 250 and shortfall(900, [], 100) is none
+}

@@ -95,9 +95,9 @@ pub fn Round.absentee_bid_by(self, buyer: Int) -> Bid? {
   }
 }
 
-// Returns the leading bid, until the buyer who made it has taken a pen.
-pub fn Round.binding_bid(self) -> Bid? {
-  if @offer?.turn == :runner_up { none } else { @leader }
+// Returns the bid that a buyer has to honor, if they lead, or have won and not yet chosen.
+pub fn Round.bid_to_honor(self, buyer: Int) -> Bid? {
+  if @is_led_by(buyer) and @offer?.turn != :runner_up { @leader } else { none }
 }
 
 // Returns the runner-up's bid, if the clerk chooses for them straight after this turn.
@@ -121,7 +121,7 @@ pub fn Round.refusal(self, buyer: Int, price: Price, ledger: Ledger) -> Refusal?
   if @is_led_by(buyer) { return :already_leading }
   if price < @ask() { return :below_ask(@ask()) }
   credit = ledger.credit_left(buyer)
-  if cost.pays_for_one(credit, @lot.pens, price) { none } else { :over_credit(credit) }
+  if cost.shortfall(credit, @lot.pens, price) == 0 { none } else { :over_credit(credit) }
 }
 
 // Gives a bid the lead. Every bid comes through here, whoever made it.

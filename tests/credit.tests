@@ -47,7 +47,7 @@ fn ann_choosing() -> Clerk {
   clerk
 }
 
-test "a winner keeps the credit for a pen until they've chosen, and a runner-up needn't" {
+test "a winner has to honor their bid until they've chosen, and a runner-up needn't" {
   var clerk = ann_choosing()
   expect clerk.set_credit_limit(ann, 5_019_999) fails :bid_stands
   _ = clerk.set_credit_limit(ann, 10_039_999)
@@ -122,7 +122,7 @@ test "one pen has to be within an absentee's price and credit at once" {
   expect sales(clerk) == [(12, cy, 24_000)] and costs(clerk) == [2_400_000]
 }
 
-test "a cheap pen doesn't back the clerk's bid unless the order allows it" {
+test "a cheap pen can't honor the clerk's bid unless the order allows it" {
   // Pen 12 isn't in the order, is above its price, or has too many head.
   var clerk = Clerk(), lot = weighed_lot(1, [20_000, 10_000])
   lot.pens[1].head = 41

@@ -38,7 +38,7 @@ fn of_repeats(pens: [Int]) -> List<Refusal> {
 }
 
 // Returns the price of the clerk's bid for a buyer, if that's leading.
-fn standing_price(buyer: Int, audit: Auditor) -> Int? {
+fn absentee_price_for(buyer: Int, audit: Auditor) -> Int? {
   bid = try audit.bids.last()
   if audit.is_bidding(bid.round) and bid.buyer == buyer and bid.source is :absentee {
     bid.price
@@ -54,13 +54,13 @@ fn of_order(order: Order, audit: Auditor) -> List<Refusal> {
     + of_repeats(order.limits.map(line => line.pen))
   if not found.is_empty() { return found }
 
-  price = standing_price(order.buyer, audit) else return []
+  price = absentee_price_for(order.buyer, audit) else return []
   given(not Auditor { ..audit, orders: [order] }.would_pay(order.buyer, price), :bid_stands)
 }
 
 fn of_withdrawal(buyer: Int, audit: Auditor) -> List<Refusal> {
   given(not audit.orders.any(order => order.buyer == buyer), :no_order)
-    + given(standing_price(buyer, audit) is not none, :bid_stands)
+    + given(absentee_price_for(buyer, audit) is not none, :bid_stands)
 }
 
 fn of_credit_limit(buyer: Int, limit: Int?, audit: Auditor) -> List<Refusal> {
@@ -105,7 +105,7 @@ pub fn of_correction_at_current_limit(pen: Int, pounds: Int, audit: Auditor) -> 
   added = cost_of(Pen { ..pen_in(sale), pounds }, sale.price) - sale.cost
   credit = audit.credit(sale.buyer)
   if added > credit { return [:over_credit(credit)] }
-  if standing_price(sale.buyer, audit) is not none { return [] }
+  if absentee_price_for(sale.buyer, audit) is not none { return [] }
   of_credit_left(sale.buyer, credit - Int(added), audit)
 }
 

@@ -50,7 +50,7 @@ test "an absent runner-up doesn't take a pen that they priced in the other unit"
   expect clerk.choose(1, cy, [11]) is [:sold(_), :opened(2)]
 }
 
-test "a cheap pen that's priced in the other unit doesn't back the clerk's bid" {
+test "a cheap pen that's priced in the other unit can't honor the clerk's bid" {
   var clerk = Clerk()
   _ = clerk.leave_order(order_of(ann, 200, [(11, 25_000), (12, 210_000)], per_head: [12]))
   _ = clerk.open(weighed_lot(1, [20_000, 10_000]), 25_000, 100)

@@ -33,7 +33,7 @@ export fn Clerk.correct_weight(edit self, pen: Int, pounds: Int) -> List<Notice>
   }
 
   // It's accepted just when the pen was sold by weight, the weight is in range, and the buyer's
-  // credit covers both the new cost and any bid of their own that binds them.
+  // credit covers both the new cost and any bid of their own that they have to honor.
   claim succeeds == any was in old @ledger.purchases {
     was.pen == pen and (old self).can_reweigh(was, pounds, (old @ledger).credit(was.buyer))
   }
@@ -65,7 +65,7 @@ export fn Clerk.correct_weight(edit self, pen: Int, pounds: Int) -> List<Notice>
   claim if succeeds {
     every was in old @ledger.purchases {
       was.pen != pen
-        or if (old self).can_keep_bid(was.buyer, @ledger.credit(was.buyer)) {
+        or if (old self).can_honor_bid(was.buyer, @ledger.credit(was.buyer)) {
           @is_in_same_turn(old self)
         } else {
           old @ring is some(before)
@@ -106,33 +106,34 @@ export fn Clerk.correct_weight(edit self, pen: Int, pounds: Int) -> List<Notice>
   weight = Pounds.of(pounds) else fail :bad_weight(pen)
   if before.pounds == weight { return [] }
 
+  buyer = before.buyer
   new_cost = cost.of(Pen { ..before.to_pen(), pounds }, before.price)
-  left = @credit_after(before.buyer, new_cost - before.cost)
-  called_off = if left < @credit_for_bid(before.buyer) { @ring.take() } else { none }
+  left = before.cost + @ledger.credit_left(buyer) - new_cost
+
+  // The clerk's bid can be called off, so only a bid of the buyer's own adds to what they need.
+  can_call_off = @ring?.absentee_bid_by(buyer) is not none
+  if can_call_off and left < 0 { fail @refusal_for_credit(buyer, left, missing: -left) }
+  missing = @shortfall(buyer, left)
+  if missing > 0 and not can_call_off { fail @refusal_for_credit(buyer, left, missing) }
+
+  called_off = if missing > 0 { @ring.take() } else { none }
   @ledger.reweigh(at, weight, Amount(new_cost))
   corrected: Notice = :corrected(Correction { before, after: @ledger.purchases[at] })
 
   // The buyer can pay for any bid of theirs that's still in the ring.
-  prove @ledger.credit(before.buyer) == left and @can_keep_bid(before.buyer, left)
+  prove @ledger.credit(before.buyer) == left and @can_honor_bid(before.buyer, left)
 
   round = called_off else return [corrected] + @bid_for_absentees()
   [corrected] + round.cancellation() + @start_round(round.lot, round.opening, round.increment)
 }
 
-// Returns the credit that a buyer would have left if they owed this much more. It's refused unless
-// that still backs any bid of their own. The clerk's bid for them can be called off instead.
-fn Clerk.credit_after(self, buyer: Int, added: i128) -> Amount fails Refusal {
-  proved require added >= -@ledger.total_cost(buyer)
-  claim if succeeds {
-    result == @ledger.credit(buyer) - added
-      and (@can_keep_bid(buyer, result) or @standing_price(buyer) is not none)
-  }
+// Says why a weight is refused, when it would leave its buyer with some credit, and short by so
+// much. That's the limit that they need, unless no limit can be so high.
+fn Clerk.refusal_for_credit(self, buyer: Int, left: i128, missing: i128) -> Refusal {
+  proved require missing > 0
 
   credit = @ledger.credit_left(buyer)
-  held = if @ring?.absentee_bid_by(buyer) is none { @credit_for_bid(buyer) } else { 0 }
-  if added <= credit - held { return Amount(credit - added) }
-
-  owed = @ledger.owed_by(buyer)
-  if added <= terms.max_price - owed - held { fail :needs_limit(Int(added + owed + held)) }
-  fail if added > credit { :over_credit(credit) } else { :bid_stands }
+  limit = @ledger.owed_by(buyer) + credit
+  if missing <= terms.max_price - limit { return :needs_limit(Int(limit + missing)) }
+  if left < 0 { :over_credit(credit) } else { :bid_stands }
 }

@@ -1,4 +1,9 @@
-// The office sets credit limits, which have to let a buyer honor their bid.
+// Credit limits, and whether a buyer can honor their bid.
+//
+// The leader, or a winner who has yet to choose, has a bid to honor. They can honor it if they can
+// pay for a pen in the ring at that price. If the clerk made the bid, their order also has to allow
+// that pen. A new order, credit limit or weight could each prevent that, so each asks for the
+// shortfall that it would leave.
 
 part of bidclerk
 
@@ -14,31 +19,42 @@ export fn Clerk.set_credit_limit(edit self, buyer: Int, limit: Int?) -> List<Not
   spec most = limit else terms.max_price
   spec left = most - (old @ledger).total_cost(buyer)
   claim succeeds
-    == (0 <= most <= terms.max_price and left >= 0 and (old self).can_keep_bid(buyer, left))
+    == (0 <= most <= terms.max_price and left >= 0 and (old self).can_honor_bid(buyer, left))
 
   checked: Amount? = if limit is some(cents) { Amount.of(cents) else fail :bad_limit } else { none }
   credit = @ledger.credit_under(checked, buyer) else fail :below_owed(@ledger.owed_by(buyer))
-  if credit < @credit_for_bid(buyer) { fail :bid_stands }
+  if @shortfall(buyer, credit) > 0 { fail :bid_stands }
   @ledger.set_credit_limit(buyer, checked)
   @bid_for_absentees()
 }
 
-// Returns the least credit that lets a buyer take a pen at a bid that binds them, or 0 if none
-// does.
-fn Clerk.credit_for_bid(self, buyer: Int) -> Amount {
-  claim every credit: Int {
-    credit < 0 or @can_keep_bid(buyer, credit) == (credit >= result)
+// Returns how much more credit a buyer would need, if they had this much left, to be within their
+// limit and honor any bid.
+fn Clerk.shortfall(self, buyer: Int, credit: i128) -> i128 {
+  proved require -cost.most_overdrawn <= credit <= terms.max_price
+  claim result >= 0 and every left: Int {
+    left < credit or (left >= credit + result) == (left >= 0 and @can_honor_bid(buyer, left))
   }
 
-  current = @ring else return 0
-  bid = current.binding_bid() else return 0
-  if bid.buyer != buyer { return 0 }
-  pens = if bid.source is :absentee {
-    instructions = @book.get(buyer) else panic("an order stays while its bid leads")
-    instructions.allowed(buyer, bid.price, current.lot.pens, @ledger)
-  } else {
-    current.lot.pens
-  }
+  @shortfall_under(@book.get(buyer), buyer, credit) else panic("a leader has a pen to take")
+}
 
-  cost.of_cheapest(pens, bid.price) else panic("a leader can pay for a pen")
+// Returns the shortfall that a buyer would have under some instructions. It's none if no credit
+// would do, since they allow no pen at the clerk's bid.
+fn Clerk.shortfall_under(
+  self,
+  instructions: read Instructions?,
+  buyer: Int,
+  credit: i128,
+) -> i128? {
+  proved require -cost.most_overdrawn <= credit <= terms.max_price
+
+  round = @ring else return max(-credit, 0)
+  bid = round.bid_to_honor(buyer) else return max(-credit, 0)
+  if bid.source is not :absentee { return cost.shortfall(credit, round.lot.pens, bid.price) }
+
+  order = try instructions
+  room = order.allowance(buyer, @ledger)
+  allowed = round.lot.pens.filter(pen => order.allows(pen, bid.price, room))
+  cost.shortfall(credit, allowed, bid.price)
 }

@@ -5,14 +5,14 @@ part of bidclerk
 // Takes an absent buyer's order, which applies at once, even to the pens in the ring. It replaces
 // any that they had, and is then the newest in a tie. If the clerk's bid for them is leading, the
 // new order has to cover that bid, for a pen that they can pay for. An order that's the same as
-// their standing one has no notices, and keeps its age.
+// their current one has no notices, and keeps its age.
 export fn Clerk.leave_order(edit self, order: Order) -> List<Notice> fails Refusal {
   // It's filed under its buyer, just as they wrote it.
   claim if succeeds {
     @book.get(order.buyer) is some(filed) and filed.are_as_written(order)
   }
 
-  // Sending the standing order again changes nothing. Any other is the newest.
+  // Sending the current order again changes nothing. Any other is the newest.
   spec is_repeat = (old @book).get(order.buyer) is some(earlier) and earlier.are_as_written(order)
   claim if is_repeat and absentee.is_well_formed(order) {
     succeeds and result.is_empty() and identical(self, old self)
@@ -29,7 +29,7 @@ export fn Clerk.leave_order(edit self, order: Order) -> List<Notice> fails Refus
   // One that makes sense is taken, unless it would go back on the clerk's leading bid.
   claim succeeds
     == (absentee.is_well_formed(order)
-      and if (old self).standing_price(order.buyer) is some(price) {
+      and if (old self).absentee_price_for(order.buyer) is some(price) {
         any line in order.limits {
           price <= line.max_price and any pen in (old self).pens_in_ring() {
             pen.number == line.pen
@@ -43,10 +43,7 @@ export fn Clerk.leave_order(edit self, order: Order) -> List<Notice> fails Refus
   buyer = order.buyer
   instructions = Instructions(order)
   if @book.get(buyer) is some(filed) and filed.are_same_as(instructions) { return [] }
-  if @ring is some(current) and current.absentee_bid_by(buyer) is some(standing) {
-    ceiling = instructions.ceiling(buyer, current.lot.pens, @ledger) else fail :bid_stands
-    if ceiling < standing.price { fail :bid_stands }
-  }
+  if @shortfall_under(instructions, buyer, @ledger.credit_left(buyer)) != 0 { fail :bid_stands }
 
   @book.retain((other, _) => other != buyer)
   @book[buyer] = instructions
@@ -55,7 +52,7 @@ export fn Clerk.leave_order(edit self, order: Order) -> List<Notice> fails Refus
 
 // Stops bidding and buying for a buyer. It's refused while the clerk's bid for them is leading.
 export fn Clerk.withdraw_order(edit self, buyer: Int) -> List<Notice> fails Refusal {
-  claim succeeds == ((old @book).has(buyer) and (old self).standing_price(buyer) is none)
+  claim succeeds == ((old @book).has(buyer) and (old self).absentee_price_for(buyer) is none)
 
   // That order goes, and the others stay as they were.
   claim if succeeds {

@@ -57,7 +57,7 @@ spec fn Clerk.has_bid_by_rank(self, led_before: Bid?) -> Bool {
 }
 
 // Returns the price of the clerk's bid for a buyer, if that's what the hammer would fall on.
-spec fn Clerk.standing_price(self, buyer: Int) -> Price? {
+spec fn Clerk.absentee_price_for(self, buyer: Int) -> Price? {
   leader = try @ring?.leader
   if @ring?.offer is none and leader.buyer == buyer and leader.source is :absentee {
     leader.price
@@ -68,7 +68,7 @@ spec fn Clerk.standing_price(self, buyer: Int) -> Price? {
 
 // Says whether this much credit would let a buyer take a pen, if they lead, or have won and not yet
 // chosen. Where the clerk made the bid, only the pens that their order allows count.
-spec fn Clerk.can_keep_bid(self, buyer: Int, credit: Int) -> Bool {
+spec fn Clerk.can_honor_bid(self, buyer: Int, credit: Int) -> Bool {
   round = @ring else return true
   bid = round.leader else return true
   if bid.buyer != buyer or round.offer?.turn == :runner_up { return true }
@@ -88,5 +88,5 @@ spec fn Clerk.can_reweigh(self, purchase: Purchase, pounds: Int, credit: Int) ->
   purchase.pounds is not none
     and terms.is_weight(pounds)
     and left >= 0
-    and (@can_keep_bid(purchase.buyer, left) or @standing_price(purchase.buyer) is not none)
+    and (@can_honor_bid(purchase.buyer, left) or @absentee_price_for(purchase.buyer) is not none)
 }
