@@ -11,92 +11,76 @@ part of bidclerk
 // and bidding on the same pens starts afresh in a new round. If an absentee gets credit back, the
 // clerk bids at once if it now can.
 export fn Clerk.correct_weight(edit self, pen: Int, pounds: Int) -> List<Notice> fails Refusal {
-  // That pen has the new weight, and costs what a sale at that weight does. Nothing else about it
-  // changes, and nor does any other purchase.
-  claim @ledger.purchases.size == old @ledger.purchases.size
-  claim if succeeds {
-    every at, was in old @ledger.purchases {
-      now = @ledger.purchases[at]
-      if was.pen == pen {
-        now == Purchase { ..was, pounds: now.pounds, cost: now.cost }
-          and now.pounds == pounds
-          and now.cost == cost.exact(Pen { ..was.as_pen(), pounds }, was.price)
-      } else {
-        now == was
-      }
-    }
-  }
-
-  // So reopening its round leaves the same purchases as it would have before.
-  claim every was in old @ledger.purchases {
-    was.pen != pen or @ledger.apart_from(was.round) == (old @ledger).apart_from(was.round)
-  }
+  // The pen's purchase and its place in the list, if it's sold. No pen is there twice.
+  spec place = (old @ledger.purchases).find_where(purchase => purchase.pen == pen)
+  spec sold = place.map(at => (old @ledger.purchases)[at])
 
   // It's accepted just when the pen was sold by weight, the weight is in range, and the buyer's
   // credit covers both the new cost and any bid of their own that they have to honor.
-  claim succeeds == any was in old @ledger.purchases {
-    was.pen == pen and (old self).can_reweigh(was, pounds, (old @ledger).credit(was.buyer))
-  }
+  claim succeeds
+    == (sold is some(was) and (old self).can_reweigh(was, pounds, (old @ledger).credit(was.buyer)))
+
+  // Nobody is left paying for weight that isn't there, whatever their credit or their bids.
+  claim if sold?.pounds is some(recorded) and 1 <= pounds <= recorded { succeeds }
 
   // If some credit limit would have it accepted, a refusal gives the lowest one.
-  claim every was in old @ledger.purchases {
+  claim if sold is some(was) {
     owed = (old @ledger).total_cost(was.buyer)
-    was.pen != pen
-      or if fails :needs_limit(needed) {
-        needed <= terms.max_price and every limit: Amount {
-          (old self).can_reweigh(was, pounds, limit - owed) == (limit >= needed)
-        }
-      } else {
-        succeeds or not (old self).can_reweigh(was, pounds, terms.max_price - owed)
+    if fails :needs_limit(needed) {
+      needed <= terms.max_price and every limit: Amount {
+        (old self).can_reweigh(was, pounds, limit - owed) == (limit >= needed)
       }
+    } else {
+      succeeds or not (old self).can_reweigh(was, pounds, terms.max_price - owed)
+    }
+  }
+
+  // That pen has the new weight, and costs what a sale at that weight does. Nothing else about it
+  // changes, and nor does any other purchase.
+  claim if succeeds and place is some(at) and sold is some(was) {
+    @ledger.purchases.get(at) is some(now)
+      and @ledger.purchases == (old @ledger.purchases).with_item_at(at, now)
+      and now == Purchase { ..was, pounds: now.pounds, cost: now.cost }
+      and now.pounds == pounds
+      and now.cost == cost.exact(Pen { ..was.as_pen(), pounds }, was.price)
+  }
+
+  // So reopening its round leaves the same purchases as it would have before.
+  claim if sold is some(was) {
+    @ledger.apart_from(was.round) == (old @ledger).apart_from(was.round)
   }
 
   // Whatever it sets off, the weight that the pen had would be accepted next.
-  claim if succeeds {
-    every at, was in old @ledger.purchases {
-      if was.pen == pen and was.pounds is some(recorded) {
-        @can_reweigh(@ledger.purchases[at], recorded, @ledger.credit(was.buyer))
-      }
-    }
-  }
-
-  // It ends a round just when the buyer can no longer pay for the clerk's bid. That bid is called
-  // off, and bidding on the same pens starts afresh, on the same terms.
-  claim if succeeds {
-    every was in old @ledger.purchases {
-      was.pen != pen
-        or if (old self).can_honor_bid(was.buyer, @ledger.credit(was.buyer)) {
-          @is_in_same_turn(old self)
-        } else {
-          old @ring is some(before)
-            and @ring is some(again)
-            and again.number > before.number
-            and again.lot == before.lot
-            and again.opens_at(before.opening, before.increment)
-            and result.get(1) is some(:canceled(bid))
-            and bid == before.leader
-            and result.get(2) is some(:opened(number))
-            and number == again.number
-        }
-    }
-  }
-
-  // Nobody is left paying for weight that isn't there, whatever their credit or their bids.
-  claim every was in old @ledger.purchases {
-    if was.pen == pen and was.pounds is some(recorded) and 1 <= pounds <= recorded { succeeds }
+  claim if succeeds and place is some(at) and sold is some(was) and was.pounds is some(recorded) {
+    @can_reweigh(@ledger.purchases[at], recorded, @ledger.credit(was.buyer))
   }
 
   // The first notice has the purchase as it was and as it is. The same weight again does nothing.
-  claim if succeeds {
-    every at, was in old @ledger.purchases {
-      was.pen != pen
-        or if was.pounds == pounds {
-          result.is_empty() and identical(self, old self)
-        } else {
-          result.first() is some(:corrected(change))
-            and change.before == was
-            and change.after == @ledger.purchases[at]
-        }
+  claim if succeeds and place is some(at) and sold is some(was) {
+    if was.pounds == pounds {
+      result.is_empty() and identical(self, old self)
+    } else {
+      result.first() is some(:corrected(change))
+        and change.before == was
+        and change.after == @ledger.purchases[at]
+    }
+  }
+
+  // It ends a round just when the buyer can no longer honor the clerk's bid. That bid is called
+  // off, and bidding on the same pens starts afresh, on the same terms.
+  claim if succeeds and sold is some(was) {
+    if (old self).can_honor_bid(was.buyer, @ledger.credit(was.buyer)) {
+      @is_in_same_turn(old self)
+    } else {
+      old @ring is some(before)
+        and @ring is some(again)
+        and again.number > before.number
+        and again.lot == before.lot
+        and again.opens_at(before.opening, before.increment)
+        and result.get(1) is some(:canceled(bid))
+        and bid == before.leader
+        and result.get(2) is some(:opened(number))
+        and number == again.number
     }
   }
 
@@ -116,12 +100,13 @@ export fn Clerk.correct_weight(edit self, pen: Int, pounds: Int) -> List<Notice>
   missing = @shortfall(buyer, left)
   if missing > 0 and not can_call_off { fail @refusal_for_credit(buyer, left, missing) }
 
+  prove (missing == 0) == @can_honor_bid(buyer, left)
   called_off = if missing > 0 { @ring.take() } else { none }
   @ledger.reweigh(at, weight, Amount(new_cost))
   corrected: Notice = :corrected(Correction { before, after: @ledger.purchases[at] })
 
-  // The buyer can pay for any bid of theirs that's still in the ring.
-  prove @ledger.credit(before.buyer) == left and @can_honor_bid(before.buyer, left)
+  // The buyer can honor any bid of theirs that's still in the ring.
+  prove @ledger.credit(buyer) == left and @can_honor_bid(buyer, left)
 
   round = called_off else return [corrected] + @bid_for_absentees()
   [corrected] + round.cancellation() + @start_round(round.lot, round.opening, round.increment)
