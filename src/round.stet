@@ -233,6 +233,57 @@ pub spec fn Round.is_priced_as_sold(self, ledger: Ledger) -> Bool {
   }
 }
 
+// Sells the pens that the buyer whose turn it is has chosen, in the order that they gave.
+pub fn Round.sell_chosen(edit self, pens: [Int], edit ledger: Ledger) -> List<Notice> {
+  proved require @is_unsold(ledger) and @is_priced_as_sold(ledger)
+  proved require @offer is some(offer) and @cost_of(pens, offer.price) <= ledger.credit(offer.buyer)
+
+  // It adds a purchase for each of those pens, on the terms of the offer, and no others.
+  spec start = old ledger.purchases.size
+  claim (old ledger.purchases).is_prefix_of(ledger.purchases)
+  claim ledger.purchases.size == start + pens.size and every at, pen in pens {
+    sold = ledger.purchases[start + at]
+    sold.pen == pen and sold.buyer == @offer?.buyer
+  }
+
+  claim every purchase in ledger.purchases {
+    (old ledger.purchases).has(purchase)
+      or purchase.source == @offer?.source and purchase.price == @offer?.price
+  }
+
+  // The other pens stay in the ring, and other rounds and the credit limits are left alone.
+  claim @is_unsold(ledger) and @is_priced_as_sold(ledger)
+  claim ledger.leaves(@lot.pens, old @lot.pens)
+  claim ledger.apart_from(@number) == (old ledger).apart_from(@number)
+  claim identical(ledger.credit_limits, old ledger.credit_limits)
+
+  var notices = List<Notice>()
+  for at, pen in pens {
+    // The pens that are done have been sold, in order.
+    invariant ledger.purchases.size == start + at and every done in 0..at {
+      sold = ledger.purchases[start + done]
+      sold.pen == pens[done] and sold.buyer == @offer?.buyer
+    }
+
+    // The credit that's left still pays for the rest.
+    invariant @offer is some(offer)
+      and (old self).cost_of(pens[at..], offer.price) <= ledger.credit(offer.buyer)
+
+    // The ring has only lost pens.
+    invariant ledger.leaves(@lot.pens, old @lot.pens)
+
+    // So this pen costs what it did at the start, and that's the first part of what the rest cost.
+    prove if @pen(pen) is some(chosen) { (old self).pen(pen) == chosen }
+    prove @offer is some(offer)
+      and (old self).cost_of(pens[at..], offer.price)
+        == (old self).cost_of([pen], offer.price) + (old self).cost_of(pens[at + 1..], offer.price)
+
+    notices.push(@sell(pen, edit ledger))
+  }
+
+  notices
+}
+
 // Moves a pen from the ring to the ledger, as bought by the buyer whose turn it is.
 pub fn Round.sell(edit self, pen: Int, edit ledger: Ledger) -> Notice {
   proved require @is_unsold(ledger) and @is_priced_as_sold(ledger)

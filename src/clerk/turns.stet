@@ -79,6 +79,7 @@ export fn Clerk.choose(edit self, round: Int, buyer: Int, pens: [Int]) -> List<N
         pens.count_of(pen) == 1 and before.lot.pens.any(other => other.number == pen)
       })
 
+  // The pens that are left go to the runner-up, or to a new round.
   claim if succeeds and old @ring is some(before) and before.offer is some(offer) {
     @follows_turn(offer.turn, before) and @has_rest_of(before.lot.pens)
   }
@@ -91,47 +92,13 @@ export fn Clerk.choose(edit self, round: Int, buyer: Int, pens: [Int]) -> List<N
     }) and @ledger.adds_only_for(before.absentee_after(offer.turn), from: start + pens.size)
   }
 
+  // Other rounds' purchases stay as they were.
   claim @ledger.apart_from(round) == (old @ledger).apart_from(round)
   claim identical(@book, old @book)
 
   edit current = @ring else fail :wrong_round
   current.check_choice(round, buyer, pens, @ledger)
-
-  var notices = List<Notice>()
-  for at, pen in pens {
-    invariant @ledger.purchases.size == old @ledger.purchases.size + at
-    invariant every done in 0..at {
-      sold = @ledger.purchases[old @ledger.purchases.size + done]
-      sold.pen == pens[done] and sold.buyer == buyer
-    }
-
-    invariant old @ring is some(before)
-      and before.offer is some(offer)
-      and before.cost_of(pens[at..], offer.price) <= @ledger.credit(buyer)
-    invariant current.offer == old @ring?.offer and current.leader == old @ring?.leader
-    invariant current.is_unsold(@ledger) and current.number == round
-    invariant current.is_priced_as_sold(@ledger)
-    invariant old @ring is some(before)
-      and @ledger.leaves(current.lot.pens, before.lot.pens)
-      and current.runner_up == before.runner_up
-      and current.opening == before.opening
-      and current.increment == before.increment
-    invariant (old @ledger.purchases).is_prefix_of(@ledger.purchases)
-    invariant every purchase in @ledger.purchases {
-      (old @ledger.purchases).has(purchase) or purchase.source is not :absentee
-    }
-
-    invariant identical(@ledger.credit_limits, old @ledger.credit_limits)
-
-    prove old @ring is some(before)
-      and before.offer is some(offer)
-      and before.cost_of(pens[at..], offer.price)
-        == before.cost_of([pen], offer.price) + before.cost_of(pens[at + 1..], offer.price)
-    prove old @ring is some(before)
-      and if current.pen(pen) is some(chosen) { before.pen(pen) == chosen }
-    notices.push(current.sell(pen, edit @ledger))
-  }
-
+  notices = current.sell_chosen(pens, edit @ledger)
   notices + @end_turn(@ring.take() else panic("the round is in the ring"))
 }
 
