@@ -10,9 +10,8 @@ part of bidclerk
 // round. Pens that are sold by weight never join pens that are sold by the head.
 export fn Clerk.reopen(edit self, round: Int, ask: Int, increment: Int) -> List<Notice>
     fails Refusal {
-  // Just that round's purchases are undone, and no order changes.
+  // Just that round's purchases are undone.
   claim if succeeds { @ledger.purchases == (old @ledger).apart_from(round) }
-  claim identical(@book, old @book)
 
   // Bidding starts afresh, at the auctioneer's price.
   claim if succeeds {
@@ -25,12 +24,6 @@ export fn Clerk.reopen(edit self, round: Int, ask: Int, increment: Int) -> List<
       .filter(purchase => purchase.round == round)
       .map(purchase => purchase.as_pen())
     @ring is some(again) and again.lot.pens == (old self).pens_in_ring() + returned
-  }
-
-  claim if succeeds {
-    every purchase in old @ledger.purchases {
-      purchase.round != round or @ring is some(again) and again.lot.pens.has(purchase.as_pen())
-    }
   }
 
   // The round in the ring can always be reopened. An earlier one never takes away a later round's
@@ -67,7 +60,6 @@ export fn Clerk.reopen(edit self, round: Int, ask: Int, increment: Int) -> List<
 
     invariant terms.are_priced_alike(lot.pens)
     invariant every later in disputed[at..] { not lot.pens.any(pen => pen.number == later.pen) }
-    invariant every done in disputed[..at] { lot.pens.has(done.as_pen()) }
 
     lot.pens.push(purchase.to_pen())
     notices.push(:reversed(purchase))

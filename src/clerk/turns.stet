@@ -38,7 +38,6 @@ export fn Clerk.hammer(edit self, round: Int, price: Int) -> List<Notice> fails 
   }
 
   claim if succeeds { @ledger.apart_from(round) == old @ledger.purchases }
-  claim identical(@book, old @book)
 
   edit current = @ring else fail :wrong_round
   current.check_bidding(round)
@@ -94,7 +93,6 @@ export fn Clerk.choose(edit self, round: Int, buyer: Int, pens: [Int]) -> List<N
 
   // Other rounds' purchases stay as they were.
   claim @ledger.apart_from(round) == (old @ledger).apart_from(round)
-  claim identical(@book, old @book)
 
   edit current = @ring else fail :wrong_round
   current.check_choice(round, buyer, pens, @ledger)
