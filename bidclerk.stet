@@ -33,50 +33,71 @@ pub type Clerk {
   ledger: Ledger = Ledger(),
   book: Book = Map(),
 }
+  // ---- The ring ----
+  // The pens in the ring are unsold, and priced in the same way as any that their round has sold.
   claim if @ring is some(round) {
     round.is_unsold(@ledger) and round.is_priced_as_sold(@ledger)
   }
+
+  // A round leaves the ring with its last pen.
   claim if @ring is some(round) { not round.lot.pens.is_empty() }
-  // Round numbers aren't used again, and a round has no purchases until its hammer falls.
+
+  // Round numbers aren't used again.
   claim @ring is none or @ring?.number == @rounds_opened
+
+  // A round has no purchases until its hammer falls.
   claim every purchase in @ledger.purchases {
     purchase.round <= @rounds_opened
       and not (@ring is some(round) and round.offer is none and purchase.round == round.number)
   }
+
   // The clerk takes an absentee's turn at once, so nobody can choose in their name.
   claim @ring?.offer?.source != :absentee
+
+  // ---- What a report leaves alone ----
+
   // A report that's refused changes nothing.
   claim every pub method {
     if fails { identical(self, old self) }
   }
+
   // An order stays as its buyer left it, and keeps its place, through every other kind of report.
   claim every pub method except [leave_order, withdraw_order] { identical(@book, old @book) }
+
   // A credit limit stays as the office left it.
   claim every pub method except [set_credit_limit] {
     identical(@ledger.credit_limits, old @ledger.credit_limits)
   }
+
   // Only a hammer or a choice adds to the purchases, and only a dispute takes from them. Only a
   // correction alters one.
   claim every pub method except [hammer, choose, reopen, correct_weight] {
     @ledger.purchases == old @ledger.purchases
   }
+
   claim every pub method except [reopen, correct_weight] {
     (old @ledger.purchases).is_prefix_of(@ledger.purchases)
   }
+
+  // ---- Rounds and asks ----
+
   // The opening price and the increment are the last that the auctioneer named, even when bidding
   // reopens for the rest of a lot.
   claim every pub method except [open, set_ask, reopen] {
     @ring is none or @ring?.opening == old @ring?.opening
   }
+
   claim every pub method except [open, set_increment, reopen] {
     @ring is none or @ring?.increment == old @ring?.increment
   }
+
   // No bid moves the ask off the increments that the auctioneer is counting in.
   claim every pub method except [set_increment, set_ask] {
     if @ring is some(round) and old @ring is some(before) and round.number == before.number {
       round.is_in_step_with(before.ask())
     }
   }
+
   // A round's number stands for one run of bidding on one set of pens, so a late bid can't land on
   // other cattle.
   claim every pub method {
@@ -85,17 +106,22 @@ pub type Clerk {
         old @ring is some(before) and round.continues(before)
       }
   }
+
   // An order, a credit limit, a bid or a new ask or increment never ends a round or a turn.
   // `correct_weight` says when a correction does.
   claim every pub method except [open, hammer, choose, pass, reopen, correct_weight] {
     @is_in_same_turn(old self)
   }
+
+  // ---- Buyers' own bids ----
+
   // A buyer's own bid is never made or altered by any other report.
   claim every pub method except [bid] {
     if @ring?.leader is some(leader) and leader.source is not :absentee {
       leader == old @ring?.leader
     }
   }
+
   // A runner-up who bid for themselves held the lead until this report, or was runner-up already.
   claim every pub method except [bid] {
     if @ring?.runner_up is some(beaten) and beaten.source is not :absentee {
@@ -107,10 +133,14 @@ pub type Clerk {
         })
     }
   }
+
+  // ---- Honoring a bid ----
+
   // The leader, or a winner who has yet to choose, can pay for a pen at the price that they bid.
   claim if @ring is some(round) and round.offer?.turn != :runner_up and round.leader is some(bid) {
     any pen in round.lot.pens { @ledger.can_pay(bid.buyer, pen, bid.price) }
   }
+
   // The clerk's leading bid for an absentee is in their unit and within their price, for a pen that
   // they have the room and the credit for.
   claim if @ring is some(round)
@@ -119,19 +149,25 @@ pub type Clerk {
       and leader.source is :absentee {
         absentee.may_bid(@book, leader, round.lot.pens, @ledger)
       }
+
+  // ---- What the clerk does for absentees ----
+
   // No report leaves out an absentee who would pay the ask.
   claim every pub method {
     if (old self).is_caught_up() { @is_caught_up() }
   }
+
   // The clerk's bids go to the highest ceiling and then the oldest order, for both the lead and
   // second place. `bid` says so for itself, since its own bid comes first.
   claim every pub method except [bid] { @has_bid_by_rank(old @ring?.leader) }
+
   // The clerk never bids an absentee up against themselves.
   claim every pub method {
     if @ring is some(round) and round.leader?.source == :absentee {
       round.leader == old @ring?.leader or absentee.is_forced_up(@book, round, @ledger)
     }
   }
+
   // Whatever the clerk buys for an absentee is in their unit, and within their price and their
   // total head count. A correction buys nothing.
   claim every pub method except [correct_weight] {

@@ -49,17 +49,21 @@ export fn Clerk.reopen(edit self, round: Int, ask: Int, increment: Int) -> List<
 
   var notices = @ring?.cancellation() else []
   for at, purchase in disputed {
+    // No pen is in the lot twice, or is still to be added to it.
     invariant every pen in lot.pens { lot.pens.count(other => other.number == pen.number) == 1 }
+    invariant every later in disputed[at..] { not lot.pens.any(pen => pen.number == later.pen) }
+
+    // Each will be unsold, once this round is reversed.
     invariant every pen in lot.pens {
       every sold in @ledger.purchases { sold.pen != pen.number or sold.round == round }
     }
 
+    // They're all priced as the disputed pens were.
     invariant if disputed.first() is some(first) {
       every pen in lot.pens { (pen.pounds is none) == (first.pounds is none) }
     }
 
     invariant terms.are_priced_alike(lot.pens)
-    invariant every later in disputed[at..] { not lot.pens.any(pen => pen.number == later.pen) }
 
     lot.pens.push(purchase.to_pen())
     notices.push(:reversed(purchase))

@@ -12,6 +12,7 @@ export fn Clerk.hammer(edit self, round: Int, price: Int) -> List<Notice> fails 
       and @ledger.adds_only_at(price, old @ledger)
   }
 
+  // It's accepted just when it names the round that's being bid on, and the leading price.
   claim succeeds == ((old self).is_bidding(round) and old @ring?.leader?.price == price)
 
   // The winner has the first turn, which waits for an answer if they have a choice to make.
@@ -27,6 +28,7 @@ export fn Clerk.hammer(edit self, round: Int, price: Int) -> List<Notice> fails 
     }
   }
 
+  // No pen leaves the ring, except by being sold.
   claim if succeeds and old @ring is some(before) { @has_rest_of(before.lot.pens) }
 
   // A winner who's absent isn't made to bid again for a pen that their order would have taken.
@@ -37,6 +39,7 @@ export fn Clerk.hammer(edit self, round: Int, price: Int) -> List<Notice> fails 
     absentee.wants_none(@book, winner.buyer, price, rest.lot.pens, @ledger)
   }
 
+  // All that it adds is under this round's number, so a dispute can undo just that.
   claim if succeeds { @ledger.apart_from(round) == old @ledger.purchases }
 
   edit current = @ring else fail :wrong_round
