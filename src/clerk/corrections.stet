@@ -94,22 +94,33 @@ export fn Clerk.correct_weight(edit self, pen: Int, pounds: Int) -> List<Notice>
   new_cost = cost.of(Pen { ..before.to_pen(), pounds }, before.price)
   left = before.cost + @ledger.credit_left(buyer) - new_cost
 
+  // A lighter weight never costs more.
+  prove if before.pounds is some(recorded) and pounds <= recorded { new_cost <= before.cost }
+
   // The clerk's bid can be called off, so only a bid of the buyer's own adds to what they need.
   can_call_off = @ring?.absentee_bid_by(buyer) is not none
   if can_call_off and left < 0 { fail @refusal_for_credit(buyer, left, missing: -left) }
   missing = @shortfall(buyer, left)
   if missing > 0 and not can_call_off { fail @refusal_for_credit(buyer, left, missing) }
 
-  prove (missing == 0) == @can_honor_bid(buyer, left)
   called_off = if missing > 0 { @ring.take() } else { none }
   @ledger.reweigh(at, weight, Amount(new_cost))
   corrected: Notice = :corrected(Correction { before, after: @ledger.purchases[at] })
 
-  // The buyer can honor any bid of theirs that's still in the ring.
-  prove @ledger.credit(buyer) == left and @can_honor_bid(buyer, left)
+  // The round goes on just when the buyer can honor any bid with the credit that they now have.
+  prove @ledger.credit(buyer) == left
+    and (called_off is none) == (old self).can_honor_bid(buyer, left)
+  prove @can_honor_bid(buyer, left)
 
-  round = called_off else return [corrected] + @bid_for_absentees()
-  [corrected] + round.cancellation() + @start_round(round.lot, round.opening, round.increment)
+  notices = if called_off is some(round) {
+    round.cancellation() + @start_round(round.lot, round.opening, round.increment)
+  } else {
+    @bid_for_absentees()
+  }
+
+  // Any bid of their own is one that they could honor with the credit that they had before.
+  prove @can_honor_bid(buyer, (old @ledger).credit(buyer)) or @absentee_price_for(buyer) is not none
+  [corrected] + notices
 }
 
 // Says why a weight is refused, when it would leave its buyer with some credit, and short by so

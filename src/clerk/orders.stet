@@ -45,6 +45,11 @@ export fn Clerk.leave_order(edit self, order: Order) -> List<Notice> fails Refus
   if @book.get(buyer) is some(filed) and filed.are_same_as(instructions) { return [] }
   if @shortfall_under(instructions, buyer, @ledger.credit_left(buyer)) != 0 { fail :bid_stands }
 
+  // So the new order covers any bid that the clerk has made for them.
+  prove if @absentee_price_for(buyer) is some(price) and @ring is some(round) {
+    instructions.covers(buyer, price, round.lot.pens, @ledger)
+  }
+
   @book.retain((other, _) => other != buyer)
   @book[buyer] = instructions
   @bid_for_absentees()
@@ -65,8 +70,10 @@ export fn Clerk.withdraw_order(edit self, buyer: Int) -> List<Notice> fails Refu
   []
 }
 
+// Makes the bids that the orders call for now, if bidding is open.
 fn Clerk.bid_for_absentees(edit self) -> List<Notice> {
   claim @is_caught_up() and @has_bid_by_rank(old @ring?.leader)
+  claim @is_in_same_turn(old self)
   claim if @ring is some(round) {
     round.leader == old @ring?.leader or absentee.is_forced_up(@book, round, @ledger)
   }
