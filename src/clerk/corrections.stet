@@ -123,8 +123,8 @@ export fn Clerk.correct_weight(edit self, pen: Int, pounds: Int) -> List<Notice>
   [corrected] + notices
 }
 
-// Says why a weight is refused, when it would leave its buyer with some credit, and short by so
-// much. That's the limit that they need, unless no limit can be so high.
+// Says why a weight is refused that would leave its buyer with `left`, when they need `missing`
+// more than that. The refusal gives the limit that they need, unless no limit can be so high.
 fn Clerk.refusal_for_credit(self, buyer: Int, left: i128, missing: i128) -> Refusal {
   proved require missing > 0
 
